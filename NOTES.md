@@ -1,0 +1,16 @@
+# Notes
+
+## Open questions about the spec
+- **Is a flight's risk counted from the start of the run, or for an aircraft that takes off on that flight?** It's taken to be the second. That figure is never the smaller, and with the first, earlier losses would make later flights look safe.
+- **Does the order of failures within one flight matter?** It's taken not to. A combination that's complete by the end of a flight is a loss, even if the backup failed last.
+- **Is an inspection that falls due after the last flight counted as labor?** It is, although it lowers no risk within the run. So every 500 flights costs twice as much as every 1,000 in a run of 1,000.
+- **How large may a study be?** The spec gives no bounds. The table of states doubles with each part, so more than 20 parts are refused. So is a chance with more than 18 decimal places, which is never rounded. The number of flights has no limit.
+
+## Rules that must always hold
+1. The chances of all states, including past losses, total exactly one after every flight.
+2. An inspection repairs only what it covers and detects. A fault that it misses is still there on the next flight.
+3. A schedule passes only if its worst flight meets the limit, however good its average is.
+4. The schedule that's recommended passes, and none that passes takes less labor. If any passes, one is recommended.
+5. A lost aircraft stays lost: no inspection brings it back.
+6. Rounding never decides a verdict, and a printed risk is never lower than the true one.
+7. A mistake in a study, such as a misspelled part, is refused and never ignored.
