@@ -1,0 +1,207 @@
+// The exact chance of each hidden state of one aircraft. A state is the set of parts that have
+// failed. Every chance is a whole number, its weight, over one shared denominator.
+import big { Nat }
+import ./chance { Odds }
+import ./parts { PartCount, PartId, PartSet, has_all, has_part, with_part }
+import ./ratio { Ratio }
+
+pub type Distribution {
+  pub readonly weights: List<Nat>,  // by state, for an aircraft that's still flying
+  pub readonly lost: Nat,           // for one that has lost lubrication
+  pub readonly whole: Nat,          // the denominator
+}
+  // The chances of all states, including past losses, total exactly one.
+  claim total(@weights) + @lost.value() == @whole.value()
+  claim @whole.value() > 0
+  claim @weights.size <= 1 << parts.max_parts
+
+pub spec fn total(weights: [Nat]) -> Int { weights.sum(weight => weight.value()) }
+
+// The weight of all the states in which this part has failed.
+pub spec fn failed_weight(weights: [Nat], part: PartId) -> Int {
+  last = weights.last() else return 0
+  state = weights.size - 1
+  failed_weight(weights[..state], part) + if is_failed_in(state, part) { last.value() } else { 0 }
+}
+
+pub spec fn is_failed_in(state: Int, part: PartId) -> Bool {
+  PartSet.of(state) is some(set) and has_part(set, part)
+}
+
+// The weight of all the states that have every part of some combination.
+pub spec fn losing_weight(weights: [Nat], combinations: [PartSet]) -> Int {
+  last = weights.last() else return 0
+  state = weights.size - 1
+  is_loss = PartSet.of(state) is some(set) and combinations.any(wanted => set & wanted == wanted)
+  losing_weight(weights[..state], combinations) + if is_loss { last.value() } else { 0 }
+}
+
+// At first, every part works.
+pub fn Distribution.new(part_count: PartCount) -> Distribution {
+  var weights = List.filled(1 << part_count, Nat.zero())
+  weights[0] = Nat.from_u64(1)
+  Distribution { weights, lost: Nat.zero(), whole: Nat.from_u64(1) }
+}
+
+// If the part works, it fails with these odds.
+pub fn Distribution.wear(edit self, part: PartId, odds: Odds) {
+  // The denominator grows by `tries`, so a weight that does the same is an unchanged chance.
+  claim @whole.value() == (old @whole).value() * odds.tries
+  claim @lost.value() == (old @lost).value() * odds.tries
+
+  // An earlier fault is still there, and a working part has its chance to fail.
+  claim failed_weight(@weights, part)
+    == failed_weight(old @weights, part) * odds.tries
+      + (total(old @weights) - failed_weight(old @weights, part)) * odds.hits
+
+  @set_part(part, true, odds)
+}
+
+// If the part has failed, it's found and repaired with these odds.
+pub fn Distribution.repair(edit self, part: PartId, detects: Odds) {
+  claim @whole.value() == (old @whole).value() * detects.tries
+
+  // Exactly the missed share of the part's faults is left.
+  claim failed_weight(@weights, part)
+    == failed_weight(old @weights, part) * (detects.tries - detects.hits)
+
+  // Every other part is as likely to have failed as it was.
+  claim every other: PartId {
+    if other != part {
+      failed_weight(@weights, other) == failed_weight(old @weights, other) * detects.tries
+    }
+  }
+
+  // A lost aircraft stays lost.
+  claim @lost.value() == (old @lost).value() * detects.tries
+
+  @set_part(part, false, detects)
+}
+
+// With these odds, the part ends up failed or working, as `is_failed` says. Otherwise it stays as
+// it was.
+fn Distribution.set_part(edit self, part: PartId, is_failed: Bool, odds: Odds) {
+  claim @whole.value() == (old @whole).value() * odds.tries
+  claim @lost.value() == (old @lost).value() * odds.tries
+  claim every each: PartId {
+    failed_weight(@weights, each) == failed_after(old @weights, each, part, is_failed, odds)
+  }
+
+  tries = Nat.from_u64(u64(odds.tries))
+  hits = Nat.from_u64(u64(odds.hits))
+  misses = Nat.from_u64(u64(odds.tries - odds.hits))
+  var next = List.filled(@weights.size, Nat.zero())
+  prove every each: PartId { failed_weight(next, each) == 0 } by { nothing_has_failed(next, each) }
+  for state, weight in @weights {
+    invariant next.size == @weights.size
+    invariant total(next) == total(@weights[..state]) * odds.tries
+    invariant every each: PartId {
+      failed_weight(next, each) == failed_after(@weights[..state], each, part, is_failed, odds)
+    }
+
+    target = with_part(state, part, is_failed)
+    add_weight(edit next, state, weight.mul(misses))
+    add_weight(edit next, target, weight.mul(hits))
+  }
+
+  @weights = next
+  @lost = @lost.mul(tries)
+  @whole = @whole.mul(tries)
+}
+
+// The weight with which `each` has failed once `set_part` has acted on `part`.
+spec fn failed_after(
+  weights: [Nat],
+  each: PartId,
+  part: PartId,
+  is_failed: Bool,
+  odds: Odds,
+) -> Int {
+  if each != part { return failed_weight(weights, each) * odds.tries }
+  left_alone = failed_weight(weights, each) * (odds.tries - odds.hits)
+  if is_failed { left_alone + total(weights) * odds.hits } else { left_alone }
+}
+
+fn add_weight(edit weights: List<Nat>, state: PartSet, amount: Nat) {
+  claim weights.size == (old weights).size
+  claim total(weights) == total(old weights) + amount.value()
+  claim every part: PartId {
+    failed_weight(weights, part)
+      == failed_weight(old weights, part) + if has_part(state, part) { amount.value() } else { 0 }
+  }
+
+  sum = weights[state].add(amount)
+  prove every part: PartId {
+    failed_weight(weights.with_item_at(state, sum), part)
+      == failed_weight(weights, part) + if has_part(state, part) { amount.value() } else { 0 }
+  } by {
+    failed_weight_after_write(weights, state, sum, part)
+  }
+
+  weights[state] = sum
+}
+
+proof fn failed_weight_after_write(weights: [Nat], state: PartSet, weight: Nat, part: PartId) {
+  require state < weights.size
+  claim failed_weight(weights.with_item_at(state, weight), part)
+    == failed_weight(weights, part)
+      + if has_part(state, part) { weight.value() - weights[state].value() } else { 0 }
+}
+
+proof fn nothing_has_failed(weights: [Nat], part: PartId) {
+  require every weight in weights { weight.value() == 0 }
+  claim failed_weight(weights, part) == 0
+}
+
+// Loses the aircraft in each state that has all the parts of some combination. Returns the chance
+// of that for an aircraft that hadn't been lost before.
+pub fn Distribution.lose(edit self, combinations: [PartSet]) -> Ratio {
+  require not @is_all_lost()
+  claim result.numerator.value() == losing_weight(old @weights, combinations)
+  claim result.denominator.value() == total(old @weights)
+  claim @lost.value() == (old @lost).value() + result.numerator.value() and @whole == old @whole
+
+  flying = @flying()
+  var newly_lost = Nat.zero()
+  for state in 0..@weights.size {
+    invariant @weights.size == (old @weights).size
+    invariant every later in state..@weights.size { @weights[later] == (old @weights)[later] }
+    invariant newly_lost.value() == losing_weight((old @weights)[..state], combinations)
+    invariant total(@weights) + newly_lost.value() == total(old @weights)
+
+    if combinations.any(combination => has_all(state, combination)) {
+      newly_lost = newly_lost.add(replace(edit @weights[state], Nat.zero()))
+    }
+  }
+
+  @lost = @lost.add(newly_lost)
+  Ratio { numerator: newly_lost, denominator: flying }
+}
+
+pub fn Distribution.is_all_lost(self) -> Bool { @lost.compare(@whole) == 0 }
+
+pub fn Distribution.lost_chance(self) -> Ratio { Ratio { numerator: @lost, denominator: @whole } }
+
+pub fn Distribution.flying_chance(self) -> Ratio {
+  Ratio { numerator: @flying(), denominator: @whole }
+}
+
+// The chance that the part has failed, for an aircraft that's still flying.
+pub fn Distribution.failed_chance(self, part: PartId) -> Ratio {
+  require not @is_all_lost()
+  claim result.numerator.value() == failed_weight(@weights, part)
+  claim result.denominator.value() == total(@weights)
+
+  var failed = Nat.zero()
+  for state, weight in @weights {
+    invariant failed.value() == failed_weight(@weights[..state], part)
+
+    if has_part(state, part) { failed = failed.add(weight) }
+  }
+
+  Ratio { numerator: failed, denominator: @flying() }
+}
+
+fn Distribution.flying(self) -> Nat {
+  @whole.checked_sub(@lost) else panic("the losses are part of the whole")
+}
