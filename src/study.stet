@@ -1,0 +1,24 @@
+// A design, and the ways of inspecting it that are being compared.
+import ./chance { Chance }
+import ./parts { PartId, PartSet, max_parts }
+
+pub type Flights = Int where it >= 1
+pub type Minutes = Decimal(2) where it >= 0
+
+pub data Study {
+  flights: Flights,
+  limit: Chance,
+  parts: List<Part>,      // by PartId
+  losses: List<PartSet>,  // the combinations of failed parts that lose lubrication
+  inspections: List<Inspection>,
+  schedules: List<Schedule>,
+} where parts.size <= max_parts
+
+// A failure that's noticed is repaired after its flight. Any other waits for an inspection.
+pub data Part { name: Text, failure_chance: Chance, is_noticed: Bool }
+
+pub data Inspection { name: Text, minutes: Minutes, covers: List<Coverage> }
+pub data Coverage { part: PartId, detects: Chance }
+
+// Has the interval of each of the study's inspections, or none for one that's never done.
+pub data Schedule { intervals: List<Flights?> }

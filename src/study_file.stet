@@ -1,0 +1,105 @@
+// Reads a study from JSON. README.md describes the format.
+import json { Json }
+import ./chance { Chance }
+import ./parts { PartId, PartSet, max_parts, with_part }
+import ./study { Coverage, Flights, Inspection, Minutes, Part, Schedule, Study }
+
+// Says what's wrong with a study, and where.
+pub data Invalid { message: Text }
+
+data StudyEntry is Json {
+  flights: Flights,
+  limit: Chance,
+  parts: Map<Text, PartEntry>,
+  losses: List<List<Text>>,
+  inspections: Map<Text, InspectionEntry>,
+  schedules: List<Map<Text, List<Flights>>>,
+}
+
+data PartEntry { failure_chance: Chance, noticed: Bool = false }
+data InspectionEntry { minutes: Minutes, detects: Map<Text, Chance> }
+
+pub fn read_study(source: [u8]) -> Study {
+  entry = json.decode_strict<StudyEntry>(source) catch e {
+    refuse(if e.path.is_empty() { "the study" } else { e.path }, "{e.reason}")
+  }
+
+  if entry.parts.size > max_parts { refuse("parts", "can't have more than {max_parts} parts") }
+  if entry.losses.is_empty() { refuse("losses", "needs at least one combination") }
+  if entry.schedules.is_empty() { refuse("schedules", "needs at least one schedule") }
+
+  part_names = entry.parts.keys()
+  var study = Study {
+    flights: entry.flights,
+    limit: entry.limit,
+    parts: entry.parts.map((name, part) => {
+      Part { name, failure_chance: part.failure_chance, is_noticed: part.noticed }
+    }),
+    losses: [],
+    inspections: entry.inspections.map((name, each) => read_inspection(name, each, part_names)),
+    schedules: [],
+  }
+
+  for index, names in entry.losses {
+    study.losses.push(read_combination("losses[{index}]", names, part_names))
+  }
+
+  for index, choices in entry.schedules {
+    study.schedules.append(read_schedules("schedules[{index}]", choices, study.inspections))
+  }
+
+  study
+}
+
+fn read_combination(place: Str, names: [Text], part_names: [Text]) -> PartSet {
+  if names.is_empty() { refuse(place, "needs at least one part") }
+  var combination: PartSet = 0
+  for name in names {
+    part = find_part(place, name, part_names)
+
+    // This may be meant as two of a kind, but it would count as one failure.
+    if parts.has_part(combination, part) { refuse(place, "has {json.quote(name)} twice") }
+    combination = with_part(combination, part, true)
+  }
+
+  combination
+}
+
+fn read_inspection(name: Str, entry: InspectionEntry, part_names: [Text]) -> Inspection {
+  covers = entry.detects.map((part_name, detects) => {
+    Coverage { part: find_part("inspections.{name}.detects", part_name, part_names), detects }
+  })
+
+  Inspection { name, minutes: entry.minutes, covers }
+}
+
+// Returns a schedule for each way to choose one interval for every inspection that's named.
+fn read_schedules(
+  place: Str,
+  choices: Map<Text, List<Flights>>,
+  inspections: [Inspection],
+) -> List<Schedule> {
+  var schedules: List<Schedule> = [Schedule { intervals: List.filled(inspections.size, none) }]
+  for name, intervals in choices {
+    inspection = inspections.find_where(each => each.name == name)
+      else refuse(place, "no inspection is named {json.quote(name)}")
+    if intervals.is_empty() { refuse("{place}.{name}", "needs at least one interval") }
+
+    schedules = schedules.flat_map(schedule => {
+      intervals.map(interval => {
+        var chosen = schedule
+        chosen.intervals[inspection] = interval
+        chosen
+      })
+    })
+  }
+
+  schedules
+}
+
+fn find_part(place: Str, name: Str, part_names: [Text]) -> PartId {
+  part_names.find_where(each => each == name)
+    else refuse(place, "no part is named {json.quote(name)}")
+}
+
+fn refuse(place: Str, problem: Str) -> never { fail Invalid { message: "{place}: {problem}" } }

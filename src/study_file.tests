@@ -1,0 +1,92 @@
+const sample = `
+  {
+    "flights": 100,
+    "limit": 1e-7,
+    "parts": {
+      "main": {"failure_chance": 1e-4, "noticed": true},
+      "backup": {"failure_chance": 0.00002}
+    },
+    "losses": [["main", "backup"]],
+    "inspections": {
+      "spin": {"minutes": 2.5, "detects": {"backup": 0.9}},
+      "strip": {"minutes": 240, "detects": {"backup": 1, "main": 1}}
+    },
+    "schedules": [{}, {"strip": [50, 100], "spin": [5, 10]}]
+  }
+  `
+
+test "reads every part of a study" {
+  expect read_study(sample) == Study {
+    flights: 100,
+    limit: 0.0000001,
+    parts: [
+      Part { name: "main", failure_chance: 0.0001, is_noticed: true },
+      Part { name: "backup", failure_chance: 0.00002, is_noticed: false },
+    ],
+    losses: [0b11],
+    inspections: [
+      Inspection { name: "spin", minutes: 2.5, covers: [Coverage { part: 1, detects: 0.9 }] },
+      Inspection {
+        name: "strip",
+        minutes: 240,
+        covers: [Coverage { part: 1, detects: 1 }, Coverage { part: 0, detects: 1 }],
+      },
+    ],
+    schedules: [
+      Schedule { intervals: [none, none] },
+      Schedule { intervals: [5, 50] },
+      Schedule { intervals: [10, 50] },
+      Schedule { intervals: [5, 100] },
+      Schedule { intervals: [10, 100] },
+    ],
+  }
+}
+
+// Returns the message for the sample with one piece of it replaced.
+fn refusal(piece: Str, replacement: Str) -> Text {
+  _ = read_study(sample.replace(piece, replacement)) catch e { return e.message }
+  "accepted"
+}
+
+test "names that don't match are refused" {
+  expect refusal(`["main", "backup"]`, `["main", "bakup"]`) == `losses[0]: no part is named "bakup"`
+  expect refusal(`["main", "backup"]`, `["main", "main"]`) == `losses[0]: has "main" twice`
+  expect refusal(`{"backup": 0.9}`, `{"pump": 0.9}`)
+    == `inspections.spin.detects: no part is named "pump"`
+  expect refusal(`"spin": [5`, `"spun": [5`) == `schedules[1]: no inspection is named "spun"`
+  expect refusal(`"noticed"`, `"notice"`)
+    == "parts.main.notice: line 5: notice isn't allowed here. Did you mean noticed?"
+  expect refusal(`"backup": {`, `"main": {`) == "parts.main: appears twice"
+}
+
+test "lists that say nothing are refused" {
+  expect refusal(`[["main", "backup"]]`, "[]") == "losses: needs at least one combination"
+  expect refusal(`["main", "backup"]`, "[]") == "losses[0]: needs at least one part"
+  expect refusal("[5, 10]", "[]") == "schedules[1].spin: needs at least one interval"
+  expect refusal(`{}, {"strip": [50, 100], "spin": [5, 10]}`, "")
+    == "schedules: needs at least one schedule"
+}
+
+test "numbers out of range are refused, and none is rounded" {
+  expect refusal("0.00002", "1.5") == "parts.backup.failure_chance: must be 0 to 1"
+  expect refusal("0.9", "-0.1") == "inspections.spin.detects.backup: must be 0 to 1"
+  expect refusal("1e-7", "1e-19") == "limit: is out of range"
+  expect refusal("2.5", "-1") == "inspections.spin.minutes: must be at least 0"
+  expect refusal("2.5", "2.555")
+    == "inspections.spin.minutes: must have at most 2 digits after the point"
+  expect refusal("[5, 10]", "[5, 0]") == "schedules[1].spin[1]: must be at least 1"
+  expect refusal(`"flights": 100`, `"flights": 0`) == "flights: must be at least 1"
+}
+
+test "a missing field and broken JSON are refused" {
+  expect refusal(`"limit": 1e-7,`, "") == "limit: is needed"
+  expect refusal(`1e-7,`, "1e-7")
+    == "the study: must be JSON, but has a syntax error at line 4, column 3"
+}
+
+test "a study may have twenty parts, and no more" {
+  spares = List.filled_by(19, n => "\"spare {n}\": \{\"failure_chance\": 0}, ")
+  expect refusal(`"parts": {`, `"parts": {` + spares[..18].join("")) == "accepted"
+  expect refusal(`"parts": {`, `"parts": {` + spares.join(""))
+    == "parts: can't have more than 20 parts"
+}
