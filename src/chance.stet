@@ -1,4 +1,5 @@
 // The chances that a study assumes, and that are used exactly as they're written.
+import ./ratio { Ratio }
 
 pub type Chance = Decimal(18) where 0 <= it <= 1
 
@@ -12,6 +13,8 @@ pub fn odds(chance: Chance) -> Odds {
   common = chance.units.gcd(units_in_one)
   Odds { hits: chance.units / common, tries: units_in_one / common }
 }
+
+pub fn as_ratio(chance: Chance) -> Ratio { Ratio.of(chance.units, units_in_one) }
 
 const units_in_one = 1_000_000_000_000_000_000
 

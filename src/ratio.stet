@@ -4,8 +4,8 @@ import big { Nat }
 
 pub data Ratio { numerator: Nat, denominator: Nat } where not denominator.is_zero()
 
-pub fn Ratio.of(numerator: Size, denominator: Size) -> Ratio {
-  require denominator > 0
+pub fn Ratio.of(numerator: Int, denominator: Int) -> Ratio {
+  require numerator >= 0, denominator > 0
 
   Ratio { numerator: Nat.from_u64(u64(numerator)), denominator: Nat.from_u64(u64(denominator)) }
 }

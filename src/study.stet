@@ -1,6 +1,8 @@
 // A design, and the ways of inspecting it that are being compared.
+import big { Nat }
 import ./chance { Chance }
 import ./parts { PartId, PartSet, max_parts }
+import ./ratio { Ratio }
 
 pub type Flights = Int where it >= 1
 pub type Minutes = Decimal(2) where it >= 0
@@ -22,3 +24,20 @@ pub data Coverage { part: PartId, detects: Chance }
 
 // Has the interval of each of the study's inspections, or none for one that's never done.
 pub data Schedule { intervals: List<Flights?> }
+
+// An inspection every n flights follows flights n, 2n and so on.
+pub fn Schedule.is_due(self, inspection: Size, flight: Flights) -> Bool {
+  @intervals[inspection] is some(interval) and flight % interval == 0
+}
+
+// The labor of all the inspections that the schedule plans for a whole run.
+pub fn Study.minutes(self, schedule: Schedule) -> Ratio {
+  var hundredths = Nat.zero()
+  for index, inspection in @inspections {
+    interval = schedule.intervals[index] else continue
+    times = Nat.from_u64(u64(@flights / interval))
+    hundredths = hundredths.add(times.mul(Nat.from_u64(u64(inspection.minutes.units))))
+  }
+
+  Ratio { numerator: hundredths, denominator: Nat.from_u64(100) }
+}

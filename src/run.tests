@@ -1,0 +1,71 @@
+import ./study_file { read_study }
+
+// The main pump fails on one flight in ten, and so does the backup.
+fn two_pumps(flights: Int, limit: Str, detects: Str, interval: Int) -> Study {
+  text = `
+    {
+      "flights": FLIGHTS,
+      "limit": LIMIT,
+      "parts": {"main": {"failure_chance": 0.1, "noticed": true}, "backup": {"failure_chance": 0.1}},
+      "losses": [["main", "backup"]],
+      "inspections": {"spin": {"minutes": 7.5, "detects": DETECTS}},
+      "schedules": [{"spin": [INTERVAL]}]
+    }
+    `
+  read_study(
+    text
+      .replace("FLIGHTS", "{flights}")
+      .replace("LIMIT", limit)
+      .replace("DETECTS", detects)
+      .replace("INTERVAL", "{interval}")
+  )
+}
+
+fn risks_of(study: Study) -> List<Text> {
+  var run = Run(study, study.schedules[0]), risks = List<Text>()
+  while not run.is_over() { risks.push(run.fly().rounded_up_text()) }
+  risks
+}
+
+fn outcome_of(study: Study) -> Outcome { assess(study, study.schedules[0]) }
+
+// By hand: 0.09 / 0.99 = 1/11 of the aircraft begin flight 2 with a failed backup, so its risk is
+// (1/11 + 10/11 * 0.1) * 0.1 = 1/55.
+test "a perfect inspection takes the risk back to that of the first flight" {
+  study = two_pumps(4, "1", `{"backup": 1}`, 2)
+  expect risks_of(study) == ["1.000e-2", "1.819e-2", "1.000e-2", "1.819e-2"]
+  outcome = outcome_of(study)
+  expect outcome.peak.compare(Ratio.of(1, 55)) == 0 and outcome.worst_flight == 2
+  expect outcome.lost.exact_text() == "0.055216"
+  expect outcome.average.compare(Ratio.of(28, 1990)) == 0
+  expect outcome.minutes.exact_text() == "15"
+}
+
+test "a missed fault carries forward" {
+  // Half of that 1/11 is left: (1/22 + 21/22 * 0.1) * 0.1 = 31/2200.
+  expect outcome_of(two_pumps(2, "1", `{"backup": 0.5}`, 1)).peak.compare(Ratio.of(31, 2200)) == 0
+}
+
+test "an inspection that doesn't cover the fault, or never detects it, changes nothing" {
+  uninspected = risks_of(two_pumps(6, "1", `{"backup": 1}`, 7))
+  expect risks_of(two_pumps(6, "1", each(`{"main": 1}`, `{"backup": 0}`, `{}`), 1)) == uninspected
+}
+
+test "a good average doesn't make up for the worst flight" {
+  outcome = outcome_of(two_pumps(4, "0.015", `{"backup": 1}`, 2))
+  expect outcome.average.compare(Ratio.of(15, 1000)) < 0 and not outcome.passes
+}
+
+test "the limit is met exactly, to its last digit" {
+  expect outcome_of(two_pumps(5, "0.01", `{"backup": 1}`, 1)).passes
+  expect not outcome_of(two_pumps(5, "0.009999999999999999", `{"backup": 1}`, 1)).passes
+  expect outcome_of(two_pumps(2, "0.018181818181818182", `{"backup": 1}`, 2)).passes
+  expect not outcome_of(two_pumps(2, "0.018181818181818181", `{"backup": 1}`, 2)).passes
+}
+
+test "a run ends once the loss is certain" {
+  var study = two_pumps(5, "0.5", `{"backup": 1}`, 1)
+  for edit part in study.parts { part.failure_chance = 1 }
+  expect risks_of(study) == ["1.000e0"]
+  expect not outcome_of(study).passes
+}
