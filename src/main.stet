@@ -9,6 +9,7 @@ import ./study_file { Invalid, read_study }
 // Works out the odds, flight by flight, that a backup has silently failed before it's needed.
 type Command =
   | compare(study: cli.File)  // compare the schedules, and recommend the least laborious
+  | flights(study: cli.File, schedule: Int)  // list each flight of a schedule, by its number
 
 Command is cli.Cli
 
@@ -24,7 +25,19 @@ fn load(file: cli.File) -> Study { read_study(io.read(file.path())) }
 fn run(command: Command) -> Report {
   match command {
     :compare(file) => report.comparison(load(file))
+    :flights(file, number) => {
+      study = load(file)
+      report.flight_by_flight(study, schedule_index(study, number))
+    }
   }
+}
+
+fn schedule_index(study: Study, number: Int) -> Size {
+  if not 1 <= number <= study.schedules.size {
+    fail Invalid { message: "SCHEDULE must be 1 to {study.schedules.size}, as compare lists them" }
+  }
+
+  number - 1
 }
 
 fn stop(exit: Exit, message: Str) -> u8 {

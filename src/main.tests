@@ -25,9 +25,9 @@ test "compare lists each schedule, and recommends one" with scenarios {
     4 flights, with a limit of 2.000e-2 on each. Chances are rounded up.
 
     schedule  spin  minutes  peak risk  on flight  average risk  verdict
-           1     -        0   3.077e-2          4      2.084e-2    fails
-           2     1       30   1.000e-2          1      1.000e-2   passes
-           3     2       15   1.819e-2          2      1.408e-2   passes
+           1     -        0   3.077e-2          4      2.084e-2  fails
+           2     1       30   1.000e-2          1      1.000e-2  passes
+           3     2       15   1.819e-2          2      1.408e-2  passes
 
     Least laborious within the limit: schedule 3 (spin every 2 flights).
     It takes 15 minutes, and its peak risk is 1.819e-2.
@@ -44,6 +44,36 @@ test "compare exits with 1 if no schedule passes" with scenarios {
     result = run_command("compare strict")
     expect result.exit_code == 1 and not result.stdout.contains("passes")
     expect result.stdout.ends_with("\nNo schedule is within the limit.\n")
+  })
+}
+
+test "flights shows the hidden faults building up between inspections" with scenarios {
+  stdout = """
+    4 flights, with a limit of 2.000e-2 on each. Chances are rounded up.
+    This is schedule 3 (spin every 2 flights).
+    Under a part is the chance that it has already failed, unnoticed, at takeoff.
+
+    flight    backup      risk  lost so far  then inspected
+         1         0  1.000e-2     1.000e-2
+         2  9.091e-2  1.819e-2     2.800e-2  spin
+         3         0  1.000e-2     3.772e-2
+         4  9.091e-2  1.819e-2     5.522e-2  spin
+
+    The peak risk is 1.819e-2, on flight 2, and the average is 1.408e-2.
+    The schedule passes, and takes 15 minutes.
+
+    """
+  with_tool(() => {
+    expect run_command("flights pumps 3") == CommandResult { stdout }
+    expect run_command("flights pumps 1").exit_code == 1
+  })
+}
+
+test "flights says why it stops early" with scenarios {
+  with_tool(() => {
+    write_file("doomed", pumps.replace("0.1", "1"))
+    result = run_command("flights doomed 1")
+    expect result.exit_code == 1 and result.stdout.contains("No aircraft is left after flight 1.")
   })
 }
 
@@ -64,6 +94,8 @@ test "a bad study or command line exits with 2" with scenarios {
     write_file("typo", pumps.replace(`"backup"]`, `"bakup"]`))
     expect run_command("compare typo") == refused(`losses[0]: no part is named "bakup"`)
     expect run_command("compare absent") == refused(`"absent": no such file or folder`)
+    expect run_command("flights pumps {each(0, 4)}")
+      == refused("SCHEDULE must be 1 to 3, as compare lists them")
     expect run_command("compare").exit_code == 2
     expect run_command("--help").stdout.contains("usage")
   })

@@ -3,7 +3,7 @@ import printf
 import unicode { Align }
 import ./chance { scientific_text }
 import ./choice { least_laborious }
-import ./run { Outcome, assess }
+import ./run { Outcome, Run, assess }
 import ./study { Schedule, Study }
 
 pub data Report { text: Text, is_within_limit: Bool }
@@ -34,6 +34,53 @@ pub fn comparison(study: Study) -> Report {
     text: [heading(study), table_text(rows), conclusion].join("\n"),
     is_within_limit: chosen is not none,
   }
+}
+
+// Has a row for each flight of one schedule, and then the verdict.
+pub fn flight_by_flight(study: Study, index: Size) -> Report {
+  schedule = study.schedules[index]
+  hidden = List.filled_by(study.parts.size, id => id).filter(id => not study.parts[id].is_noticed)
+  var rows: List<List<Text>> = [
+    ["flight"] + hidden.map(id => study.parts[id].name) + ["risk", "lost so far", "then inspected"],
+  ]
+
+  var run = Run(study, schedule)
+  while not run.is_over() {
+    at_takeoff = hidden.map(id => run.states.failed_chance(id).rounded_up_text())
+    risk = run.fly().rounded_up_text()
+    lost = run.states.lost_chance().rounded_up_text()
+    rows.push(["{run.flown}"] + at_takeoff + [risk, lost, due_text(study, schedule, run.flown)])
+  }
+
+  outcome = run.outcome()
+  introduction = heading(study)
+    + "This is {schedule_text(study, index)}.\n"
+    + "Under a part is the chance that it has already failed, unnoticed, at takeoff.\n"
+  var conclusion = ""
+  if run.flown < study.flights {
+    conclusion.add("No aircraft is left after flight {run.flown}.\n")
+  }
+
+  conclusion.add(
+    "The peak risk is {outcome.peak.rounded_up_text()}, on flight {outcome.worst_flight}, "
+  )
+  conclusion.add("and the average is {outcome.average.rounded_up_text()}.\n")
+  conclusion.add(
+    "The schedule {verdict(outcome)}, and takes {outcome.minutes.exact_text()} minutes.\n"
+  )
+  Report {
+    text: [introduction, table_text(rows), conclusion].join("\n"),
+    is_within_limit: outcome.passes,
+  }
+}
+
+fn due_text(study: Study, schedule: Schedule, flight: Int) -> Text {
+  var names = List<Text>()
+  for index, inspection in study.inspections {
+    if schedule.is_due(index, flight) { names.push(inspection.name) }
+  }
+
+  names.join(", ")
 }
 
 fn outcome_cells(outcome: Outcome) -> List<Text> {
@@ -67,6 +114,7 @@ fn schedule_text(study: Study, index: Size) -> Text {
   "schedule {index + 1} ({if pieces.is_empty() { "no inspections" } else { pieces.join(", ") }})"
 }
 
+// Every table has figures in all its columns but the last, which has words.
 fn table_text(rows: [List<Text>]) -> Text {
-  unicode.format_table(rows, List.filled(rows[0].size, Align.right))
+  unicode.format_table(rows, List.filled(rows[0].size - 1, Align.right))
 }
