@@ -10,14 +10,19 @@ import ./study_file { Invalid, read_study }
 type Command =
   | compare(study: cli.File)  // compare the schedules, and recommend the least laborious
   | flights(study: cli.File, schedule: Int)  // list each flight of a schedule, by its number
+  | states(study: cli.File, schedule: Int, flight: Int, Digits)  // list every state after a flight
+
+data Digits {
+  exact: Bool,  // print every digit of each chance
+}
 
 Command is cli.Cli
 
-table Exit     | code: u8 {
-  within_limit | 0
-  over_limit   | 1
-  bad_input    | 2
-  output_lost  | 3
+table Exit    | code: u8 {
+  success     | 0
+  over_limit  | 1
+  bad_input   | 2
+  output_lost | 3
 }
 
 fn load(file: cli.File) -> Study { read_study(io.read(file.path())) }
@@ -28,6 +33,14 @@ fn run(command: Command) -> Report {
     :flights(file, number) => {
       study = load(file)
       report.flight_by_flight(study, schedule_index(study, number))
+    }
+    :states(file, number, flight, digits) => {
+      study = load(file)
+      if not 1 <= flight <= study.flights {
+        fail Invalid { message: "FLIGHT must be 1 to {study.flights}" }
+      }
+
+      report.states_after(study, schedule_index(study, number), flight, digits.exact)
     }
   }
 }
@@ -57,5 +70,5 @@ fn main() -> u8 {
     return stop(:output_lost, "the output is incomplete: {e}")
   }
 
-  if answer.is_within_limit { Exit.within_limit.code } else { Exit.over_limit.code }
+  if answer.is_over_limit { Exit.over_limit.code } else { Exit.success.code }
 }

@@ -77,6 +77,33 @@ test "flights says why it stops early" with scenarios {
   })
 }
 
+test "states lists the distribution, whose total is exactly one" with scenarios {
+  exact = """
+    After flight 3 of schedule 3 (spin every 2 flights).
+    Chances are exact.
+
+    state             chance
+    all working       0.8748
+    failed: backup    0.08748
+    lubrication lost  0.03772
+    total             1
+
+    """
+  with_tool(() => {
+    expect run_command("states pumps 3 3 --exact") == CommandResult { stdout: exact }
+    expect run_command("states pumps 1 4").stdout
+      .ends_with("failed: backup    2.625e-1\nlubrication lost  8.146e-2\ntotal             1\n")
+  })
+}
+
+test "states has only the losses once they're certain" with scenarios {
+  with_tool(() => {
+    write_file("doomed", pumps.replace("0.1", "1"))
+    expect run_command("states doomed 1 4 --exact").stdout
+      .ends_with("chance\nlubrication lost  1\ntotal             1\n")
+  })
+}
+
 test "a name can't send control characters to the terminal" with scenarios {
   with_tool(() => {
     write_file("odd", pumps.replace("spin", `sp\u001bin`))
@@ -96,6 +123,7 @@ test "a bad study or command line exits with 2" with scenarios {
     expect run_command("compare absent") == refused(`"absent": no such file or folder`)
     expect run_command("flights pumps {each(0, 4)}")
       == refused("SCHEDULE must be 1 to 3, as compare lists them")
+    expect run_command("states pumps 1 {each(0, 5)}") == refused("FLIGHT must be 1 to 4")
     expect run_command("compare").exit_code == 2
     expect run_command("--help").stdout.contains("usage")
   })

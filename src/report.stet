@@ -3,10 +3,12 @@ import printf
 import unicode { Align }
 import ./chance { scientific_text }
 import ./choice { least_laborious }
+import ./parts { PartSet, has_part }
+import ./ratio { Ratio }
 import ./run { Outcome, Run, assess }
 import ./study { Schedule, Study }
 
-pub data Report { text: Text, is_within_limit: Bool }
+pub data Report { text: Text, is_over_limit: Bool = false }
 
 // Has a row for each schedule, and then the recommendation.
 pub fn comparison(study: Study) -> Report {
@@ -32,7 +34,7 @@ pub fn comparison(study: Study) -> Report {
 
   Report {
     text: [heading(study), table_text(rows), conclusion].join("\n"),
-    is_within_limit: chosen is not none,
+    is_over_limit: chosen is none,
   }
 }
 
@@ -70,8 +72,48 @@ pub fn flight_by_flight(study: Study, index: Size) -> Report {
   )
   Report {
     text: [introduction, table_text(rows), conclusion].join("\n"),
-    is_within_limit: outcome.passes,
+    is_over_limit: not outcome.passes,
   }
+}
+
+// Has a row for each state that's possible after a flight and the inspections that follow it.
+pub fn states_after(study: Study, index: Size, flight: Size, is_exact: Bool) -> Report {
+  require flight <= study.flights
+
+  var run = Run(study, study.schedules[index])
+  while run.flown < flight and not run.is_over() { _ = run.fly() }
+
+  var rows: List<List<Text>> = [["state", "chance"]], total = run.states.lost_chance()
+  for state, weight in run.states.weights {
+    if weight.is_zero() { continue }
+    share = Ratio { numerator: weight, denominator: copy run.states.whole }
+    rows.push([state_text(study, state), chance_text(share, is_exact)])
+    total = total.add(share)
+  }
+
+  rows.push(["lubrication lost", chance_text(run.states.lost_chance(), is_exact)])
+  rows.push(["total", total.exact_text()])
+  introduction = "After flight {flight} of {schedule_text(study, index)}.\n"
+    + if is_exact {
+      "Chances are exact.\n"
+    } else {
+      "Chances are rounded up. The total is exact.\n"
+    }
+
+  Report { text: [introduction, unicode.format_table(rows, [])].join("\n") }
+}
+
+fn chance_text(share: Ratio, is_exact: Bool) -> Text {
+  if is_exact { share.exact_text() } else { share.rounded_up_text() }
+}
+
+fn state_text(study: Study, state: PartSet) -> Text {
+  var names = List<Text>()
+  for id, part in study.parts {
+    if has_part(state, id) { names.push(part.name) }
+  }
+
+  if names.is_empty() { "all working" } else { "failed: {names.join(", ")}" }
 }
 
 fn due_text(study: Study, schedule: Schedule, flight: Int) -> Text {
@@ -114,7 +156,7 @@ fn schedule_text(study: Study, index: Size) -> Text {
   "schedule {index + 1} ({if pieces.is_empty() { "no inspections" } else { pieces.join(", ") }})"
 }
 
-// Every table has figures in all its columns but the last, which has words.
+// For a table with figures in all its columns but the last, which has words.
 fn table_text(rows: [List<Text>]) -> Text {
   unicode.format_table(rows, List.filled(rows[0].size - 1, Align.right))
 }
