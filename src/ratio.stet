@@ -24,7 +24,45 @@ pub fn Ratio.compare(self, other: Ratio) -> Int {
   claim (result <= 0) == is_at_most(self, other)
   claim (result >= 0) == is_at_most(other, self)
 
+  // The full products take most of a long run's time, and only a near tie needs them.
+  if is_clearly_less(self, other) { return -1 }
+  if is_clearly_less(other, self) { return 1 }
   @numerator.mul(other.denominator).compare(other.numerator.mul(@denominator))
+}
+
+// Returns true if `a` is less than `b`, whatever follows the leading bits of their four numbers.
+fn is_clearly_less(a: Ratio, b: Ratio) -> Bool {
+  claim if result { not is_at_most(b, a) }
+
+  a_shift = a.trailing_bit_count()
+  b_shift = b.trailing_bit_count()
+  one = Nat.from_u64(1)
+  above = a.numerator.shr(a_shift).add(one).mul(b.denominator.shr(b_shift).add(one))
+  below = b.numerator.shr(b_shift).mul(a.denominator.shr(a_shift))
+  proof leading_parts_decide(a, b, big.power(2, a_shift), big.power(2, b_shift))
+  above.compare(below) <= 0
+}
+
+// How many bits can be dropped from both numbers, so as to leave 128 of the shorter.
+fn Ratio.trailing_bit_count(self) -> Size {
+  max(min(@numerator.bit_length(), @denominator.bit_length()) - 128, 0)
+}
+
+proof fn leading_parts_decide(a: Ratio, b: Ratio, a_unit: Int, b_unit: Int) {
+  require a_unit >= 1, b_unit >= 1
+  claim if (a.numerator.value() / a_unit + 1) * (b.denominator.value() / b_unit + 1)
+      <= (b.numerator.value() / b_unit) * (a.denominator.value() / a_unit) {
+    not is_at_most(b, a)
+  }
+
+  product_is_near(a.numerator.value(), a_unit, b.denominator.value(), b_unit)
+  product_is_near(a.denominator.value(), a_unit, b.numerator.value(), b_unit)
+}
+
+proof fn product_is_near(x: Int, x_unit: Int, y: Int, y_unit: Int) {
+  require x >= 0, y >= 0, x_unit >= 1, y_unit >= 1
+  claim (x / x_unit) * (y / y_unit) * (x_unit * y_unit) <= x * y
+  claim x * y < (x / x_unit + 1) * (y / y_unit + 1) * (x_unit * y_unit)
 }
 
 // The sum keeps the denominator of `other` if that's a multiple of this one. So a running total

@@ -12,6 +12,19 @@ test "sums, quotients and order match those of small numbers" (
   expect Ratio.of(a, b).div(Ratio.of(c, d)).compare(Ratio.of(a * d, b * c)) == 0
 }
 
+test "long numbers are ordered by their first digits, or by their last" (a: Divisor, b: Divisor) {
+  scale = power_of_ten(each(40, 300))
+  long = Ratio {
+    numerator: scale.mul(Nat.from_u64(u64(a))),
+    denominator: scale.mul(Nat.from_u64(u64(b))),
+  }
+
+  just_above = Ratio { ..long, numerator: long.numerator.add(Nat.from_u64(1)) }
+  expect long.compare(Ratio.of(a, b)) == 0
+  expect long.compare(Ratio.of(a + 1, b)) == -1 and long.compare(Ratio.of(a - 1, b)) == 1
+  expect long.compare(just_above) == -1 and just_above.compare(long) == 1
+}
+
 expect Ratio.of(1, 10).add(Ratio.of(3, 1000)) == Ratio.of(103, 1000)
 
 test "a chance is rounded up to four digits" {
