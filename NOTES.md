@@ -14,3 +14,12 @@
 5. A lost aircraft stays lost: no inspection brings it back.
 6. Rounding never decides a verdict, and a printed risk is never lower than the true one.
 7. A mistake in a study, such as a misspelled part, is refused and never ignored.
+
+## Other rules
+- An inspection whose interval is longer than the run is never done, and costs nothing.
+- Inspections that fall due together each take their full time, and each has its own chance to find a fault. Repairs take no time.
+- Minutes are as planned, and aren't reduced by the chance that the aircraft has been lost by then.
+- Once a loss is certain, the run ends, and its peak risk is 1.
+- Schedules are numbered in the order of their entries. Within an entry, the inspection that's named last changes fastest. A schedule that's listed twice is shown twice.
+- A study with no loss combinations or no schedules is refused. So is an empty combination, one that names a part twice, an empty list of intervals, and an unknown or repeated field.
+- `states` leaves out the states whose chance is zero.
