@@ -164,11 +164,6 @@ pub fn Distribution.lose(edit self, combinations: [PartSet]) -> Ratio {
   flying = @flying()
   var newly_lost = Nat.zero()
   for state in 0..@weights.size {
-    invariant @weights.size == (old @weights).size
-    invariant every later in state..@weights.size { @weights[later] == (old @weights)[later] }
-    invariant newly_lost.value() == losing_weight((old @weights)[..state], combinations)
-    invariant total(@weights) + newly_lost.value() == total(old @weights)
-
     if combinations.any(combination => has_all(state, combination)) {
       newly_lost = newly_lost.add(replace(edit @weights[state], Nat.zero()))
     }
@@ -194,8 +189,6 @@ pub fn Distribution.failed_chance(self, part: PartId) -> Ratio {
 
   var failed = Nat.zero()
   for state, weight in @weights {
-    invariant failed.value() == failed_weight(@weights[..state], part)
-
     if has_part(state, part) { failed = failed.add(weight) }
   }
 

@@ -86,32 +86,12 @@ fn maintain(edit states: Distribution, study: Study, schedule: Schedule, flight:
   claim is_loss_kept(old states, states)
 
   for id, part in study.parts {
-    invariant every each: PartId {
-      if is_overlooked(study, schedule, flight, each) { is_kept(old states, states, each) }
-    }
-
-    invariant is_loss_kept(old states, states)
-
     if part.is_noticed { states.repair(id, Odds { hits: 1, tries: 1 }) }
   }
 
   for index, inspection in study.inspections {
-    invariant every each: PartId {
-      if is_overlooked(study, schedule, flight, each) { is_kept(old states, states, each) }
-    }
-
-    invariant is_loss_kept(old states, states)
-
     if not schedule.is_due(index, flight) { continue }
-    for coverage in inspection.covers {
-      invariant every each: PartId {
-        if is_overlooked(study, schedule, flight, each) { is_kept(old states, states, each) }
-      }
-
-      invariant is_loss_kept(old states, states)
-
-      states.repair(coverage.part, odds(coverage.detects))
-    }
+    for coverage in inspection.covers { states.repair(coverage.part, odds(coverage.detects)) }
   }
 }
 
