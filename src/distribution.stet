@@ -4,6 +4,7 @@ import big { Nat }
 import ./chance { Odds }
 import ./parts { PartCount, PartId, PartSet, has_all, has_part, with_part }
 import ./ratio { Ratio }
+import ./rules { World, is_failed_in, is_loss, new_world }
 
 pub type Distribution {
   pub readonly weights: List<Nat>,  // by state, for an aircraft that's still flying
@@ -15,6 +16,14 @@ pub type Distribution {
   claim @whole.value() > 0
   claim @weights.size <= 1 << parts.max_parts
 
+pub spec fn Distribution.world(self) -> World {
+  World {
+    weights: @weights.map(weight => weight.value()),
+    lost: @lost.value(),
+    whole: @whole.value(),
+  }
+}
+
 pub spec fn total(weights: [Nat]) -> Int { weights.sum(weight => weight.value()) }
 
 // The weight of all the states in which this part has failed.
@@ -24,20 +33,10 @@ pub spec fn failed_weight(weights: [Nat], part: PartId) -> Int {
   failed_weight(weights[..state], part) + if is_failed_in(state, part) { last.value() } else { 0 }
 }
 
-pub spec fn is_failed_in(state: Int, part: PartId) -> Bool {
-  PartSet.of(state) is some(set) and has_part(set, part)
-}
-
-// The weight of all the states that have every part of some combination.
-pub spec fn losing_weight(weights: [Nat], combinations: [PartSet]) -> Int {
-  last = weights.last() else return 0
-  state = weights.size - 1
-  is_loss = PartSet.of(state) is some(set) and combinations.any(wanted => set & wanted == wanted)
-  losing_weight(weights[..state], combinations) + if is_loss { last.value() } else { 0 }
-}
-
 // At first, every part works.
 pub fn Distribution.new(part_count: PartCount) -> Distribution {
+  claim result.world() == new_world(part_count)
+
   var weights = List.filled(1 << part_count, Nat.zero())
   weights[0] = Nat.from_u64(1)
   Distribution { weights, lost: Nat.zero(), whole: Nat.from_u64(1) }
@@ -45,6 +44,8 @@ pub fn Distribution.new(part_count: PartCount) -> Distribution {
 
 // If the part works, it fails with these odds.
 pub fn Distribution.wear(edit self, part: PartId, odds: Odds) {
+  claim @world() == (old self).world().worn(part, odds)
+
   // The denominator grows by `tries`, so a weight that does the same is an unchanged chance.
   claim @whole.value() == (old @whole).value() * odds.tries
   claim @lost.value() == (old @lost).value() * odds.tries
@@ -59,6 +60,7 @@ pub fn Distribution.wear(edit self, part: PartId, odds: Odds) {
 
 // If the part has failed, it's found and repaired with these odds.
 pub fn Distribution.repair(edit self, part: PartId, detects: Odds) {
+  claim @world() == (old self).world().repaired(part, detects)
   claim @whole.value() == (old @whole).value() * detects.tries
 
   // Exactly the missed share of the part's faults is left.
@@ -87,6 +89,11 @@ fn Distribution.set_part(edit self, part: PartId, is_failed: Bool, odds: Odds) {
     failed_weight(@weights, each) == failed_after(old @weights, each, part, is_failed, odds)
   }
 
+  claim @weights.size == (old @weights).size
+  claim every state in 0..@weights.size {
+    @weights[state].value() == gathered(old @weights, @weights.size, state, part, is_failed, odds)
+  }
+
   tries = Nat.from_u64(u64(odds.tries))
   hits = Nat.from_u64(u64(odds.hits))
   misses = Nat.from_u64(u64(odds.tries - odds.hits))
@@ -99,7 +106,20 @@ fn Distribution.set_part(edit self, part: PartId, is_failed: Bool, odds: Odds) {
       failed_weight(next, each) == failed_after(@weights[..state], each, part, is_failed, odds)
     }
 
+    invariant every each in 0..next.size {
+      next[each].value() == gathered(@weights, state, each, part, is_failed, odds)
+    }
+
     target = with_part(state, part, is_failed)
+    prove every each in 0..next.size {
+      gathered(@weights, state + 1, each, part, is_failed, odds)
+        == gathered(@weights, state, each, part, is_failed, odds)
+          + (if each == state { weight.value() * misses.value() } else { 0 })
+          + (if each == target { weight.value() * hits.value() } else { 0 })
+    } by {
+      gather_one_more(@weights, state, each, part, is_failed, odds)
+    }
+
     add_weight(edit next, state, weight.mul(misses))
     add_weight(edit next, target, weight.mul(hits))
   }
@@ -122,8 +142,53 @@ spec fn failed_after(
   if is_failed { left_alone + total(weights) * odds.hits } else { left_alone }
 }
 
+// The weight that `state` has once `set_part` has shared out the first `done` of the weights.
+spec fn gathered(
+  weights: [Nat],
+  done: Int,
+  state: Int,
+  part: PartId,
+  is_failed: Bool,
+  odds: Odds,
+) -> Int {
+  own = done_weight(weights, done, state)
+  if is_failed_in(state, part) != is_failed { return own * (odds.tries - odds.hits) }
+  source = if is_failed { state - (1 << part) } else { state + (1 << part) }
+  own * odds.tries + done_weight(weights, done, source) * odds.hits
+}
+
+spec fn done_weight(weights: [Nat], done: Int, state: Int) -> Int {
+  if 0 <= state < min(done, weights.size) { weights[state].value() } else { 0 }
+}
+
+proof fn gather_one_more(
+  weights: [Nat],
+  done: PartSet,
+  state: PartSet,
+  part: PartId,
+  is_failed: Bool,
+  odds: Odds,
+) {
+  require done < weights.size
+  claim gathered(weights, done + 1, state, part, is_failed, odds)
+    == gathered(weights, done, state, part, is_failed, odds)
+      + (if state == done { weights[done].value() * (odds.tries - odds.hits) } else { 0 })
+      + (if state == with_part(done, part, is_failed) {
+        weights[done].value() * odds.hits
+      } else {
+        0
+      })
+
+  prove has_part(with_part(state, part, not is_failed), part) != is_failed
+}
+
 fn add_weight(edit weights: List<Nat>, state: PartSet, amount: Nat) {
   claim weights.size == (old weights).size
+  claim every each in 0..weights.size {
+    weights[each].value()
+      == (old weights)[each].value() + if each == state { amount.value() } else { 0 }
+  }
+
   claim total(weights) == total(old weights) + amount.value()
   claim every part: PartId {
     failed_weight(weights, part)
@@ -157,13 +222,21 @@ proof fn nothing_has_failed(weights: [Nat], part: PartId) {
 // of that for an aircraft that hadn't been lost before.
 pub fn Distribution.lose(edit self, combinations: [PartSet]) -> Ratio {
   require not @is_all_lost()
-  claim result.numerator.value() == losing_weight(old @weights, combinations)
+  claim @world() == (old self).world().landed(combinations)
+  claim result.numerator.value() == (old self).world().losing(combinations)
   claim result.denominator.value() == total(old @weights)
   claim @lost.value() == (old @lost).value() + result.numerator.value() and @whole == old @whole
 
   flying = @flying()
   var newly_lost = Nat.zero()
+  spec before = @world()
   for state in 0..@weights.size {
+    // The states so far have been emptied if they're losses, and the rest are as they were.
+    invariant @weights.size == before.weights.size and every each in 0..@weights.size {
+      @weights[each].value()
+        == if each < state and is_loss(each, combinations) { 0 } else { before.weights[each] }
+    }
+
     if combinations.any(combination => has_all(state, combination)) {
       newly_lost = newly_lost.add(replace(edit @weights[state], Nat.zero()))
     }

@@ -11,13 +11,28 @@ pub type PartSet = Int where 0 <= it < 1 << max_parts
 
 pub fn has_part(set: PartSet, part: PartId) -> Bool { (set >> part) & 1 == 1 }
 
-pub fn has_all(set: PartSet, wanted: PartSet) -> Bool { set & wanted == wanted }
+pub fn has_all(set: PartSet, wanted: PartSet) -> Bool {
+  claim result == every part: PartId {
+    if has_part(wanted, part) { has_part(set, part) }
+  }
+
+  set & wanted == wanted
+}
 
 // Returns the set with this part put in or taken out.
 pub fn with_part(set: PartSet, part: PartId, is_in: Bool) -> PartSet {
   claim every each: PartId {
     has_part(result, each) == if each == part { is_in } else { has_part(set, each) }
   }
+
+  claim result
+    == if has_part(set, part) == is_in {
+      set
+    } else if is_in {
+      set + (1 << part)
+    } else {
+      set - (1 << part)
+    }
 
   if is_in { set | (1 << part) } else { set & ~(1 << part) }
 }
