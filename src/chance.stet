@@ -1,5 +1,5 @@
 // The chances that a study assumes, and that are used exactly as they're written.
-import ./ratio { Ratio }
+import ./ratio { Fraction, Ratio }
 
 pub type Chance = Decimal(18) where 0 <= it <= 1
 
@@ -12,9 +12,14 @@ pub data Odds { hits: Int, tries: Int } where 0 <= hits <= tries and tries >= 1
 // The result is in lowest terms, since every digit of it is carried through the rest of a run.
 pub fn odds(chance: Chance) -> Odds {
   claim result.hits * units_in_one == chance.units * result.tries
+  claim never panics
 
   common = chance.units.gcd(units_in_one)
   Odds { hits: chance.units / common, tries: units_in_one / common }
+}
+
+pub spec fn as_fraction(chance: Chance) -> Fraction {
+  Fraction { top: chance.units, bottom: 1_000_000_000_000_000_000 }
 }
 
 pub fn as_ratio(chance: Chance) -> Ratio { Ratio.of(chance.units, units_in_one) }

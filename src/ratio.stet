@@ -10,6 +10,22 @@ pub fn Ratio.of(numerator: Int, denominator: Int) -> Ratio {
   Ratio { numerator: Nat.from_u64(u64(numerator)), denominator: Nat.from_u64(u64(denominator)) }
 }
 
+// A number as claims see it. Its bottom should be positive.
+pub spec data Fraction { top: Int, bottom: Int }
+
+pub spec fn Fraction.equals(self, other: Fraction) -> Bool {
+  @top * other.bottom == other.top * @bottom
+}
+
+pub spec fn Fraction.times(self, other: Fraction) -> Fraction {
+  Fraction { top: @top * other.top, bottom: @bottom * other.bottom }
+}
+
+// One minus this.
+pub spec fn Fraction.complement(self) -> Fraction {
+  Fraction { top: @bottom - @top, bottom: @bottom }
+}
+
 pub spec fn is_at_most(a: Ratio, b: Ratio) -> Bool {
   a.numerator.value() * b.denominator.value() <= b.numerator.value() * a.denominator.value()
 }

@@ -1,7 +1,9 @@
 // The model in README.md, as the definitions that claims hold the program to. None of this is built
 // into the program. Don't share code with it, or one slip would change both.
-import ./chance { Odds }
+import ./chance { Odds, as_fraction, odds }
 import ./parts { PartId, PartSet, has_part }
+import ./ratio { Fraction }
+import ./study { Coverage, Flights, Inspection, Part, Schedule, Study }
 
 // The chance of each state is its weight over `whole`. A state's position in the list is its set of
 // failed parts.
@@ -28,29 +30,29 @@ pub spec fn new_world(part_count: Size) -> World {
 }
 
 // A working part fails with these odds, and a failed one stays failed.
-pub spec fn World.worn(self, part: PartId, odds: Odds) -> World {
+pub spec fn World.worn(self, part: PartId, failure: Odds) -> World {
   weights = range_list(0, @weights.size).map(state => {
     if is_failed_in(state, part) {
-      @weight(state) * odds.tries + @weight(state - (1 << part)) * odds.hits
+      @weight(state) * failure.tries + @weight(state - (1 << part)) * failure.hits
     } else {
-      @weight(state) * (odds.tries - odds.hits)
+      @weight(state) * (failure.tries - failure.hits)
     }
   })
 
-  World { weights, lost: @lost * odds.tries, whole: @whole * odds.tries }
+  World { weights, lost: @lost * failure.tries, whole: @whole * failure.tries }
 }
 
 // A failed part is found and repaired with these odds, and a working one stays working.
-pub spec fn World.repaired(self, part: PartId, odds: Odds) -> World {
+pub spec fn World.repaired(self, part: PartId, detects: Odds) -> World {
   weights = range_list(0, @weights.size).map(state => {
     if is_failed_in(state, part) {
-      @weight(state) * (odds.tries - odds.hits)
+      @weight(state) * (detects.tries - detects.hits)
     } else {
-      @weight(state) * odds.tries + @weight(state + (1 << part)) * odds.hits
+      @weight(state) * detects.tries + @weight(state + (1 << part)) * detects.hits
     }
   })
 
-  World { weights, lost: @lost * odds.tries, whole: @whole * odds.tries }
+  World { weights, lost: @lost * detects.tries, whole: @whole * detects.tries }
 }
 
 // The weight of the states in which lubrication is lost.
@@ -67,4 +69,75 @@ pub spec fn World.landed(self, combinations: [PartSet]) -> World {
   })
 
   World { weights, lost: @lost + @losing(combinations), whole: @whole }
+}
+
+// The work after a flight: noticed failures are repaired, and then each due inspection is done
+// once.
+pub spec fn World.maintained(self, study: Study, schedule: Schedule, flight: Flights) -> World {
+  @noticed_repaired(study.parts).inspected(study.inspections, schedule, flight)
+}
+
+pub spec fn World.noticed_repaired(self, parts: [Part]) -> World {
+  id = PartId.of(parts.size - 1) else return self
+  before = @noticed_repaired(parts[..id])
+  if parts[id].is_noticed { before.repaired(id, Odds { hits: 1, tries: 1 }) } else { before }
+}
+
+pub spec fn World.inspected(
+  self,
+  inspections: [Inspection],
+  schedule: Schedule,
+  flight: Flights,
+) -> World {
+  last = inspections.last() else return self
+  index = inspections.size - 1
+  before = @inspected(inspections[..index], schedule, flight)
+  if is_due(schedule, index, flight) { before.covered(last.covers) } else { before }
+}
+
+pub spec fn World.covered(self, covers: [Coverage]) -> World {
+  last = covers.last() else return self
+  @covered(covers[..covers.size - 1]).repaired(last.part, odds(last.detects))
+}
+
+// An inspection every n flights follows flights n, 2n and so on.
+pub spec fn is_due(schedule: Schedule, inspection: Int, flight: Int) -> Bool {
+  schedule.intervals.get(inspection) is some(some(interval)) and flight % interval == 0
+}
+
+// The chance that a fault in this part is still there after the work that follows a flight. It's
+// worked out from the study's own figures, without the steps above.
+pub spec fn missed_share(
+  study: Study,
+  schedule: Schedule,
+  flight: Flights,
+  part: PartId,
+) -> Fraction {
+  if study.parts.get(part) is some(found) and found.is_noticed {
+    return Fraction { top: 0, bottom: 1 }
+  }
+
+  missed_by_all(study.inspections, schedule, flight, part)
+}
+
+pub spec fn missed_by_all(
+  inspections: [Inspection],
+  schedule: Schedule,
+  flight: Flights,
+  part: PartId,
+) -> Fraction {
+  claim result.bottom > 0
+
+  last = inspections.last() else return Fraction { top: 1, bottom: 1 }
+  index = inspections.size - 1
+  before = missed_by_all(inspections[..index], schedule, flight, part)
+  if is_due(schedule, index, flight) { before.times(missed_by(last.covers, part)) } else { before }
+}
+
+pub spec fn missed_by(covers: [Coverage], part: PartId) -> Fraction {
+  claim result.bottom > 0
+
+  last = covers.last() else return Fraction { top: 1, bottom: 1 }
+  before = missed_by(covers[..covers.size - 1], part)
+  if last.part == part { before.times(as_fraction(last.detects).complement()) } else { before }
 }

@@ -1,7 +1,7 @@
 // Takes one aircraft through a study's flights, under one schedule.
-import ./chance { Chance, Odds, odds }
-import ./distribution { Distribution, failed_weight }
-import ./parts { PartId }
+import ./chance { Chance, odds }
+import ./distribution { Distribution }
+import ./maintenance { maintain }
 import ./ratio { Ratio, is_at_most }
 import ./study { Flights, Schedule, Study }
 
@@ -75,44 +75,6 @@ pub fn Run.fly(edit self) -> Ratio {
   @flown = flight
   @risks = proof_only(@risks + [risk])
   risk
-}
-
-fn maintain(edit states: Distribution, study: Study, schedule: Schedule, flight: Flights) {
-  // A hidden fault that no inspection looks for is as likely as it was, and so is a past loss.
-  claim every part: PartId {
-    if is_overlooked(study, schedule, flight, part) { is_kept(old states, states, part) }
-  }
-
-  claim is_loss_kept(old states, states)
-
-  for id, part in study.parts {
-    if part.is_noticed { states.repair(id, Odds { hits: 1, tries: 1 }) }
-  }
-
-  for index, inspection in study.inspections {
-    if not schedule.is_due(index, flight) { continue }
-    for coverage in inspection.covers { states.repair(coverage.part, odds(coverage.detects)) }
-  }
-}
-
-// The part fails unnoticed, and no inspection that covers it is due after this flight.
-spec fn is_overlooked(study: Study, schedule: Schedule, flight: Flights, part: PartId) -> Bool {
-  part < study.parts.size
-    and not study.parts[part].is_noticed
-    and every index, inspection in study.inspections {
-      if schedule.intervals.get(index) is some(some(interval)) and flight % interval == 0 {
-        every coverage in inspection.covers { coverage.part != part }
-      }
-    }
-}
-
-spec fn is_kept(before: Distribution, after: Distribution, part: PartId) -> Bool {
-  failed_weight(after.weights, part) * before.whole.value()
-    == failed_weight(before.weights, part) * after.whole.value()
-}
-
-spec fn is_loss_kept(before: Distribution, after: Distribution) -> Bool {
-  after.lost.value() * before.whole.value() == before.lost.value() * after.whole.value()
 }
 
 pub fn Run.outcome(self) -> Outcome {
