@@ -13,8 +13,20 @@ pub fn Ratio.of(numerator: Int, denominator: Int) -> Ratio {
 // A number as claims see it. Its bottom should be positive.
 pub spec data Fraction { top: Int, bottom: Int }
 
+pub spec fn Ratio.value(self) -> Fraction {
+  Fraction { top: @numerator.value(), bottom: @denominator.value() }
+}
+
+pub spec fn Fraction.is_at_most(self, other: Fraction) -> Bool {
+  @top * other.bottom <= other.top * @bottom
+}
+
 pub spec fn Fraction.equals(self, other: Fraction) -> Bool {
   @top * other.bottom == other.top * @bottom
+}
+
+pub spec fn Fraction.plus(self, other: Fraction) -> Fraction {
+  Fraction { top: @top * other.bottom + other.top * @bottom, bottom: @bottom * other.bottom }
 }
 
 pub spec fn Fraction.times(self, other: Fraction) -> Fraction {
@@ -26,9 +38,7 @@ pub spec fn Fraction.complement(self) -> Fraction {
   Fraction { top: @bottom - @top, bottom: @bottom }
 }
 
-pub spec fn is_at_most(a: Ratio, b: Ratio) -> Bool {
-  a.numerator.value() * b.denominator.value() <= b.numerator.value() * a.denominator.value()
-}
+pub spec fn is_at_most(a: Ratio, b: Ratio) -> Bool { a.value().is_at_most(b.value()) }
 
 pub proof fn at_most_is_transitive(a: Ratio, b: Ratio, c: Ratio) {
   require is_at_most(a, b), is_at_most(b, c)

@@ -3,13 +3,48 @@
 import ./chance { Odds, as_fraction, odds }
 import ./parts { PartId, PartSet, has_part }
 import ./ratio { Fraction }
-import ./study { Coverage, Flights, Inspection, Part, Schedule, Study }
+import ./study { Coverage, Inspection, Part, Schedule, Study }
 
 // The chance of each state is its weight over `whole`. A state's position in the list is its set of
 // failed parts.
 pub spec data World { weights: List<Int>, lost: Int, whole: Int }
 
 pub spec fn World.weight(self, state: Int) -> Int { @weights.get(state) else 0 }
+
+pub spec fn World.lost_chance(self) -> Fraction { Fraction { top: @lost, bottom: @whole } }
+
+pub spec fn World.is_all_lost(self) -> Bool { @lost == @whole }
+
+// The world after this many flights, and the work that follows the last of them.
+pub spec fn world_after(study: Study, schedule: Schedule, flights: Int) -> World {
+  if flights <= 0 { return new_world(study.parts.size) }
+  before = world_after(study, schedule, flights - 1)
+  if before.is_all_lost() { return before }
+  before.all_worn(study.parts).landed(study.losses).maintained(study, schedule, flights)
+}
+
+// The chance of a loss on this flight, for an aircraft that takes off on it. It's zero if none can.
+pub spec fn risk_on(study: Study, schedule: Schedule, flight: Int) -> Fraction {
+  before = world_after(study, schedule, flight - 1)
+  if before.is_all_lost() { return Fraction { top: 0, bottom: 1 } }
+  airborne = before.all_worn(study.parts)
+  Fraction { top: airborne.losing(study.losses), bottom: airborne.whole - airborne.lost }
+}
+
+// A schedule passes if every flight of the study meets the limit, and only then.
+pub spec fn passes(study: Study, schedule: Schedule) -> Bool {
+  every flight in 1..=study.flights {
+    risk_on(study, schedule, flight).is_at_most(as_fraction(study.limit))
+  }
+}
+
+// No flight has a greater risk than this one, and all before it have less.
+pub spec fn is_worst_flight(study: Study, schedule: Schedule, worst: Int) -> Bool {
+  peak = risk_on(study, schedule, worst)
+  1 <= worst <= study.flights
+    and every flight in 1..=study.flights { risk_on(study, schedule, flight).is_at_most(peak) }
+    and every earlier in 1..worst { not peak.is_at_most(risk_on(study, schedule, earlier)) }
+}
 
 pub spec fn is_failed_in(state: Int, part: PartId) -> Bool {
   PartSet.of(state) is some(set) and has_part(set, part)
@@ -27,6 +62,12 @@ pub spec fn new_world(part_count: Size) -> World {
     lost: 0,
     whole: 1,
   }
+}
+
+// Each part has its own chance to fail, once.
+pub spec fn World.all_worn(self, parts: [Part]) -> World {
+  id = PartId.of(parts.size - 1) else return self
+  @all_worn(parts[..id]).worn(id, odds(parts[id].failure_chance))
 }
 
 // A working part fails with these odds, and a failed one stays failed.
@@ -73,7 +114,7 @@ pub spec fn World.landed(self, combinations: [PartSet]) -> World {
 
 // The work after a flight: noticed failures are repaired, and then each due inspection is done
 // once.
-pub spec fn World.maintained(self, study: Study, schedule: Schedule, flight: Flights) -> World {
+pub spec fn World.maintained(self, study: Study, schedule: Schedule, flight: Int) -> World {
   @noticed_repaired(study.parts).inspected(study.inspections, schedule, flight)
 }
 
@@ -87,7 +128,7 @@ pub spec fn World.inspected(
   self,
   inspections: [Inspection],
   schedule: Schedule,
-  flight: Flights,
+  flight: Int,
 ) -> World {
   last = inspections.last() else return self
   index = inspections.size - 1
@@ -107,12 +148,7 @@ pub spec fn is_due(schedule: Schedule, inspection: Int, flight: Int) -> Bool {
 
 // The chance that a fault in this part is still there after the work that follows a flight. It's
 // worked out from the study's own figures, without the steps above.
-pub spec fn missed_share(
-  study: Study,
-  schedule: Schedule,
-  flight: Flights,
-  part: PartId,
-) -> Fraction {
+pub spec fn missed_share(study: Study, schedule: Schedule, flight: Int, part: PartId) -> Fraction {
   if study.parts.get(part) is some(found) and found.is_noticed {
     return Fraction { top: 0, bottom: 1 }
   }
@@ -123,7 +159,7 @@ pub spec fn missed_share(
 pub spec fn missed_by_all(
   inspections: [Inspection],
   schedule: Schedule,
-  flight: Flights,
+  flight: Int,
   part: PartId,
 ) -> Fraction {
   claim result.bottom > 0

@@ -2,12 +2,13 @@
 import ./chance { Chance, odds }
 import ./distribution { Distribution }
 import ./maintenance { maintain }
-import ./ratio { Ratio, is_at_most }
-import ./study { Flights, Schedule, Study }
+import ./ratio { Fraction, Ratio, is_at_most }
+import ./rules { is_worst_flight, risk_on, world_after }
+import ./study { Flights, Part, Schedule, Study }
 
 pub type Run {
-  study: read Study,
-  schedule: read Schedule,
+  pub readonly study: read Study,
+  pub readonly schedule: read Schedule,
   pub readonly states: Distribution,
   pub readonly flown: Size = 0,
   takeoffs: Ratio,  // how many flights the aircraft is expected to have begun
@@ -17,6 +18,11 @@ pub type Run {
 }
   claim @risks.size == @flown and @flown <= @study.flights
   claim if @flown > 0 { is_first_worst(@risks, @worst_flight, @peak) }
+  // The states, and the risks so far, are those that rules.stet defines.
+  claim @states.world() == world_after(@study, @schedule, @flown)
+  claim every flight in 1..=@risks.size {
+    @risks[flight - 1].value() == risk_on(@study, @schedule, flight)
+  }
 
 // What a whole run comes to.
 pub type Outcome {
@@ -42,6 +48,14 @@ pub spec fn meets_limit(risk: Ratio, limit: Chance) -> Bool {
   risk.numerator.value() * 1_000_000_000_000_000_000 <= limit.units * risk.denominator.value()
 }
 
+// The outcome has the figures that rules.stet defines for this schedule.
+pub spec fn Outcome.is_true_of(self, study: Study, schedule: Schedule) -> Bool {
+  @passes == rules.passes(study, schedule)
+    and is_worst_flight(study, schedule, @worst_flight)
+    and @peak.value() == risk_on(study, schedule, @worst_flight)
+    and @lost.value() == world_after(study, schedule, study.flights).lost_chance()
+}
+
 pub fn Run.new(study: Study, schedule: Schedule) -> Run {
   Run {
     study,
@@ -60,12 +74,27 @@ pub fn Run.is_over(self) -> Bool { @flown == @study.flights or @states.is_all_lo
 pub fn Run.fly(edit self) -> Ratio {
   require not @is_over()
   claim @risks == old @risks + [result]
+  claim @flown == old @flown + 1 and @study == old @study and @schedule == old @schedule
+  claim result.value() == risk_on(@study, @schedule, @flown)
+
+  // A lost aircraft stays lost, and the losses grow by just this risk to those that took off.
+  spec lost_before = (old @states).world().lost_chance()
+  claim lost_before.is_at_most(@states.world().lost_chance())
+  claim @states.world()
+    .lost_chance()
+    .complement()
+    .equals(lost_before.complement().times(result.value().complement()))
 
   flight = @flown + 1
   @takeoffs = @takeoffs.add(@states.flying_chance())
-  for id, part in @study.parts { @states.wear(id, odds(part.failure_chance)) }
+  wear_all(edit @states, @study.parts)
+  spec airborne = @states.world().lost_chance()
   risk = @states.lose(@study.losses)
+  spec landed = @states.world().lost_chance()
   maintain(edit @states, @study, @schedule, flight)
+
+  // Only the middle step changes the losses.
+  proof losses_add_up(lost_before, airborne, landed, @states.world().lost_chance(), risk.value())
 
   if flight == 1 or risk.compare(@peak) > 0 {
     @peak = risk
@@ -77,12 +106,41 @@ pub fn Run.fly(edit self) -> Ratio {
   risk
 }
 
+proof fn losses_add_up(
+  before: Fraction,
+  airborne: Fraction,
+  landed: Fraction,
+  after: Fraction,
+  risk: Fraction,
+) {
+  require before.bottom > 0, airborne.bottom > 0, after.bottom > 0
+  require airborne.equals(before), after.equals(landed)
+  require risk.top >= 0, risk.bottom == airborne.bottom - airborne.top
+  require landed.top == airborne.top + risk.top, landed.bottom == airborne.bottom
+  claim before.is_at_most(after)
+  claim after.complement().equals(before.complement().times(risk.complement()))
+}
+
+fn wear_all(edit states: Distribution, parts: [Part]) {
+  claim states.world() == (old states).world().all_worn(parts)
+  claim states.world().lost_chance().equals((old states).world().lost_chance())
+
+  for id, part in parts { states.wear(id, odds(part.failure_chance)) }
+}
+
 pub fn Run.outcome(self) -> Outcome {
   require @is_over() and @flown > 0
   claim result.risks == @risks
+  claim result.is_true_of(@study, @schedule)
 
   // A schedule passes if every flight meets the limit, and only then.
   claim result.passes == every risk in @risks { meets_limit(risk, @study.limit) }
+
+  prove every later in @flown..=@study.flights {
+    world_after(@study, @schedule, later) == @states.world()
+  } by {
+    loss_is_final(@study, @schedule, @flown, later)
+  }
 
   lost = @states.lost_chance()
   Outcome {
@@ -96,7 +154,14 @@ pub fn Run.outcome(self) -> Outcome {
   }
 }
 
+proof fn loss_is_final(study: Study, schedule: Schedule, flight: Int, later: Int) {
+  claim if 0 <= flight <= later and world_after(study, schedule, flight).is_all_lost() {
+    world_after(study, schedule, later) == world_after(study, schedule, flight)
+  }
+}
+
 pub fn assess(study: Study, schedule: Schedule) -> Outcome {
+  claim result.is_true_of(study, schedule)
   claim result.passes == every risk in result.risks { meets_limit(risk, study.limit) }
 
   // No flight is left out, unless there's no aircraft left to fly it.
