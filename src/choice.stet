@@ -1,15 +1,47 @@
 // Chooses the schedule to recommend.
 import ./ratio { is_at_most }
-import ./run { Outcome }
+import ./rules { is_least_laborious, passes }
+import ./run { Outcome, assess }
+import ./study { Study }
+
+pub data Comparison {
+  outcomes: List<Outcome>,  // of each of the study's schedules
+  chosen: Size?,
+}
+
+pub fn compare_schedules(study: Study) -> Comparison {
+  claim result.outcomes.size == study.schedules.size
+  claim every index, schedule in study.schedules {
+    result.outcomes[index].is_true_of(study, schedule)
+  }
+
+  // The schedule that's chosen passes, and none that passes takes less labor.
+  claim if result.chosen is some(index) { is_least_laborious(study, index) }
+
+  // One is chosen if any passes.
+  claim if result.chosen is none {
+    every schedule in study.schedules { not passes(study, schedule) }
+  }
+
+  outcomes = study.schedules.map(schedule => assess(study, schedule))
+  chosen = least_laborious(outcomes)
+  Comparison { outcomes, chosen }
+}
 
 // Returns the position of the least laborious schedule that passes. Of those with equal labor, it's
 // the one with the lowest peak, and then the first.
-pub fn least_laborious(outcomes: [Outcome]) -> Size? {
+fn least_laborious(outcomes: [Outcome]) -> Size? {
   claim (result is not none) == outcomes.any(outcome => outcome.passes)
   claim if result is some(chosen) { chosen < outcomes.size and outcomes[chosen].passes }
   claim if result is some(chosen) {
     every other in outcomes {
       if other.passes { is_at_most(outcomes[chosen].minutes, other.minutes) }
+    }
+  }
+
+  claim if result is some(chosen) {
+    every index, other in outcomes {
+      if other.passes { wins_any_tie(outcomes[chosen], chosen, other, index) }
     }
   }
 
@@ -22,12 +54,27 @@ pub fn least_laborious(outcomes: [Outcome]) -> Size? {
       }
     }
 
+    invariant if best is some(chosen) {
+      every earlier in 0..index {
+        if outcomes[earlier].passes {
+          wins_any_tie(outcomes[chosen], chosen, outcomes[earlier], earlier)
+        }
+      }
+    }
+
     if not outcome.passes { continue }
     if best is some(chosen) and not is_better(outcome, outcomes[chosen]) { continue }
     best = index
   }
 
   best
+}
+
+// If the other is no more laborious, its peak is higher, or it's equal and comes no earlier.
+spec fn wins_any_tie(chosen: Outcome, chosen_at: Int, other: Outcome, other_at: Int) -> Bool {
+  not is_at_most(other.minutes, chosen.minutes)
+    or not is_at_most(other.peak, chosen.peak)
+    or (is_at_most(chosen.peak, other.peak) and chosen_at <= other_at)
 }
 
 fn is_better(outcome: Outcome, rival: Outcome) -> Bool {

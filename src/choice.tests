@@ -21,7 +21,7 @@ fn choose(limit: Str, schedules: Str) -> Size? {
     }
     `
   study = read_study(text.replace("LIMIT", limit).replace("SCHEDULES", schedules))
-  least_laborious(study.schedules.map(schedule => run.assess(study, schedule)))
+  compare_schedules(study).chosen
 }
 
 test "the least labor wins, among the schedules that pass" {

@@ -2,17 +2,17 @@
 import printf
 import unicode { Align }
 import ./chance { scientific_text }
-import ./choice { least_laborious }
+import ./choice { Comparison, compare_schedules }
 import ./parts { PartSet, has_part }
 import ./ratio { Ratio }
-import ./run { Outcome, Run, assess }
+import ./run { Outcome, Run }
 import ./study { Schedule, Study }
 
 pub data Report { text: Text, is_over_limit: Bool = false }
 
 // Has a row for each schedule, and then the recommendation.
 pub fn comparison(study: Study) -> Report {
-  outcomes = study.schedules.map(schedule => assess(study, schedule))
+  Comparison { outcomes, chosen } = compare_schedules(study)
   var rows: List<List<Text>> = [
     ["schedule"]
       + study.inspections.map(inspection => inspection.name)
@@ -23,7 +23,6 @@ pub fn comparison(study: Study) -> Report {
     rows.push(["{index + 1}"] + intervals + outcome_cells(outcome))
   }
 
-  chosen = least_laborious(outcomes)
   conclusion = if chosen is some(index) {
     "Least laborious within the limit: {schedule_text(study, index)}.\n"
       + "It takes {outcomes[index].minutes.exact_text()} minutes, and its peak risk is "

@@ -46,6 +46,31 @@ pub spec fn is_worst_flight(study: Study, schedule: Schedule, worst: Int) -> Boo
     and every earlier in 1..worst { not peak.is_at_most(risk_on(study, schedule, earlier)) }
 }
 
+// The minutes of every inspection that falls due in the study's flights.
+pub spec fn labor(study: Study, schedule: Schedule) -> Fraction {
+  Fraction { top: labor_hundredths(study.inspections, schedule, study.flights), bottom: 100 }
+}
+
+pub spec fn labor_hundredths(inspections: [Inspection], schedule: Schedule, flights: Int) -> Int {
+  last = inspections.last() else return 0
+  index = inspections.size - 1
+  labor_hundredths(inspections[..index], schedule, flights)
+    + times_due(schedule, index, flights) * last.minutes.units
+}
+
+pub spec fn times_due(schedule: Schedule, inspection: Int, flights: Int) -> Int {
+  range_list(1, flights + 1).count(flight => is_due(schedule, inspection, flight))
+}
+
+// The schedule at this position passes, and none that passes takes less labor.
+pub spec fn is_least_laborious(study: Study, index: Int) -> Bool {
+  study.schedules.get(index) is some(chosen)
+    and passes(study, chosen)
+    and every other in study.schedules {
+      if passes(study, other) { labor(study, chosen).is_at_most(labor(study, other)) }
+    }
+}
+
 pub spec fn is_failed_in(state: Int, part: PartId) -> Bool {
   PartSet.of(state) is some(set) and has_part(set, part)
 }

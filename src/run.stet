@@ -3,7 +3,7 @@ import ./chance { Chance, odds }
 import ./distribution { Distribution }
 import ./maintenance { maintain }
 import ./ratio { Fraction, Ratio, is_at_most }
-import ./rules { is_worst_flight, risk_on, world_after }
+import ./rules { is_worst_flight, labor, risk_on, world_after }
 import ./study { Flights, Part, Schedule, Study }
 
 pub type Run {
@@ -54,6 +54,7 @@ pub spec fn Outcome.is_true_of(self, study: Study, schedule: Schedule) -> Bool {
     and is_worst_flight(study, schedule, @worst_flight)
     and @peak.value() == risk_on(study, schedule, @worst_flight)
     and @lost.value() == world_after(study, schedule, study.flights).lost_chance()
+    and @minutes.value() == labor(study, schedule)
 }
 
 pub fn Run.new(study: Study, schedule: Schedule) -> Run {

@@ -3,6 +3,7 @@ import big { Nat }
 import ./chance { Chance }
 import ./parts { PartId, PartSet, max_parts }
 import ./ratio { Ratio }
+import ./rules { labor, labor_hundredths, times_due }
 
 pub type Flights = Int where it >= 1
 pub type Minutes = Decimal(2) where it >= 0
@@ -27,17 +28,36 @@ pub data Schedule { intervals: List<Flights?> }
 
 // An inspection every n flights follows flights n, 2n and so on.
 pub fn Schedule.is_due(self, inspection: Size, flight: Flights) -> Bool {
+  claim result == rules.is_due(self, inspection, flight)
+
   @intervals[inspection] is some(interval) and flight % interval == 0
 }
 
 // The labor of all the inspections that the schedule plans for a whole run.
 pub fn Study.minutes(self, schedule: Schedule) -> Ratio {
+  claim result.value() == labor(self, schedule)
+
   var hundredths = Nat.zero()
   for index, inspection in @inspections {
+    invariant hundredths.value() == labor_hundredths(@inspections[..index], schedule, @flights)
+
+    proof count_by_division(schedule, index, @flights)
     interval = schedule.intervals[index] else continue
     times = Nat.from_u64(u64(@flights / interval))
     hundredths = hundredths.add(times.mul(Nat.from_u64(u64(inspection.minutes.units))))
   }
 
   Ratio { numerator: hundredths, denominator: Nat.from_u64(100) }
+}
+
+proof fn count_by_division(schedule: Schedule, inspection: Int, flights: Int) {
+  require flights >= 0
+  claim times_due(schedule, inspection, flights)
+    == if schedule.intervals.get(inspection) is some(some(interval)) {
+      flights / interval
+    } else {
+      0
+    }
+
+  if flights > 0 { count_by_division(schedule, inspection, flights - 1) }
 }
