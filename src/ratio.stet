@@ -33,16 +33,32 @@ pub spec fn Fraction.times(self, other: Fraction) -> Fraction {
   Fraction { top: @top * other.top, bottom: @bottom * other.bottom }
 }
 
+pub spec fn Fraction.over(self, other: Fraction) -> Fraction {
+  Fraction { top: @top * other.bottom, bottom: @bottom * other.top }
+}
+
 // One minus this.
 pub spec fn Fraction.complement(self) -> Fraction {
   Fraction { top: @bottom - @top, bottom: @bottom }
 }
 
+// A sum doesn't depend on how its first term is written.
+pub proof fn equal_sums(sum: Fraction, a: Fraction, same: Fraction, b: Fraction) {
+  require a.bottom > 0, b.bottom > 0, a.equals(same), sum.equals(a.plus(b))
+  claim sum.equals(same.plus(b))
+}
+
+// Nor does a quotient depend on how its divisor is written.
+pub proof fn equal_quotients(dividend: Fraction, divisor: Fraction, same: Fraction) {
+  require divisor.equals(same)
+  claim dividend.over(divisor).equals(dividend.over(same))
+}
+
 pub spec fn is_at_most(a: Ratio, b: Ratio) -> Bool { a.value().is_at_most(b.value()) }
 
-pub proof fn at_most_is_transitive(a: Ratio, b: Ratio, c: Ratio) {
-  require is_at_most(a, b), is_at_most(b, c)
-  claim is_at_most(a, c)
+pub proof fn at_most_is_transitive(a: Fraction, b: Fraction, c: Fraction) {
+  require a.bottom > 0, b.bottom > 0, c.bottom > 0, a.is_at_most(b), b.is_at_most(c)
+  claim a.is_at_most(c)
 }
 
 // Returns -1, 0 or 1, as this is less than, equal to or greater than `other`.
@@ -94,6 +110,8 @@ proof fn product_is_near(x: Int, x_unit: Int, y: Int, y_unit: Int) {
 // The sum keeps the denominator of `other` if that's a multiple of this one. So a running total
 // over a run of flights grows no faster than its terms do.
 pub fn Ratio.add(self, other: Ratio) -> Ratio {
+  claim result.value().equals(@value().plus(other.value()))
+
   division = divide(other.denominator, @denominator)
   if division.remainder.is_zero() {
     numerator = @numerator.mul(division.quotient).add(other.numerator)
@@ -108,6 +126,7 @@ pub fn Ratio.add(self, other: Ratio) -> Ratio {
 
 pub fn Ratio.div(self, divisor: Ratio) -> Ratio {
   require not divisor.numerator.is_zero()
+  claim result.value() == @value().over(divisor.value())
 
   Ratio {
     numerator: @numerator.mul(divisor.denominator),

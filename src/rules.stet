@@ -46,6 +46,20 @@ pub spec fn is_worst_flight(study: Study, schedule: Schedule, worst: Int) -> Boo
     and every earlier in 1..worst { not peak.is_at_most(risk_on(study, schedule, earlier)) }
 }
 
+// The chance of a loss in the whole run, for each flight that's begun.
+pub spec fn average_risk(study: Study, schedule: Schedule) -> Fraction {
+  world_after(study, schedule, study.flights)
+    .lost_chance()
+    .over(takeoffs_in(study, schedule, study.flights))
+}
+
+// How many of the first flights an aircraft is expected to begin.
+pub spec fn takeoffs_in(study: Study, schedule: Schedule, flights: Int) -> Fraction {
+  if flights <= 0 { return Fraction { top: 0, bottom: 1 } }
+  flying = world_after(study, schedule, flights - 1).lost_chance().complement()
+  takeoffs_in(study, schedule, flights - 1).plus(flying)
+}
+
 // The minutes of every inspection that falls due in the study's flights.
 pub spec fn labor(study: Study, schedule: Schedule) -> Fraction {
   Fraction { top: labor_hundredths(study.inspections, schedule, study.flights), bottom: 100 }

@@ -3,7 +3,7 @@ import ./chance { Chance, odds }
 import ./distribution { Distribution }
 import ./maintenance { maintain }
 import ./ratio { Fraction, Ratio, is_at_most }
-import ./rules { is_worst_flight, labor, risk_on, world_after }
+import ./rules { average_risk, is_worst_flight, labor, risk_on, takeoffs_in, world_after }
 import ./study { Flights, Part, Schedule, Study }
 
 pub type Run {
@@ -23,6 +23,7 @@ pub type Run {
   claim every flight in 1..=@risks.size {
     @risks[flight - 1].value() == risk_on(@study, @schedule, flight)
   }
+  claim is_takeoffs(@takeoffs, takeoffs_in(@study, @schedule, @flown))
 
 // What a whole run comes to.
 pub type Outcome {
@@ -44,6 +45,10 @@ pub spec fn is_first_worst(risks: [Ratio], flight: Int, peak: Ratio) -> Bool {
     and every earlier in 0..flight - 1 { not is_at_most(peak, risks[earlier]) }
 }
 
+spec fn is_takeoffs(counted: Ratio, expected: Fraction) -> Bool {
+  expected.bottom > 0 and counted.value().equals(expected)
+}
+
 pub spec fn meets_limit(risk: Ratio, limit: Chance) -> Bool {
   risk.numerator.value() * 1_000_000_000_000_000_000 <= limit.units * risk.denominator.value()
 }
@@ -54,6 +59,7 @@ pub spec fn Outcome.is_true_of(self, study: Study, schedule: Schedule) -> Bool {
     and is_worst_flight(study, schedule, @worst_flight)
     and @peak.value() == risk_on(study, schedule, @worst_flight)
     and @lost.value() == world_after(study, schedule, study.flights).lost_chance()
+    and @average.value().equals(average_risk(study, schedule))
     and @minutes.value() == labor(study, schedule)
 }
 
@@ -88,6 +94,12 @@ pub fn Run.fly(edit self) -> Ratio {
 
   flight = @flown + 1
   @takeoffs = @takeoffs.add(@states.flying_chance())
+  proof ratio.equal_sums(
+    @takeoffs.value(),
+    (old @takeoffs).value(),
+    takeoffs_in(@study, @schedule, @flown),
+    lost_before.complement(),
+  )
   wear_all(edit @states, @study.parts)
   spec airborne = @states.world().lost_chance()
   risk = @states.lose(@study.losses)
@@ -143,7 +155,14 @@ pub fn Run.outcome(self) -> Outcome {
     loss_is_final(@study, @schedule, @flown, later)
   }
 
+  proof peak_decides(@study, @schedule, @risks, @worst_flight, @peak)
+  proof no_more_takeoffs(@study, @schedule, @takeoffs, @flown, @study.flights)
   lost = @states.lost_chance()
+  proof ratio.equal_quotients(
+    lost.value(),
+    @takeoffs.value(),
+    takeoffs_in(@study, @schedule, @study.flights),
+  )
   Outcome {
     peak: @peak,
     worst_flight: @worst_flight,
@@ -155,9 +174,51 @@ pub fn Run.outcome(self) -> Outcome {
   }
 }
 
+// The worst of the flights that were flown is the worst of all, and so it decides the verdict.
+proof fn peak_decides(study: Study, schedule: Schedule, risks: [Ratio], worst: Int, peak: Ratio) {
+  require is_first_worst(risks, worst, peak), risks.size <= study.flights
+  require every flight in 1..=risks.size {
+    risks[flight - 1].value() == risk_on(study, schedule, flight)
+  }
+
+  require every flight in risks.size + 1..=study.flights {
+    risk_on(study, schedule, flight) == Fraction { top: 0, bottom: 1 }
+  }
+
+  claim is_worst_flight(study, schedule, worst)
+  claim meets_limit(peak, study.limit) == rules.passes(study, schedule)
+  claim meets_limit(peak, study.limit) == every risk in risks { meets_limit(risk, study.limit) }
+
+  prove every risk in risks {
+    if meets_limit(peak, study.limit) { meets_limit(risk, study.limit) }
+  } by {
+    ratio.at_most_is_transitive(risk.value(), peak.value(), chance.as_fraction(study.limit))
+  }
+
+  prove peak.value() == risk_on(study, schedule, worst)
+}
+
 proof fn loss_is_final(study: Study, schedule: Schedule, flight: Int, later: Int) {
   claim if 0 <= flight <= later and world_after(study, schedule, flight).is_all_lost() {
     world_after(study, schedule, later) == world_after(study, schedule, flight)
+  }
+}
+
+proof fn no_more_takeoffs(
+  study: Study,
+  schedule: Schedule,
+  counted: Ratio,
+  flight: Int,
+  later: Int,
+) {
+  require 0 <= flight <= later, is_takeoffs(counted, takeoffs_in(study, schedule, flight))
+  require flight == later or world_after(study, schedule, flight).is_all_lost()
+  require world_after(study, schedule, flight).whole > 0
+  claim is_takeoffs(counted, takeoffs_in(study, schedule, later))
+
+  if flight < later {
+    no_more_takeoffs(study, schedule, counted, flight, later - 1)
+    loss_is_final(study, schedule, flight, later - 1)
   }
 }
 
