@@ -1,6 +1,7 @@
 // Exact fractions of any size. They're never reduced, which would cost more than all the other
 // arithmetic together, so compare them with `compare` and not with `==`.
 import big { Nat }
+import ./figures { is_rounded_up, scientific_value }
 
 pub data Ratio { numerator: Nat, denominator: Nat } where not denominator.is_zero()
 
@@ -138,26 +139,93 @@ pub fn Ratio.div(self, divisor: Ratio) -> Ratio {
 // looks smaller than it is.
 pub fn Ratio.rounded_up_text(self) -> Text {
   require @numerator.compare(@denominator) <= 0
+  claim is_rounded_up(result, @value())
 
   if @numerator.is_zero() { return "0" }
 
   // A bit is worth more than 3/10 of a digit, so this first guess is never too high.
   var exponent = max(@denominator.bit_length() - @numerator.bit_length(), 0) * 3 / 10
   var scaled = @numerator.mul(power_of_ten(exponent))
+  proof guess_is_low(
+    @numerator.value(),
+    @numerator.bit_length(),
+    @denominator.value(),
+    @denominator.bit_length(),
+    exponent,
+  )
   while scaled.compare(@denominator) < 0 {
+    invariant exponent >= 0 and scaled.value() == @numerator.value() * big.power(10, exponent)
+    invariant scaled.value() < 10 * @denominator.value()
+
     scaled = scaled.mul(power_of_ten(1))
     exponent += 1
   }
 
+  prove big.power(10, 3) == 1000
   division = divide(scaled.mul(power_of_ten(3)), @denominator)
   var digits = division.quotient.to_u64() else panic("the quotient has four digits")
   if not division.remainder.is_zero() { digits += 1 }
+  proof rounds_up(@value(), big.power(10, exponent), digits)
   if digits == 10_000 {
+    prove exponent > 0 and big.power(10, exponent) == 10 * big.power(10, exponent - 1)
     digits = 1000
     exponent -= 1
   }
 
-  "{digits / 1000}.{(digits % 1000).zero_pad(3)}e{-exponent}"
+  four_digit_text(Int(digits), exponent)
+}
+
+fn four_digit_text(digits: Int, exponent: Int) -> Text {
+  proved require 1000 <= digits <= 9999 and exponent >= 0
+  claim scientific_value(result) is some(shown)
+    and shown == Fraction { top: digits, bottom: 1000 * big.power(10, exponent) }
+
+  text = "{digits / 1000}.{(digits % 1000).zero_pad(3)}e{-exponent}"
+  proof number_reads_back(digits / 1000, 0)
+  proof number_reads_back(digits % 1000, 3)
+  proof int_reads_back(-exponent, 0)
+  prove decimal(digits / 1000).size == 1 and zero_padded(digits % 1000, 3).size == 3
+  prove text.bytes[..1] == decimal(digits / 1000)
+    and text.bytes[2..5] == zero_padded(digits % 1000, 3)
+  prove text.bytes[6..] == signed_decimal(-exponent)
+  text
+}
+
+proof fn guess_is_low(top: Int, top_bits: Int, bottom: Int, bottom_bits: Int, guess: Int) {
+  require 0 < top <= bottom, top_bits >= 0, guess == max(bottom_bits - top_bits, 0) * 3 / 10
+  require top < big.power(2, top_bits), bottom_bits == 0 or big.power(2, bottom_bits - 1) <= bottom
+  claim top * big.power(10, guess) < 10 * bottom
+
+  if bottom_bits > top_bits {
+    ten_bits_hold_three_digits(bottom_bits - top_bits)
+    big.exponents_add(2, top_bits, bottom_bits - top_bits)
+    prove top * big.power(10, guess) <= big.power(2, bottom_bits)
+  }
+}
+
+proof fn ten_bits_hold_three_digits(bits: Int) {
+  require bits >= 0
+  claim big.power(10, bits * 3 / 10) <= big.power(2, bits)
+
+  if bits >= 10 {
+    ten_bits_hold_three_digits(bits - 10)
+    big.exponents_add(2, bits - 10, 10)
+    big.exponents_add(10, (bits - 10) * 3 / 10, 3)
+    prove big.power(2, 10) == 1024 and big.power(10, 3) == 1000
+  } else {
+    prove big.power(10, bits * 3 / 10) <= big.power(2, bits) by { cases bits }
+  }
+}
+
+proof fn rounds_up(exact: Fraction, scale: Int, digits: Int) {
+  require scale > 0, 0 < exact.bottom <= exact.top * scale < 10 * exact.bottom
+  require (digits - 1) * exact.bottom < exact.top * scale * 1000 <= digits * exact.bottom
+  claim 1000 <= digits <= 10_000
+  claim exact.is_at_most(Fraction { top: digits, bottom: 1000 * scale })
+  claim Fraction { top: digits, bottom: 1000 * scale }.is_at_most(exact.times(Fraction {
+    top: 1001,
+    bottom: 1000,
+  }))
 }
 
 // Writes every digit. The denominator has to divide a power of ten.
