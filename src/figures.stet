@@ -9,6 +9,18 @@ pub spec fn is_rounded_up(text: [u8], exact: Fraction) -> Bool {
     and shown.is_at_most(exact.times(Fraction { top: 1001, bottom: 1000 }))
 }
 
+pub spec fn is_exactly(text: [u8], exact: Fraction) -> Bool {
+  decimal_value(text) is some(shown) and shown.equals(exact)
+}
+
+// Reads a figure such as 1200 or 12.5.
+pub spec fn decimal_value(text: [u8]) -> Fraction? {
+  point = text.find_where(byte => byte == '.')
+    else return Fraction { top: try digits_value(text), bottom: 1 }
+  decimals = text[point + 1..]
+  Fraction { top: try digits_value(text[..point] + decimals), bottom: big.power(10, decimals.size) }
+}
+
 // Reads 0, or a figure such as 1.235e-7.
 pub spec fn scientific_value(text: [u8]) -> Fraction? {
   claim if result is some(value) { value.bottom > 0 }

@@ -1,7 +1,7 @@
 // Exact fractions of any size. They're never reduced, which would cost more than all the other
 // arithmetic together, so compare them with `compare` and not with `==`.
 import big { Nat }
-import ./figures { is_rounded_up, scientific_value }
+import ./figures { decimal_value, digits_value, is_exactly, is_rounded_up, scientific_value }
 
 pub data Ratio { numerator: Nat, denominator: Nat } where not denominator.is_zero()
 
@@ -230,16 +230,54 @@ proof fn rounds_up(exact: Fraction, scale: Int, digits: Int) {
 
 // Writes every digit. The denominator has to divide a power of ten.
 pub fn Ratio.exact_text(self) -> Text {
+  claim is_exactly(result, @value())
+
   // Neither 2 nor 5 can divide the denominator as many times as it has bits.
   places = @denominator.bit_length()
   division = divide(@numerator.mul(power_of_ten(places)), @denominator)
   if not division.remainder.is_zero() { panic("the fraction has no last digit") }
 
   digits = division.quotient.decimal().pad_start(places + 1, '0')
+  spec quotient = division.quotient.value()
+  proof padded_digits_read_back(quotient, digits.size - decimal(quotient).size)
+  prove digits.bytes == repeated_byte('0', digits.size - decimal(quotient).size) + decimal(quotient)
   point = digits.size - places
   var end = digits.size
-  while end > point and digits[end - 1] == '0' { end -= 1 }
-  if end == point { digits[..point] } else { "{digits[..point]}.{digits[point..end]}" }
+  while end > point and digits[end - 1] == '0' {
+    invariant point <= end <= digits.size
+    invariant value_of_digits(digits.bytes[..end], 10) * @denominator.value()
+      == @numerator.value() * big.power(10, end - point)
+
+    end -= 1
+  }
+
+  with_point(digits[..end], point)
+}
+
+fn with_point(digits: Str, point: Size) -> Text {
+  proved require 1 <= point <= digits.size and digits_value(digits) is not none
+  claim decimal_value(result) is some(shown)
+    and shown
+      == Fraction { top: value_of_digits(digits, 10), bottom: big.power(10, digits.size - point) }
+
+  if point == digits.size { return digits }
+  text = "{digits[..point]}.{digits[point..]}"
+  prove text.bytes.find_where(byte => byte == '.') == point
+  prove text.bytes[..point] + text.bytes[point + 1..] == digits.bytes
+  text
+}
+
+proof fn padded_digits_read_back(number: Int, zeros: Int) {
+  require number >= 0, zeros >= 0
+  claim digits_value(repeated_byte('0', zeros) + decimal(number)) == number
+
+  decimal_back(number)
+  leading_zeros_are_nothing(zeros, decimal(number))
+}
+
+proof fn leading_zeros_are_nothing(zeros: Int, digits: [u8]) {
+  require zeros >= 0
+  claim value_of_digits(repeated_byte('0', zeros) + digits, 10) == value_of_digits(digits, 10)
 }
 
 fn power_of_ten(exponent: Size) -> Nat { Nat.from_u64(10).pow(exponent) }
