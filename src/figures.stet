@@ -1,12 +1,23 @@
 // What a printed figure means to its reader, for claims.
 import big
-import ./ratio { Fraction }
+import ./ratio { Fraction, Ratio, at_most_is_transitive }
 
 // The text is never below the exact number, and is above it by a thousandth of it at most.
 pub spec fn is_rounded_up(text: [u8], exact: Fraction) -> Bool {
   scientific_value(text) is some(shown)
     and exact.is_at_most(shown)
     and shown.is_at_most(exact.times(Fraction { top: 1001, bottom: 1000 }))
+}
+
+pub proof fn rounding_ignores_terms(text: [u8], ratio: Ratio, same: Fraction) {
+  require is_rounded_up(text, ratio.value()), ratio.stands_for(same)
+  claim is_rounded_up(text, same)
+
+  margin = Fraction { top: 1001, bottom: 1000 }
+  if scientific_value(text) is some(shown) {
+    at_most_is_transitive(same, ratio.value(), shown)
+    at_most_is_transitive(shown, ratio.value().times(margin), same.times(margin))
+  }
 }
 
 pub spec fn is_exactly(text: [u8], exact: Fraction) -> Bool {

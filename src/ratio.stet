@@ -18,6 +18,11 @@ pub spec fn Ratio.value(self) -> Fraction {
   Fraction { top: @numerator.value(), bottom: @denominator.value() }
 }
 
+// It's the same number, though perhaps in other terms.
+pub spec fn Ratio.stands_for(self, number: Fraction) -> Bool {
+  number.bottom > 0 and @value().equals(number)
+}
+
 pub spec fn Fraction.is_at_most(self, other: Fraction) -> Bool {
   @top * other.bottom <= other.top * @bottom
 }

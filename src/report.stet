@@ -3,8 +3,13 @@ import printf
 import unicode { Align }
 import ./chance { scientific_text }
 import ./choice { Comparison, compare_schedules }
+import ./figures
 import ./parts { PartSet, has_part }
 import ./ratio { Ratio }
+import ./report_rules {
+  is_conclusion, is_schedule_row, lists_schedules, recommends, shows_outcome, shows_peak,
+}
+import ./rules { passes }
 import ./run { Outcome, Run }
 import ./study { Schedule, Study }
 
@@ -12,6 +17,13 @@ pub data Report { text: Text, is_over_limit: Bool = false }
 
 // Has a row for each schedule, and then the recommendation.
 pub fn comparison(study: Study) -> Report {
+  claim result.is_over_limit == every schedule in study.schedules { not passes(study, schedule) }
+  claim any unicode.format_table(rows, _) returned grid {
+    lists_schedules(rows, study) and any conclusion: Text {
+      result.text == "{heading(study)}\n{grid}\n{conclusion}" and is_conclusion(conclusion, study)
+    }
+  }
+
   Comparison { outcomes, chosen } = compare_schedules(study)
   var rows: List<List<Text>> = [
     ["schedule"]
@@ -19,22 +31,58 @@ pub fn comparison(study: Study) -> Report {
       + ["minutes", "peak risk", "on flight", "average risk", "verdict"],
   ]
   for index, outcome in outcomes {
-    intervals = study.schedules[index].intervals.map(each => each.map(n => "{n}") else "-")
-    rows.push(["{index + 1}"] + intervals + outcome_cells(outcome))
+    invariant rows.size == index + 1 and every done in 0..index {
+      is_schedule_row(rows[done + 1], done + 1, study, study.schedules[done])
+    }
+
+    rows.push(schedule_row(study, index, outcome))
   }
 
   conclusion = if chosen is some(index) {
-    "Least laborious within the limit: {schedule_text(study, index)}.\n"
-      + "It takes {outcomes[index].minutes.exact_text()} minutes, and its peak risk is "
-      + "{outcomes[index].peak.rounded_up_text()}.\n"
+    recommendation_text(study, index, outcomes[index])
   } else {
     "No schedule is within the limit.\n"
   }
 
+  prove is_conclusion(conclusion, study)
   Report {
-    text: [heading(study), table_text(rows), conclusion].join("\n"),
+    text: "{heading(study)}\n{table_text(rows)}\n{conclusion}",
     is_over_limit: chosen is none,
   }
+}
+
+fn schedule_row(study: Study, index: Size, outcome: Outcome) -> List<Text> {
+  proved require index < study.schedules.size and outcome.is_true_of(study, study.schedules[index])
+  claim is_schedule_row(result, index + 1, study, study.schedules[index])
+
+  intervals = study.schedules[index].intervals.map(each => each.map(n => "{n}") else "-")
+  cells = outcome_cells(outcome)
+  proof figures.rounding_ignores_terms(
+    cells[3],
+    outcome.average,
+    rules.average_risk(study, study.schedules[index]),
+  )
+  proof int_reads_back(outcome.worst_flight, 0)
+  prove shows_outcome(cells, study, study.schedules[index])
+  ["{index + 1}"] + intervals + cells
+}
+
+fn recommendation_text(study: Study, index: Size, outcome: Outcome) -> Text {
+  proved require index < study.schedules.size and outcome.is_true_of(study, study.schedules[index])
+  claim recommends(result, study, index)
+
+  minutes = outcome.minutes.exact_text()
+  peak = outcome.peak.rounded_up_text()
+  text = "Least laborious within the limit: {schedule_text(study, index)}.\n"
+    + "It takes {minutes} minutes, and its peak risk is {peak}.\n"
+  prove shows_peak(peak, study, study.schedules[index])
+  prove text == report_rules.recommendation(
+    index + 1,
+    intervals_text(study, study.schedules[index]),
+    minutes,
+    peak,
+  )
+  text
 }
 
 // Has a row for each flight of one schedule, and then the verdict.
@@ -145,14 +193,18 @@ fn heading(study: Study) -> Text {
 
 // As in "schedule 2 (sensor test every 10 flights, pump run every flight)".
 fn schedule_text(study: Study, index: Size) -> Text {
+  "schedule {index + 1} ({intervals_text(study, study.schedules[index])})"
+}
+
+fn intervals_text(study: Study, schedule: Schedule) -> Text {
   var pieces = List<Text>()
   for position, inspection in study.inspections {
-    interval = study.schedules[index].intervals[position] else continue
+    interval = schedule.intervals[position] else continue
     period = if interval == 1 { "flight" } else { "{interval} flights" }
     pieces.push("{printf.replace_control_chars(inspection.name)} every {period}")
   }
 
-  "schedule {index + 1} ({if pieces.is_empty() { "no inspections" } else { pieces.join(", ") }})"
+  if pieces.is_empty() { "no inspections" } else { pieces.join(", ") }
 }
 
 // For a table with figures in all its columns but the last, which has words.

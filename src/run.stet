@@ -23,7 +23,7 @@ pub type Run {
   claim every flight in 1..=@risks.size {
     @risks[flight - 1].value() == risk_on(@study, @schedule, flight)
   }
-  claim is_takeoffs(@takeoffs, takeoffs_in(@study, @schedule, @flown))
+  claim @takeoffs.stands_for(takeoffs_in(@study, @schedule, @flown))
 
 // What a whole run comes to.
 pub type Outcome {
@@ -45,10 +45,6 @@ pub spec fn is_first_worst(risks: [Ratio], flight: Int, peak: Ratio) -> Bool {
     and every earlier in 0..flight - 1 { not is_at_most(peak, risks[earlier]) }
 }
 
-spec fn is_takeoffs(counted: Ratio, expected: Fraction) -> Bool {
-  expected.bottom > 0 and counted.value().equals(expected)
-}
-
 pub spec fn meets_limit(risk: Ratio, limit: Chance) -> Bool {
   risk.numerator.value() * 1_000_000_000_000_000_000 <= limit.units * risk.denominator.value()
 }
@@ -59,7 +55,7 @@ pub spec fn Outcome.is_true_of(self, study: Study, schedule: Schedule) -> Bool {
     and is_worst_flight(study, schedule, @worst_flight)
     and @peak.value() == risk_on(study, schedule, @worst_flight)
     and @lost.value() == world_after(study, schedule, study.flights).lost_chance()
-    and @average.value().equals(average_risk(study, schedule))
+    and @average.stands_for(average_risk(study, schedule))
     and @minutes.value() == labor(study, schedule)
 }
 
@@ -211,10 +207,10 @@ proof fn no_more_takeoffs(
   flight: Int,
   later: Int,
 ) {
-  require 0 <= flight <= later, is_takeoffs(counted, takeoffs_in(study, schedule, flight))
+  require 0 <= flight <= later, counted.stands_for(takeoffs_in(study, schedule, flight))
   require flight == later or world_after(study, schedule, flight).is_all_lost()
   require world_after(study, schedule, flight).whole > 0
-  claim is_takeoffs(counted, takeoffs_in(study, schedule, later))
+  claim counted.stands_for(takeoffs_in(study, schedule, later))
 
   if flight < later {
     no_more_takeoffs(study, schedule, counted, flight, later - 1)
