@@ -257,6 +257,7 @@ pub fn Distribution.flying_chance(self) -> Ratio {
 // The chance that the part has failed, for an aircraft that's still flying.
 pub fn Distribution.failed_chance(self, part: PartId) -> Ratio {
   require not @is_all_lost()
+  claim result.value() == @world().failed_chance(part)
   claim result.numerator.value() == failed_weight(@weights, part)
   claim result.denominator.value() == total(@weights)
 

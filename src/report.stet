@@ -7,7 +7,8 @@ import ./figures
 import ./parts { PartSet, has_part }
 import ./ratio { Ratio }
 import ./report_rules {
-  is_conclusion, is_schedule_row, lists_schedules, recommends, shows_outcome, shows_peak,
+  hidden_parts, is_conclusion, is_flight_row, is_summary, lists_flights, is_schedule_row,
+  lists_schedules, recommends, shows_outcome, shows_peak,
 }
 import ./rules { passes }
 import ./run { Outcome, Run }
@@ -56,15 +57,11 @@ fn schedule_row(study: Study, index: Size, outcome: Outcome) -> List<Text> {
   claim is_schedule_row(result, index + 1, study, study.schedules[index])
 
   intervals = study.schedules[index].intervals.map(each => each.map(n => "{n}") else "-")
-  cells = outcome_cells(outcome)
-  proof figures.rounding_ignores_terms(
-    cells[3],
-    outcome.average,
-    rules.average_risk(study, study.schedules[index]),
-  )
-  proof int_reads_back(outcome.worst_flight, 0)
-  prove shows_outcome(cells, study, study.schedules[index])
-  ["{index + 1}"] + intervals + cells
+  shown = outcome_text(outcome)
+  proof text_is_true(shown, outcome, study, study.schedules[index])
+  ["{index + 1}"]
+    + intervals
+    + [shown.minutes, shown.peak, shown.flight, shown.average, shown.verdict]
 }
 
 fn recommendation_text(study: Study, index: Size, outcome: Outcome) -> Text {
@@ -87,40 +84,69 @@ fn recommendation_text(study: Study, index: Size, outcome: Outcome) -> Text {
 
 // Has a row for each flight of one schedule, and then the verdict.
 pub fn flight_by_flight(study: Study, index: Size) -> Report {
+  require index < study.schedules.size
+  claim result.is_over_limit == not passes(study, study.schedules[index])
+  claim any unicode.format_table(rows, _) returned grid {
+    lists_flights(rows, study, study.schedules[index]) and result.text.contains(grid)
+  }
+
+  claim any summary: Text {
+    result.text.ends_with(summary) and is_summary(summary, study, study.schedules[index])
+  }
+
   schedule = study.schedules[index]
   hidden = List.filled_by(study.parts.size, id => id).filter(id => not study.parts[id].is_noticed)
+  prove hidden == hidden_parts(study)
   var rows: List<List<Text>> = [
     ["flight"] + hidden.map(id => study.parts[id].name) + ["risk", "lost so far", "then inspected"],
   ]
 
   var run = Run(study, schedule)
   while not run.is_over() {
-    at_takeoff = hidden.map(id => run.states.failed_chance(id).rounded_up_text())
-    risk = run.fly().rounded_up_text()
-    lost = run.states.lost_chance().rounded_up_text()
-    rows.push(["{run.flown}"] + at_takeoff + [risk, lost, due_text(study, schedule, run.flown)])
+    invariant run.study == study and run.schedule == schedule and rows.size == run.flown + 1
+    invariant every flight in 1..=run.flown { is_flight_row(rows[flight], flight, study, schedule) }
+
+    rows.push(next_flight_row(edit run, hidden))
   }
 
   outcome = run.outcome()
   introduction = heading(study)
     + "This is {schedule_text(study, index)}.\n"
     + "Under a part is the chance that it has already failed, unnoticed, at takeoff.\n"
-  var conclusion = ""
-  if run.flown < study.flights {
-    conclusion.add("No aircraft is left after flight {run.flown}.\n")
+  early_end = if run.flown < study.flights {
+    "No aircraft is left after flight {run.flown}.\n"
+  } else {
+    ""
   }
 
-  conclusion.add(
-    "The peak risk is {outcome.peak.rounded_up_text()}, on flight {outcome.worst_flight}, "
-  )
-  conclusion.add("and the average is {outcome.average.rounded_up_text()}.\n")
-  conclusion.add(
-    "The schedule {verdict(outcome)}, and takes {outcome.minutes.exact_text()} minutes.\n"
-  )
-  Report {
-    text: [introduction, table_text(rows), conclusion].join("\n"),
-    is_over_limit: not outcome.passes,
-  }
+  grid = table_text(rows)
+  text = "{introduction}\n{grid}\n{early_end}{summary_text(study, schedule, outcome)}"
+  prove lists_flights(rows, study, schedule)
+  prove appears_at(text, grid, introduction.size + 1)
+  Report { text, is_over_limit: not outcome.passes }
+}
+
+fn next_flight_row(edit run: Run, hidden: [Int]) -> List<Text> {
+  proved require hidden == hidden_parts(run.study)
+  claim run.flown == old run.flown + 1
+    and run.study == old run.study
+    and run.schedule == old run.schedule
+  claim is_flight_row(result, run.flown, run.study, run.schedule)
+
+  at_takeoff = hidden.map(id => run.states.failed_chance(id).rounded_up_text())
+  risk = run.fly().rounded_up_text()
+  lost = run.states.lost_chance().rounded_up_text()
+  ["{run.flown}"] + at_takeoff + [risk, lost, due_text(run.study, run.schedule, run.flown)]
+}
+
+fn summary_text(study: Study, schedule: Schedule, outcome: Outcome) -> Text {
+  proved require outcome.is_true_of(study, schedule)
+  claim is_summary(result, study, schedule)
+
+  shown = outcome_text(outcome)
+  proof text_is_true(shown, outcome, study, schedule)
+  "The peak risk is {shown.peak}, on flight {shown.flight}, and the average is {shown.average}.\n"
+    + "The schedule {shown.verdict}, and takes {shown.minutes} minutes.\n"
 }
 
 // Has a row for each state that's possible after a flight and the inspections that follow it.
@@ -172,18 +198,38 @@ fn due_text(study: Study, schedule: Schedule, flight: Int) -> Text {
   names.join(", ")
 }
 
-fn outcome_cells(outcome: Outcome) -> List<Text> {
-  [
-    outcome.minutes.exact_text(),
-    outcome.peak.rounded_up_text(),
-    "{outcome.worst_flight}",
-    outcome.average.rounded_up_text(),
-    verdict(outcome),
-  ]
+pub data OutcomeText { minutes: Text, peak: Text, flight: Text, average: Text, verdict: Text }
+
+fn outcome_text(outcome: Outcome) -> OutcomeText {
+  claim is_text_of(result, outcome)
+
+  OutcomeText {
+    minutes: outcome.minutes.exact_text(),
+    peak: outcome.peak.rounded_up_text(),
+    flight: "{outcome.worst_flight}",
+    average: outcome.average.rounded_up_text(),
+    verdict: if outcome.passes { "passes" } else { "fails" },
+  }
 }
 
-fn verdict(outcome: Outcome) -> Text {
-  if outcome.passes { "passes" } else { "fails" }
+spec fn is_text_of(shown: OutcomeText, outcome: Outcome) -> Bool {
+  figures.is_exactly(shown.minutes, outcome.minutes.value())
+    and figures.is_rounded_up(shown.peak, outcome.peak.value())
+    and shown.flight == signed_decimal(outcome.worst_flight)
+    and figures.is_rounded_up(shown.average, outcome.average.value())
+    and shown.verdict == if outcome.passes { "passes" } else { "fails" }
+}
+
+proof fn text_is_true(shown: OutcomeText, outcome: Outcome, study: Study, schedule: Schedule) {
+  require is_text_of(shown, outcome), outcome.is_true_of(study, schedule)
+  claim shows_outcome(shown, study, schedule)
+
+  figures.rounding_ignores_terms(
+    shown.average,
+    outcome.average,
+    rules.average_risk(study, schedule),
+  )
+  int_reads_back(outcome.worst_flight, 0)
 }
 
 fn heading(study: Study) -> Text {

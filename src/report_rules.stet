@@ -1,6 +1,10 @@
 // What it takes for the parts of a report to be true of a study, for claims.
 import ./figures { is_exactly, is_rounded_up }
-import ./rules { average_risk, is_least_laborious, is_worst_flight, labor, passes, risk_on }
+import ./parts { PartId }
+import ./report { OutcomeText }
+import ./rules {
+  average_risk, is_least_laborious, is_worst_flight, labor, passes, risk_on, world_after,
+}
 import ./study { Schedule, Study }
 
 // The text recommends a least laborious schedule that passes, or truly says that none passes.
@@ -60,15 +64,61 @@ pub spec fn is_schedule_row(row: [Text], number: Int, study: Study, schedule: Sc
     and every index, interval in schedule.intervals {
       if interval is some(flights) { row[index + 1] == "{flights}" } else { row[index + 1] == "-" }
     }
-    and shows_outcome(row[count + 1..], study, schedule)
+    and row[count + 1..] is [minutes, peak, flight, average, verdict]
+    and shows_outcome(OutcomeText { minutes, peak, flight, average, verdict }, study, schedule)
 }
 
-pub spec fn shows_outcome(cells: [Text], study: Study, schedule: Schedule) -> Bool {
-  [minutes, peak, flight, average, verdict] = cells else return false
+pub spec fn shows_outcome(shown: OutcomeText, study: Study, schedule: Schedule) -> Bool {
+  OutcomeText { minutes, peak, flight, average, verdict } = shown
   worst = parsed_int(flight) else return false
   is_exactly(minutes, labor(study, schedule))
     and is_worst_flight(study, schedule, worst)
     and is_rounded_up(peak, risk_on(study, schedule, worst))
     and is_rounded_up(average, average_risk(study, schedule))
     and verdict == if passes(study, schedule) { "passes" } else { "fails" }
+}
+
+// Below the heading, there's a row for each flight, until no aircraft is left.
+pub spec fn lists_flights(rows: [List<Text>], study: Study, schedule: Schedule) -> Bool {
+  flown = rows.size - 1
+  1 <= flown <= study.flights
+    and (flown == study.flights or world_after(study, schedule, flown).is_all_lost())
+    and every flight in 1..=flown { is_flight_row(rows[flight], flight, study, schedule) }
+}
+
+// The row's last cell, which names the inspections, is left open.
+pub spec fn is_flight_row(row: [Text], flight: Int, study: Study, schedule: Schedule) -> Bool {
+  hidden = hidden_parts(study)
+  at_takeoff = world_after(study, schedule, flight - 1)
+  row.size == hidden.size + 4
+    and row[0] == signed_decimal(flight)
+    and every column, id in hidden {
+      PartId.of(id) is some(part) and is_rounded_up(row[column + 1], at_takeoff.failed_chance(part))
+    }
+    and is_rounded_up(row[hidden.size + 1], risk_on(study, schedule, flight))
+    and is_rounded_up(row[hidden.size + 2], world_after(study, schedule, flight).lost_chance())
+}
+
+pub spec fn hidden_parts(study: Study) -> List<Int> {
+  range_list(0, study.parts.size)
+    .filter(id => study.parts.get(id) is some(part) and not part.is_noticed)
+}
+
+// The text gives the schedule's outcome in words.
+pub spec fn is_summary(text: [u8], study: Study, schedule: Schedule) -> Bool {
+  any shown: OutcomeText {
+    shows_outcome(shown, study, schedule)
+      and text
+        == "The peak risk is "
+          + shown.peak.bytes
+          + ", on flight "
+          + shown.flight.bytes
+          + ", and the average is "
+          + shown.average.bytes
+          + ".\nThe schedule "
+          + shown.verdict.bytes
+          + ", and takes "
+          + shown.minutes.bytes
+          + " minutes.\n"
+  }
 }

@@ -15,6 +15,13 @@ pub spec fn World.lost_chance(self) -> Fraction { Fraction { top: @lost, bottom:
 
 pub spec fn World.is_all_lost(self) -> Bool { @lost == @whole }
 
+// The chance that the part has failed, for an aircraft that's still flying.
+pub spec fn World.failed_chance(self, part: PartId) -> Fraction {
+  failed = range_list(0, @weights.size)
+    .sum(state => if is_failed_in(state, part) { @weight(state) } else { 0 })
+  Fraction { top: failed, bottom: @whole - @lost }
+}
+
 // The world after this many flights, and the work that follows the last of them.
 pub spec fn world_after(study: Study, schedule: Schedule, flights: Int) -> World {
   if flights <= 0 { return new_world(study.parts.size) }
