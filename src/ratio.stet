@@ -117,6 +117,10 @@ proof fn product_is_near(x: Int, x_unit: Int, y: Int, y_unit: Int) {
 // over a run of flights grows no faster than its terms do.
 pub fn Ratio.add(self, other: Ratio) -> Ratio {
   claim result.value().equals(@value().plus(other.value()))
+  claim if @denominator.value() == other.denominator.value() {
+    result.value()
+      == Fraction { ..other.value(), top: @numerator.value() + other.numerator.value() }
+  }
 
   division = divide(other.denominator, @denominator)
   if division.remainder.is_zero() {

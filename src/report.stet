@@ -3,14 +3,15 @@ import printf
 import unicode { Align }
 import ./chance { scientific_text }
 import ./choice { Comparison, compare_schedules }
+import ./distribution { Distribution }
 import ./figures
 import ./parts { PartSet, has_part }
-import ./ratio { Ratio }
+import ./ratio { Fraction, Ratio }
 import ./report_rules {
-  hidden_parts, is_conclusion, is_flight_row, is_summary, lists_flights, is_schedule_row,
-  lists_schedules, recommends, shows_outcome, shows_peak,
+  has_state_rows, hidden_parts, lists_states, is_conclusion, is_flight_row, is_summary,
+  lists_flights, is_schedule_row, lists_schedules, recommends, shows_outcome, shows_peak,
 }
-import ./rules { passes }
+import ./rules { passes, world_after }
 import ./run { Outcome, Run }
 import ./study { Schedule, Study }
 
@@ -151,21 +152,16 @@ fn summary_text(study: Study, schedule: Schedule, outcome: Outcome) -> Text {
 
 // Has a row for each state that's possible after a flight and the inspections that follow it.
 pub fn states_after(study: Study, index: Size, flight: Size, is_exact: Bool) -> Report {
-  require flight <= study.flights
+  require index < study.schedules.size, flight <= study.flights
+  claim not result.is_over_limit
+  claim any unicode.format_table(rows, _) returned grid {
+    lists_states(rows, world_after(study, study.schedules[index], flight), is_exact)
+      and result.text.ends_with(grid)
+  }
 
   var run = Run(study, study.schedules[index])
   while run.flown < flight and not run.is_over() { _ = run.fly() }
-
-  var rows: List<List<Text>> = [["state", "chance"]], total = run.states.lost_chance()
-  for state, weight in run.states.weights {
-    if weight.is_zero() { continue }
-    share = Ratio { numerator: weight, denominator: copy run.states.whole }
-    rows.push([state_text(study, state), chance_text(share, is_exact)])
-    total = total.add(share)
-  }
-
-  rows.push(["lubrication lost", chance_text(run.states.lost_chance(), is_exact)])
-  rows.push(["total", total.exact_text()])
+  proof rules.loss_is_final(study, study.schedules[index], run.flown, flight)
   introduction = "After flight {flight} of {schedule_text(study, index)}.\n"
     + if is_exact {
       "Chances are exact.\n"
@@ -173,10 +169,36 @@ pub fn states_after(study: Study, index: Size, flight: Size, is_exact: Bool) -> 
       "Chances are rounded up. The total is exact.\n"
     }
 
-  Report { text: [introduction, unicode.format_table(rows, [])].join("\n") }
+  Report {
+    text: "{introduction}\n{unicode.format_table(state_rows(study, run.states, is_exact), [])}",
+  }
+}
+
+fn state_rows(study: Study, states: Distribution, is_exact: Bool) -> List<List<Text>> {
+  claim lists_states(result, states.world(), is_exact)
+
+  var rows: List<List<Text>> = [["state", "chance"]], total = states.lost_chance()
+  for state, weight in states.weights {
+    invariant rows.size >= 1 and has_state_rows(rows[1..], states.world(), state, is_exact)
+    invariant total.value() == Fraction {
+      top: states.lost.value() + distribution.total(states.weights[..state]),
+      bottom: states.whole.value(),
+    }
+
+    if weight.is_zero() { continue }
+    share = Ratio { numerator: weight, denominator: copy states.whole }
+    rows.push([state_text(study, state), chance_text(share, is_exact)])
+    total = total.add(share)
+  }
+
+  rows.push(["lubrication lost", chance_text(states.lost_chance(), is_exact)])
+  rows.push(["total", total.exact_text()])
+  rows
 }
 
 fn chance_text(share: Ratio, is_exact: Bool) -> Text {
+  claim report_rules.shows_chance(result, share.value(), is_exact)
+
   if is_exact { share.exact_text() } else { share.rounded_up_text() }
 }
 

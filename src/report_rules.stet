@@ -1,9 +1,10 @@
 // What it takes for the parts of a report to be true of a study, for claims.
 import ./figures { is_exactly, is_rounded_up }
 import ./parts { PartId }
+import ./ratio { Fraction }
 import ./report { OutcomeText }
 import ./rules {
-  average_risk, is_least_laborious, is_worst_flight, labor, passes, risk_on, world_after,
+  World, average_risk, is_least_laborious, is_worst_flight, labor, passes, risk_on, world_after,
 }
 import ./study { Schedule, Study }
 
@@ -121,4 +122,29 @@ pub spec fn is_summary(text: [u8], study: Study, schedule: Schedule) -> Bool {
           + shown.minutes.bytes
           + " minutes.\n"
   }
+}
+
+// Below the heading, there's a row for each possible state, the losses, and a total of one. The
+// words for a state are left open.
+pub spec fn lists_states(rows: [List<Text>], world: World, is_exact: Bool) -> Bool {
+  rows.size >= 3
+    and has_state_rows(rows[1..rows.size - 2], world, world.weights.size, is_exact)
+    and rows[rows.size - 2] is ["lubrication lost", lost]
+    and shows_chance(lost, world.lost_chance(), is_exact)
+    and rows[rows.size - 1] is ["total", total]
+    and is_exactly(total, Fraction { top: 1, bottom: 1 })
+}
+
+// The rows are those of the first `count` states, in order, leaving out those with no chance.
+pub spec fn has_state_rows(rows: [List<Text>], world: World, count: Int, is_exact: Bool) -> Bool {
+  if count <= 0 { return rows.size == 0 }
+  weight = world.weight(count - 1)
+  if weight == 0 { return has_state_rows(rows, world, count - 1, is_exact) }
+  rows.last() is some([_, cell])
+    and shows_chance(cell, Fraction { top: weight, bottom: world.whole }, is_exact)
+    and has_state_rows(rows[..rows.size - 1], world, count - 1, is_exact)
+}
+
+pub spec fn shows_chance(text: [u8], chance: Fraction, is_exact: Bool) -> Bool {
+  if is_exact { is_exactly(text, chance) } else { is_rounded_up(text, chance) }
 }

@@ -30,6 +30,12 @@ pub spec fn world_after(study: Study, schedule: Schedule, flights: Int) -> World
   before.all_worn(study.parts).landed(study.losses).maintained(study, schedule, flights)
 }
 
+pub proof fn loss_is_final(study: Study, schedule: Schedule, flight: Int, later: Int) {
+  claim if 0 <= flight <= later and world_after(study, schedule, flight).is_all_lost() {
+    world_after(study, schedule, later) == world_after(study, schedule, flight)
+  }
+}
+
 // The chance of a loss on this flight, for an aircraft that takes off on it. It's zero if none can.
 pub spec fn risk_on(study: Study, schedule: Schedule, flight: Int) -> Fraction {
   before = world_after(study, schedule, flight - 1)

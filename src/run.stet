@@ -148,7 +148,7 @@ pub fn Run.outcome(self) -> Outcome {
   prove every later in @flown..=@study.flights {
     world_after(@study, @schedule, later) == @states.world()
   } by {
-    loss_is_final(@study, @schedule, @flown, later)
+    rules.loss_is_final(@study, @schedule, @flown, later)
   }
 
   proof peak_decides(@study, @schedule, @risks, @worst_flight, @peak)
@@ -194,12 +194,6 @@ proof fn peak_decides(study: Study, schedule: Schedule, risks: [Ratio], worst: I
   prove peak.value() == risk_on(study, schedule, worst)
 }
 
-proof fn loss_is_final(study: Study, schedule: Schedule, flight: Int, later: Int) {
-  claim if 0 <= flight <= later and world_after(study, schedule, flight).is_all_lost() {
-    world_after(study, schedule, later) == world_after(study, schedule, flight)
-  }
-}
-
 proof fn no_more_takeoffs(
   study: Study,
   schedule: Schedule,
@@ -214,7 +208,7 @@ proof fn no_more_takeoffs(
 
   if flight < later {
     no_more_takeoffs(study, schedule, counted, flight, later - 1)
-    loss_is_final(study, schedule, flight, later - 1)
+    rules.loss_is_final(study, schedule, flight, later - 1)
   }
 }
 
