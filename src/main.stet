@@ -28,6 +28,20 @@ table Exit    | code: u8 {
 fn load(file: cli.File) -> Study { read_study(io.read(file.path())) }
 
 fn run(command: Command) -> Report {
+  // The report is the one that was asked for, of the study that was read.
+  claim load.calls.size <= 1
+  claim if succeeds {
+    any load(file) returned study {
+      match command {
+        :compare(named) => file == named and report.comparison(study) returned result
+        :flights(named, number) =>
+          file == named and report.flight_by_flight(study, number - 1) returned result
+        :states(named, number, flight, digits) => file == named
+          and report.states_after(study, number - 1, flight, digits.exact) returned result
+      }
+    }
+  }
+
   match command {
     :compare(file) => report.comparison(load(file))
     :flights(file, number) => {
@@ -58,6 +72,21 @@ fn stop(exit: Exit, message: Str) -> u8 {
 }
 
 fn main() -> u8 {
+  claim run.calls.size <= 1
+  claim before run(command) { cli.read<Command> returned command }
+
+  // The report is printed as it is, and the exit code is its verdict, unless output was lost.
+  claim every run(_) returned answer {
+    if io.with_stdout failed _ {
+      result == 3
+    } else {
+      io.printed() == answer.text and result == if answer.is_over_limit { 1 } else { 0 }
+    }
+  }
+
+  // Nothing is printed for a study that's refused.
+  claim if run failed _ { result == 2 and io.printed() == "" }
+
   command = cli.read<Command>("hidden-backup") catch e { return cli.report(e) }
   answer = run(command) catch e {
     return match e {
