@@ -2,51 +2,89 @@
 // Where the program moves one part at a time over a shared denominator, the model lists everything
 // that could happen to all the parts at once, in reduced fractions.
 import big { Nat }
+import ./choice { compare_schedules }
 import ./ratio { Ratio }
 import ./run { Run }
+import ./study { Study }
 import ./study_file { read_study }
 
-table Assumed | text: Str | thousandths: u64 {
-  rare        | "1e-3"    | 1
-  likely      | "0.35"    | 350
-  even        | "0.5"     | 500
-  impossible  | "0"       | 0
-  certain     | "1"       | 1000
+const certain = 1_000_000_000_000_000_000
+
+// A chance, in units of 1e-18.
+type Units = Int where 0 <= it <= certain
+
+table Round  | units: Units {
+  rare       | certain / 1000
+  likely     | certain / 100 * 35
+  even       | certain / 2
+  impossible | 0
+  sure       | certain
 }
 
-type OneToSix = Int where 1 <= it <= 6
-type Combination = [Bool; 3] where it.has(true)
+type Assumed = round(Round) | arbitrary(Units)
 
-data Check { detects: [Assumed?; 3], minutes: u8, interval: OneToSix? }
+fn Assumed.units(self) -> Units {
+  match self {
+    :round(chance) => chance.units
+    :arbitrary(units) => units
+  }
+}
+
+fn Assumed.json(self) -> Text { "{@units()}e-18" }
+
+type PartCount = Int where 1 <= it <= 4
+type OneToTwelve = Int where 1 <= it <= 12
+
+// A design with fewer parts or checks than these arrays have room for leaves out the last ones.
+type State = [Bool; 4]
+type Intervals = [OneToTwelve?; 3]
+
+data Check { detects: [Assumed?; 4], hundredths: u16 }
 
 data Design {
-  flights: OneToSix,
+  part_count: PartCount,
+  flights: OneToTwelve,
   limit: Assumed,
-  failure_chances: [Assumed; 3],
-  noticed: [Bool; 3],
-  losses: [Combination; 2],
-  checks: [Check; 2],
+  failure_chances: [Assumed; 4],
+  noticed: [Bool; 4],
+  losses: List<State>,
+  checks: List<Check>,
+  schedules: List<Intervals>,
+} where 1 <= losses.size <= 3 and checks.size <= 3 and 1 <= schedules.size <= 3
+
+fn Design.parts(self) -> List<Int> { List.filled_by(@part_count, n => n) }
+
+// A combination can't be empty, so one that would be has all the parts.
+fn Design.parts_of(self, loss: State) -> List<Int> {
+  parts = @parts().filter(n => loss[n])
+  if parts.is_empty() { @parts() } else { parts }
 }
 
+fn object(fields: [Text]) -> Text { "\{{fields.join(",")}}" }
+
 fn Design.json(self) -> Text {
-  parts = List.filled_by(3, n => {
-    "\"p{n}\": \{\"failure_chance\": {@failure_chances[n].text}, \"noticed\": {@noticed[n]}}"
+  parts = @parts().map(n => {
+    "\"p{n}\": \{\"failure_chance\": {@failure_chances[n].json()}, \"noticed\": {@noticed[n]}}"
   })
 
-  losses = @losses.map(loss => [0, 1, 2].filter(n => loss[n]).map(n => "\"p{n}\"").join(","))
-  var inspections = List<Text>(), intervals = List<Text>()
+  losses = @losses.map(loss => @parts_of(loss).map(n => "\"p{n}\"").join(","))
+  var inspections = List<Text>()
   for index, check in @checks {
-    detects = [0, 1, 2].filter_map(n => check.detects[n].map(chance => "\"p{n}\": {chance.text}"))
+    detects = @parts().filter_map(n => check.detects[n].map(chance => "\"p{n}\": {chance.json()}"))
     inspections.push(
-      "\"i{index}\": \{\"minutes\": {check.minutes}, \"detects\": \{{detects.join(",")}}}"
+      "\"i{index}\": \{\"minutes\": {check.hundredths}e-2, \"detects\": {object(detects)}}"
     )
-    if check.interval is some(interval) { intervals.push("\"i{index}\": [{interval}]") }
   }
 
+  schedules = @schedules.map(intervals => {
+    named = List.filled_by(@checks.size, index => index)
+    object(named.filter_map(index => intervals[index].map(n => "\"i{index}\": [{n}]")))
+  })
+
   """
-    \{"flights": {@flights}, "limit": {@limit.text}, "parts": \{{parts.join(",")}},
-    "losses": [[{losses.join("],[")}]], "inspections": \{{inspections.join(",")}},
-    "schedules": [\{{intervals.join(",")}}]}
+    \{"flights": {@flights}, "limit": {@limit.json()}, "parts": {object(parts)},
+    "losses": [[{losses.join("],[")}]], "inspections": {object(inspections)},
+    "schedules": [{schedules.join(",")}]}
     """
 }
 
@@ -60,7 +98,11 @@ fn reduced(top: Nat, bottom: Nat) -> Fraction {
   }
 }
 
-fn per_thousand(n: u64) -> Fraction { reduced(Nat.from_u64(n), Nat.from_u64(1000)) }
+fn out_of(top: Int, bottom: Int) -> Fraction {
+  reduced(Nat.from_u64(u64(top)), Nat.from_u64(u64(bottom)))
+}
+
+const zero = out_of(0, 1)
 
 fn Fraction.plus(self, other: Fraction) -> Fraction {
   reduced(@top.mul(other.bottom).add(other.top.mul(@bottom)), @bottom.mul(other.bottom))
@@ -81,10 +123,12 @@ fn Fraction.exceeds(self, other: Fraction) -> Bool {
 fn fraction(ratio: Ratio) -> Fraction { reduced(ratio.numerator, ratio.denominator) }
 
 // The chance of each way that the parts can be failed (true) or working.
-type World = Map<[Bool; 3], Fraction>
+type World = Map<State, Fraction>
 
-fn chance_of(world: World, test_state: fn([Bool; 3]) -> Bool) -> Fraction {
-  var sum = per_thousand(0)
+fn state_of(set: Int) -> State { [set % 2 == 1, set / 2 % 2 == 1, set / 4 % 2 == 1, set >= 8] }
+
+fn chance_of(world: World, test_state: fn(State) -> Bool) -> Fraction {
+  var sum = zero
   for state, chance in world {
     if test_state(state) { sum = sum.plus(chance) }
   }
@@ -93,85 +137,95 @@ fn chance_of(world: World, test_state: fn([Bool; 3]) -> Bool) -> Fraction {
 }
 
 // Each part is struck with its own chance, and a part that's struck becomes failed or working.
-fn strike(world: World, thousandths: [u64], becomes_failed: Bool) -> World {
+fn strike(world: World, chances: [Units], becomes_failed: Bool) -> World {
   var next = World()
-  for state, chance in world {
-    for event in 0..8 {
-      var after = state, joint = chance
-      for n, is_struck in [event % 2 == 1, event / 2 % 2 == 1, event >= 4] {
-        joint =
-          joint.times(per_thousand(if is_struck { thousandths[n] } else { 1000 - thousandths[n] }))
+  for event in 0..1 << chances.size {
+    struck = state_of(event)
+    var joint = out_of(1, 1)
+    for n, units in chances {
+      joint = joint.times(out_of(if struck[n] { units } else { certain - units }, certain))
+    }
+
+    if joint == zero { continue }
+    for state, chance in world {
+      var after = state
+      for n, is_struck in struck {
         if is_struck { after[n] = becomes_failed }
       }
 
-      next[after] = joint.plus(next.get(after) else per_thousand(0))
+      next[after] = chance.times(joint).plus(next.get(after) else zero)
     }
   }
 
   next
 }
 
-fn Design.is_loss(self, state: [Bool; 3]) -> Bool {
-  @losses.any(loss => [0, 1, 2].all(n => state[n] or not loss[n]))
+fn Design.is_loss(self, state: State) -> Bool {
+  @losses.any(loss => @parts_of(loss).all(n => state[n]))
 }
 
-fn Design.on_the_ground(self, world: World, flight: Int) -> World {
-  var next = strike(world, @noticed.map(is_noticed => if is_noticed { 1000 } else { 0 }), false)
-  for check in @checks {
-    if check.interval is some(interval) and flight % interval == 0 {
-      next = strike(next, check.detects.map(chance => chance?.thousandths else 0), false)
+// What one schedule comes to.
+data Flown { peak: Fraction, hundredths: Int, passes: Bool }
+
+// Flies the model beside the program, and expects them to agree at each step.
+fn Design.fly(self, study: Study, number: Int) -> Flown {
+  var real = Run(study, study.schedules[number])
+  var world = World.of_pairs([([false; 4], out_of(1, 1))])
+  var lost = zero, takeoffs = zero, risks = List<Fraction>(), hundredths = 0
+  for flight in 1..=@flights {
+    var due = List<Check>()
+    for index, check in @checks {
+      if @schedules[number][index] is some(interval) and flight % interval == 0 { due.push(check) }
     }
-  }
 
-  next
-}
-
-fn Design.minutes(self) -> u64 {
-  var minutes: u64 = 0
-  for check in @checks {
-    interval = check.interval else continue
-    for _ in interval..=@flights by interval { minutes += check.minutes }
-  }
-
-  minutes
-}
-
-test "every state of every flight, and the outcome, match the model" (design: Design) {
-  study = read_study(design.json())
-  var real = Run(study, study.schedules[0])
-  var world = World.of_pairs([([false; 3], per_thousand(1000))])
-  var lost = per_thousand(0), takeoffs = per_thousand(0), risks = List<Fraction>()
-  for flight in 1..=design.flights {
+    hundredths += due.sum(check => Int(check.hundredths))
     flying = chance_of(world, _ => true)
-    if flying.top.is_zero() { break }
+    if flying == zero { continue }
     takeoffs = takeoffs.plus(flying)
-    for n in 0..3 {
+    for n in @parts() {
       expect fraction(real.states.failed_chance(n)) == chance_of(world, s => s[n]).over(flying)
     }
 
-    world = strike(world, design.failure_chances.map(chance => chance.thousandths), true)
-    newly_lost = chance_of(world, state => design.is_loss(state))
+    world = strike(world, @parts().map(n => @failure_chances[n].units()), true)
+    newly_lost = chance_of(world, state => @is_loss(state))
     lost = lost.plus(newly_lost)
     risks.push(newly_lost.over(flying))
-    world.retain((state, _) => not design.is_loss(state))
-    world = design.on_the_ground(world, flight)
+    world.retain((state, _) => not @is_loss(state))
+    world = strike(world, @parts().map(n => if @noticed[n] { certain } else { 0 }), false)
+    for check in due {
+      world = strike(world, @parts().map(n => check.detects[n]?.units() else 0), false)
+    }
 
     expect fraction(real.fly()) == newly_lost.over(flying)
     expect fraction(real.states.lost_chance()) == lost
     for set, weight in real.states.weights {
-      expect reduced(weight, real.states.whole)
-        == chance_of(world, state => state == [set % 2 == 1, set / 2 % 2 == 1, set >= 4])
+      expect reduced(weight, real.states.whole) == chance_of(world, state => state == state_of(set))
     }
   }
 
   expect real.is_over()
-  outcome = run.assess(study, study.schedules[0])
+  outcome = run.assess(study, study.schedules[number])
   worst =
     risks.find_where(risk => not risks.any(other => other.exceeds(risk))) else panic("no risk")
+  passes = not risks.any(risk => risk.exceeds(out_of(@limit.units(), certain)))
   expect fraction(outcome.peak) == risks[worst] and outcome.worst_flight == worst + 1
   expect fraction(outcome.average) == lost.over(takeoffs) and fraction(outcome.lost) == lost
-  expect fraction(outcome.minutes) == per_thousand(1000 * design.minutes())
-  expect outcome.passes
-    == not risks.any(risk => risk.exceeds(per_thousand(design.limit.thousandths)))
+  expect fraction(outcome.minutes) == out_of(hundredths, 100)
+  expect outcome.passes == passes
   expect outcome.average.compare(outcome.peak) <= 0
+  Flown { peak: risks[worst], hundredths, passes }
+}
+
+fn Flown.beats(self, other: Flown) -> Bool {
+  @passes
+    and (@hundredths < other.hundredths
+      or (@hundredths == other.hundredths and other.peak.exceeds(@peak)))
+}
+
+test "every state of every flight, the outcomes and the choice match the model" (design: Design) {
+  set_time_limit(120s)
+  study = read_study(design.json())
+  all = List.filled_by(design.schedules.size, number => design.fly(study, number))
+  expect compare_schedules(study).chosen
+    == all.find_where(each => each.passes and not all.any(other => other.beats(each)))
 }
