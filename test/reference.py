@@ -1,6 +1,6 @@
 #!/usr/bin/env python3
 # Checks the example's whole run against a calculation in 80-digit decimals. The model in src/ only
-# reaches six flights, and here the program's numbers grow to some 14,000 digits.
+# reaches twelve flights, and here the program's numbers grow to some 14,000 digits.
 import json
 import os
 import re

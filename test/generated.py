@@ -1,0 +1,244 @@
+#!/usr/bin/env python3
+# Checks all that the built program prints, and its exit codes, against exact fractions. The studies
+# are wider and longer than those in src/model.tests, and their limits often lie within 1e-18 of a
+# peak. Each is made from its seed, so a failure repeats.
+import json
+import math
+import os
+import random
+import re
+import subprocess
+import sys
+from collections import Counter, namedtuple
+from decimal import MIN_EMIN, ROUND_CEILING, Context, Decimal
+from fractions import Fraction
+from itertools import product
+
+if hasattr(sys, "set_int_max_str_digits"):
+    sys.set_int_max_str_digits(0)
+
+Flight = namedtuple("Flight", "flying at_takeoff risk lost states")
+Outcome = namedtuple("Outcome", "flights minutes peak worst average")
+
+
+def some_chance(rng, most_places):
+    if rng.random() < 0.1:
+        return Fraction(rng.random() < 0.4)
+    places = rng.randint(1, most_places)
+    return Fraction(rng.randrange(10 ** rng.randint(1, places)), 10**places)
+
+
+def some_study(rng):
+    """A wide study is short, so that the fractions stay quick."""
+    count = rng.randint(1, 8)
+    flights = rng.randint(1, [0, 200, 100, 40, 20, 12, 8, 5, 4][count])
+    places = 18 if flights <= 20 else 4
+    names = [f"part {n}" for n in rng.sample(range(100), count)]
+    inspections = {
+        f"check {n}": {
+            "minutes": Fraction(rng.choice([0, 100, 100, 250, rng.randrange(10**6)]), 100),
+            "detects": {
+                name: 1 - some_chance(rng, places)
+                for name in rng.sample(names, rng.randint(0, count))
+            },
+        }
+        for n in rng.sample(range(100), rng.randint(0, 4))
+    }
+
+    is_doomed = rng.random() < 0.05
+
+    def part():
+        chance = Fraction(1) if is_doomed else some_chance(rng, places)
+        return {"failure_chance": chance, "noticed": rng.random() < 0.2}
+
+    def entry():
+        named = [name for name in inspections if rng.random() < 0.6]
+        rng.shuffle(named)
+        longest = rng.choice([3, flights + 1])
+        return {name: [rng.randint(1, longest) for _ in range(rng.randint(1, 2))] for name in named}
+
+    return {
+        "flights": flights,
+        "parts": {name: part() for name in names},
+        "losses": [
+            rng.sample(names, rng.randint(min(2, count), count)) for _ in range(rng.randint(1, 4))
+        ],
+        "inspections": inspections,
+        "schedules": [entry() for _ in range(rng.randint(1, 3))],
+    }
+
+
+def change(states, chance, changed):
+    after = Counter()
+    for state, weight in states.items():
+        after[changed(state)] += weight * chance
+        after[state] += weight * (1 - chance)
+    return +after
+
+
+def hidden_parts(study):
+    return [name for name, part in study["parts"].items() if not part["noticed"]]
+
+
+def due(study, schedule, flight):
+    return [n for n in study["inspections"] if n in schedule and flight % schedule[n] == 0]
+
+
+def fly(study, schedule):
+    states, lost, flights, minutes = {frozenset(): Fraction(1)}, 0, [], 0
+    hidden = hidden_parts(study)
+    for flight in range(1, study["flights"] + 1):
+        inspections = [study["inspections"][name] for name in due(study, schedule, flight)]
+        minutes += sum(inspection["minutes"] for inspection in inspections)
+        if not states:
+            continue
+        flying = sum(states.values())
+        at_takeoff = [sum(w for s, w in states.items() if name in s) / flying for name in hidden]
+        for name, part in study["parts"].items():
+            states = change(states, part["failure_chance"], lambda s: s | {name})
+        losing = [s for s in states if any(s >= set(loss) for loss in study["losses"])]
+        newly_lost = sum(states.pop(state) for state in losing)
+        lost += newly_lost
+        states = change(states, 1, lambda s: s.intersection(hidden))
+        for inspection in inspections:
+            for name, chance in inspection["detects"].items():
+                states = change(states, chance, lambda s: s - {name})
+        flights.append(Flight(flying, at_takeoff, newly_lost / flying, lost, states))
+
+    risks = [flight.risk for flight in flights]
+    average = lost / sum(flight.flying for flight in flights)
+    return Outcome(flights, minutes, max(risks), risks.index(max(risks)) + 1, average)
+
+
+def rounded(chance):
+    context = Context(prec=4, rounding=ROUND_CEILING, Emin=MIN_EMIN)
+    shown = context.divide(chance.numerator, chance.denominator)
+    return f"{shown:.3e}".replace("+", "") if chance else "0"
+
+
+def exact(number):
+    context = Context(prec=number.denominator.bit_length() + 20)
+    return f"{context.normalize(context.divide(number.numerator, number.denominator)):f}"
+
+
+def heading(study):
+    limit = Decimal(exact(study["limit"]))
+    shown = f"{limit:.{max(len(limit.as_tuple().digits) - 1, 3)}e}".replace("+", "") if limit else 0
+    flights = "1 flight" if study["flights"] == 1 else f"{study['flights']} flights"
+    return f"{flights}, with a limit of {shown} on each. Chances are rounded up."
+
+
+def described(study, number, schedule):
+    pieces = [
+        f"{name} every " + ("flight" if schedule[name] == 1 else f"{schedule[name]} flights")
+        for name in study["inspections"]
+        if name in schedule
+    ]
+    return f"schedule {number} ({', '.join(pieces) or 'no inspections'})"
+
+
+def row(*cells):
+    return "|".join(str(cell) for cell in cells if cell != "")
+
+
+def verdict(study, outcome):
+    return "passes" if outcome.peak <= study["limit"] else "fails"
+
+
+def comparison(study, schedules, outcomes):
+    titles = "minutes", "peak risk", "on flight", "average risk", "verdict"
+    lines, passing = [heading(study), "", row("schedule", *study["inspections"], *titles)], []
+    for number, (schedule, outcome) in enumerate(zip(schedules, outcomes), 1):
+        intervals = [schedule.get(name, "-") for name in study["inspections"]]
+        risks = rounded(outcome.peak), outcome.worst, rounded(outcome.average)
+        minutes = exact(outcome.minutes)
+        lines.append(row(number, *intervals, minutes, *risks, verdict(study, outcome)))
+        if outcome.peak <= study["limit"]:
+            passing.append((outcome.minutes, outcome.peak, number))
+
+    if not passing:
+        return 1, [*lines, "", "No schedule is within the limit."]
+    minutes, peak, number = min(passing)
+    return 0, [
+        *lines,
+        "",
+        f"Least laborious within the limit: {described(study, number, schedules[number - 1])}.",
+        f"It takes {exact(minutes)} minutes, and its peak risk is {rounded(peak)}.",
+    ]
+
+
+def flight_list(study, number, schedule, outcome):
+    lines = [
+        heading(study),
+        f"This is {described(study, number, schedule)}.",
+        "Under a part is the chance that it has already failed, unnoticed, at takeoff.",
+        "",
+        row("flight", *hidden_parts(study), "risk", "lost so far", "then inspected"),
+    ]
+    for n, flight in enumerate(outcome.flights, 1):
+        chances = map(rounded, [*flight.at_takeoff, flight.risk, flight.lost])
+        lines.append(row(n, *chances, ", ".join(due(study, schedule, n))))
+
+    lines.append("")
+    if len(outcome.flights) < study["flights"]:
+        lines.append(f"No aircraft is left after flight {len(outcome.flights)}.")
+    return int(outcome.peak > study["limit"]), [
+        *lines,
+        f"The peak risk is {rounded(outcome.peak)}, on flight {outcome.worst}, "
+        f"and the average is {rounded(outcome.average)}.",
+        f"The schedule {verdict(study, outcome)}, and takes {exact(outcome.minutes)} minutes.",
+    ]
+
+
+def state_list(study, number, schedule, outcome, n, is_exact):
+    flight = outcome.flights[:n][-1]
+    shown = exact if is_exact else rounded
+    lines = [
+        f"After flight {n} of {described(study, number, schedule)}.",
+        "Chances are exact." if is_exact else "Chances are rounded up. The total is exact.",
+        "",
+        "state|chance",
+    ]
+    for state in sorted(flight.states, key=lambda s: [p in s for p in reversed(study["parts"])]):
+        names = ", ".join(name for name in study["parts"] if name in state)
+        label = f"failed: {names}" if state else "all working"
+        lines.append(row(label, shown(flight.states[state])))
+    return 0, [*lines, row("lubrication lost", shown(flight.lost)), "total|1"]
+
+
+def check(seed, expected, command, *arguments):
+    words = [os.environ["PROGRAM"], command, "study.json", *map(str, arguments)]
+    done = subprocess.run(words, capture_output=True, text=True)
+    lines = [re.sub("  +", "|", line.strip()) for line in done.stdout.splitlines()]
+    assert done.stderr == "", (seed, words, done.stderr)
+    for got, wanted in zip(lines, expected[1]):
+        assert got == wanted, (seed, words, got, wanted)
+    assert (done.returncode, lines) == expected, (seed, words, done.returncode, lines)
+
+
+seen = Counter()
+for seed in range(250):
+    rng = random.Random(seed)
+    study = some_study(rng)
+    schedules = [dict(zip(e, picks)) for e in study["schedules"] for picks in product(*e.values())]
+    outcomes = [fly(study, schedule) for schedule in schedules]
+    to_whole = rng.choice([math.floor, math.ceil])
+    study["limit"] = Fraction(to_whole(rng.choice(outcomes).peak * 10**18), 10**18)
+    with open("study.json", "w") as file:
+        file.write(re.sub(r'"([\d.]+)"', r"\1", json.dumps(study, default=exact)))
+
+    check(seed, comparison(study, schedules, outcomes), "compare")
+    index = rng.randrange(len(schedules))
+    chosen = index + 1, schedules[index], outcomes[index]
+    check(seed, flight_list(study, *chosen), "flights", index + 1)
+    flight = rng.randint(1, study["flights"])
+    check(seed, state_list(study, *chosen, flight, False), "states", index + 1, flight)
+    check(seed, state_list(study, *chosen, flight, True), "states", index + 1, flight, "--exact")
+
+    seen[" and ".join(sorted({verdict(study, outcome) for outcome in outcomes}))] += 1
+    seen["ends early"] += len(outcomes[index].flights) < study["flights"]
+    seen["at the limit"] += any(0 < outcome.peak == study["limit"] < 1 for outcome in outcomes)
+
+# The studies have to be of every kind, or agreement would show little.
+for kind in "passes", "fails", "fails and passes", "ends early", "at the limit":
+    assert seen[kind] >= 5, seen
