@@ -1,4 +1,5 @@
 // The chances that a study assumes, and that are used exactly as they're written.
+import decimal
 import ./ratio { Fraction, Ratio }
 
 pub type Chance = Decimal(18) where 0 <= it <= 1
@@ -42,3 +43,7 @@ pub fn scientific_text(chance: Chance) -> Text {
 expect scientific_text(0) == "0" and scientific_text(1) == "1.000e0"
 expect scientific_text(0.00000025) == "2.500e-7" and scientific_text(0.0123456) == "1.23456e-2"
 expect scientific_text(0.000000000000000001) == "1.000e-18"
+
+test "a chance that's written reads back the same" (chance: Chance) {
+  expect decimal.read(scientific_text(chance), 18) == chance.units
+}

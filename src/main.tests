@@ -106,9 +106,18 @@ test "states has only the losses once they're certain" with scenarios {
 
 test "a name can't send control characters to the terminal" with scenarios {
   with_tool(() => {
-    write_file("odd", pumps.replace("spin", `sp\u001bin`))
-    result = run_command("compare odd")
+    write_file("odd", pumps.replace("spin", `sp\u001bin`).replace("backup", `back\u001bup`))
+    result = run_command(each("compare odd", "flights odd 3", "states odd 3 1"))
     expect result.exit_code == 0 and not result.stdout.bytes.has(0x1b)
+  })
+}
+
+test "a name can't forge a line of the report" with scenarios {
+  with_tool(() => {
+    write_file("odd", pumps.replace("spin", `sp\nin`).replace("backup", `back\nup`))
+    command = each("compare FILE", "flights FILE 3", "states FILE 3 1")
+    expect run_command(command.replace("FILE", "odd")).stdout.lines().size
+      == run_command(command.replace("FILE", "pumps")).stdout.lines().size
   })
 }
 

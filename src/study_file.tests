@@ -59,6 +59,46 @@ test "names that don't match are refused" {
   expect refusal(`"backup": {`, `"main": {`) == "parts.main: appears twice"
 }
 
+// Between its quotes, the sample has only field names and the names of parts and inspections.
+test "a misspelling of any one name or field is refused" {
+  pieces = sample.split('"').list()
+  for at in 1..pieces.size by 2 {
+    misspelled = pieces[..=at].join("\"") + "x\"" + pieces[at + 1..].join("\"")
+    expect read_study(misspelled) fails Invalid { .. }
+  }
+}
+
+test "a repeated field is refused at every depth, and so is a repeated name" {
+  field = each(
+    `"flights": 100`,
+    `"noticed": true`,
+    `"backup": {"failure_chance": 0.00002}`,
+    `"minutes": 2.5`,
+    `"backup": 0.9`,
+    `"spin": {"minutes": 2.5, "detects": {"backup": 0.9}}`,
+    `"spin": [5, 10]`,
+  )
+  expect refusal(field, "{field}, {field}").ends_with(": appears twice")
+}
+
+test "an unknown field is refused at every depth" {
+  field = each(`"flights": 100`, `"noticed": true`, `"minutes": 2.5`)
+  message = refusal(field, "{field}, \"extra\": 1")
+  expect message.contains("extra: line ") and message.ends_with("isn't allowed here")
+}
+
+test "a value of the wrong kind is refused, and never given a default" {
+  value = each("100,", "1e-7,", "true", "0.00002", "2.5", "0.9", "10]")
+  ending = if value.ends_with(",") or value.ends_with("]") { value.last_bytes(1) } else { "" }
+  expect refusal(value, each("null", `"one"`, "[]", `{}`) + ending) != "accepted"
+}
+
+test "a chance or a time in quotes is read as that number, and held to the same limits" {
+  number = each("0.00002", "2.5", "0.9")
+  expect read_study(sample.replace(number, "\"{number}\"")) == read_study(sample)
+  expect refusal(number, each(`"-1"`, `"0.0000000000000000001"`, `""`)) != "accepted"
+}
+
 test "lists that say nothing are refused" {
   expect refusal(`[["main", "backup"]]`, "[]") == "losses: needs at least one combination"
   expect refusal(`["main", "backup"]`, "[]") == "losses[0]: needs at least one part"
@@ -71,6 +111,10 @@ test "numbers out of range are refused, and none is rounded" {
   expect refusal("0.00002", "1.5") == "parts.backup.failure_chance: must be 0 to 1"
   expect refusal("0.9", "-0.1") == "inspections.spin.detects.backup: must be 0 to 1"
   expect refusal("1e-7", "1e-19") == "limit: is out of range"
+  expect refusal("0.00002", "1e-400") == "parts.backup.failure_chance: is out of range"
+  expect refusal("0.9", "0.9000000000000000001")
+    == "inspections.spin.detects.backup: must have at most 18 digits after the point"
+  expect refusal("[5, 10]", "[5.5]") == "schedules[1].spin[0]: must be a whole number"
   expect refusal("2.5", "-1") == "inspections.spin.minutes: must be at least 0"
   expect refusal("2.5", "2.555")
     == "inspections.spin.minutes: must have at most 2 digits after the point"
@@ -80,6 +124,10 @@ test "numbers out of range are refused, and none is rounded" {
 
 test "a missing field and broken JSON are refused" {
   expect refusal(`"limit": 1e-7,`, "") == "limit: is needed"
+  expect refusal(`"minutes": 2.5, `, "") == "inspections.spin.minutes: is needed"
+  expect refusal(`, "detects": {"backup": 0.9}`, "") == "inspections.spin.detects: is needed"
+  expect refusal(`"failure_chance": 1e-4, `, "") == "parts.main.failure_chance: is needed"
+  expect read_study(sample + sample) fails Invalid { .. }
   expect refusal(`1e-7,`, "1e-7")
     == "the study: must be JSON, but has a syntax error at line 4, column 3"
 }
