@@ -9,7 +9,11 @@ pub type PartId = Int where 0 <= it < max_parts
 // Part n is in the set if bit n is one. So the sets of k parts are the numbers below 2^k.
 pub type PartSet = Int where 0 <= it < 1 << max_parts
 
-pub fn has_part(set: PartSet, part: PartId) -> Bool { (set >> part) & 1 == 1 }
+pub fn has_part(set: PartSet, part: PartId) -> Bool {
+  claim result == (set / (1 << part) % 2 == 1)
+
+  (set >> part) & 1 == 1
+}
 
 pub fn has_all(set: PartSet, wanted: PartSet) -> Bool {
   claim result == every part: PartId {

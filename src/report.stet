@@ -8,8 +8,8 @@ import ./figures
 import ./parts { PartSet, has_part }
 import ./ratio { Fraction, Ratio }
 import ./report_rules {
-  has_state_rows, hidden_parts, lists_states, is_conclusion, is_flight_row, is_summary,
-  lists_flights, is_schedule_row, lists_schedules, recommends, shows_outcome, shows_peak,
+  has_state_rows, hidden_parts, is_conclusion, is_flight_row, is_schedule_row, is_summary,
+  lists_flights, lists_schedules, lists_states, recommends, shows_outcome, shows_peak,
 }
 import ./rules { passes, world_after }
 import ./run { Outcome, Run }

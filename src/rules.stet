@@ -1,5 +1,6 @@
 // The model in README.md, as the definitions that claims hold the program to. None of this is built
-// into the program. Don't share code with it, or one slip would change both.
+// into the program. The only code that it shares is `odds` and `has_part`, which have claims of
+// their own. Share no more, or one slip would change both.
 import ./chance { Odds, as_fraction, odds }
 import ./parts { PartId, PartSet, has_part }
 import ./ratio { Fraction }
