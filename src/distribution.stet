@@ -100,7 +100,6 @@ fn Distribution.set_part(edit self, part: PartId, is_failed: Bool, odds: Odds) {
   var next = List.filled(@weights.size, Nat.zero())
   prove every each: PartId { failed_weight(next, each) == 0 } by { nothing_has_failed(next, each) }
   for state, weight in @weights {
-    invariant next.size == @weights.size
     invariant total(next) == total(@weights[..state]) * odds.tries
     invariant every each: PartId {
       failed_weight(next, each) == failed_after(@weights[..state], each, part, is_failed, odds)
@@ -178,8 +177,6 @@ proof fn gather_one_more(
       } else {
         0
       })
-
-  prove has_part(with_part(state, part, not is_failed), part) != is_failed
 }
 
 fn add_weight(edit weights: List<Nat>, state: PartSet, amount: Nat) {

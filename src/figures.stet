@@ -12,12 +12,6 @@ pub spec fn is_rounded_up(text: [u8], exact: Fraction) -> Bool {
 pub proof fn rounding_ignores_terms(text: [u8], ratio: Ratio, same: Fraction) {
   require is_rounded_up(text, ratio.value()), ratio.stands_for(same)
   claim is_rounded_up(text, same)
-
-  margin = Fraction { top: 1001, bottom: 1000 }
-  if scientific_value(text) is some(shown) {
-    at_most_is_transitive(same, ratio.value(), shown)
-    at_most_is_transitive(shown, ratio.value().times(margin), same.times(margin))
-  }
 }
 
 pub spec fn is_exactly(text: [u8], exact: Fraction) -> Bool {

@@ -100,7 +100,6 @@ fn inspect(edit states: Distribution, covers: [Coverage]) {
     spec before = states
     states.repair(coverage.part, odds(coverage.detects))
     spec missed = as_fraction(coverage.detects).complement()
-    prove is_share_left(before, states, coverage.part, missed)
     proof shares_multiply(
       old states,
       before,

@@ -164,13 +164,14 @@ pub fn Ratio.rounded_up_text(self) -> Text {
   )
   while scaled.compare(@denominator) < 0 {
     invariant exponent >= 0 and scaled.value() == @numerator.value() * big.power(10, exponent)
+
+    // So there's just one digit before the point.
     invariant scaled.value() < 10 * @denominator.value()
 
     scaled = scaled.mul(power_of_ten(1))
     exponent += 1
   }
 
-  prove big.power(10, 3) == 1000
   division = divide(scaled.mul(power_of_ten(3)), @denominator)
   var digits = division.quotient.to_u64() else panic("the quotient has four digits")
   if not division.remainder.is_zero() { digits += 1 }
@@ -189,15 +190,8 @@ fn four_digit_text(digits: Int, exponent: Int) -> Text {
   claim scientific_value(result) is some(shown)
     and shown == Fraction { top: digits, bottom: 1000 * big.power(10, exponent) }
 
-  text = "{digits / 1000}.{(digits % 1000).zero_pad(3)}e{-exponent}"
-  proof number_reads_back(digits / 1000, 0)
   proof number_reads_back(digits % 1000, 3)
-  proof int_reads_back(-exponent, 0)
-  prove decimal(digits / 1000).size == 1 and zero_padded(digits % 1000, 3).size == 3
-  prove text.bytes[..1] == decimal(digits / 1000)
-    and text.bytes[2..5] == zero_padded(digits % 1000, 3)
-  prove text.bytes[6..] == signed_decimal(-exponent)
-  text
+  "{digits / 1000}.{(digits % 1000).zero_pad(3)}e{-exponent}"
 }
 
 proof fn guess_is_low(top: Int, top_bits: Int, bottom: Int, bottom_bits: Int, guess: Int) {
@@ -208,7 +202,6 @@ proof fn guess_is_low(top: Int, top_bits: Int, bottom: Int, bottom_bits: Int, gu
   if bottom_bits > top_bits {
     ten_bits_hold_three_digits(bottom_bits - top_bits)
     big.exponents_add(2, top_bits, bottom_bits - top_bits)
-    prove top * big.power(10, guess) <= big.power(2, bottom_bits)
   }
 }
 
@@ -216,14 +209,7 @@ proof fn ten_bits_hold_three_digits(bits: Int) {
   require bits >= 0
   claim big.power(10, bits * 3 / 10) <= big.power(2, bits)
 
-  if bits >= 10 {
-    ten_bits_hold_three_digits(bits - 10)
-    big.exponents_add(2, bits - 10, 10)
-    big.exponents_add(10, (bits - 10) * 3 / 10, 3)
-    prove big.power(2, 10) == 1024 and big.power(10, 3) == 1000
-  } else {
-    prove big.power(10, bits * 3 / 10) <= big.power(2, bits) by { cases bits }
-  }
+  if bits >= 10 { ten_bits_hold_three_digits(bits - 10) }
 }
 
 proof fn rounds_up(exact: Fraction, scale: Int, digits: Int) {
@@ -249,11 +235,9 @@ pub fn Ratio.exact_text(self) -> Text {
   digits = division.quotient.decimal().pad_start(places + 1, '0')
   spec quotient = division.quotient.value()
   proof padded_digits_read_back(quotient, digits.size - decimal(quotient).size)
-  prove digits.bytes == repeated_byte('0', digits.size - decimal(quotient).size) + decimal(quotient)
   point = digits.size - places
   var end = digits.size
   while end > point and digits[end - 1] == '0' {
-    invariant point <= end <= digits.size
     invariant value_of_digits(digits.bytes[..end], 10) * @denominator.value()
       == @numerator.value() * big.power(10, end - point)
 
@@ -270,23 +254,12 @@ fn with_point(digits: Str, point: Size) -> Text {
       == Fraction { top: value_of_digits(digits, 10), bottom: big.power(10, digits.size - point) }
 
   if point == digits.size { return digits }
-  text = "{digits[..point]}.{digits[point..]}"
-  prove text.bytes.find_where(byte => byte == '.') == point
-  prove text.bytes[..point] + text.bytes[point + 1..] == digits.bytes
-  text
+  "{digits[..point]}.{digits[point..]}"
 }
 
 proof fn padded_digits_read_back(number: Int, zeros: Int) {
   require number >= 0, zeros >= 0
   claim digits_value(repeated_byte('0', zeros) + decimal(number)) == number
-
-  decimal_back(number)
-  leading_zeros_are_nothing(zeros, decimal(number))
-}
-
-proof fn leading_zeros_are_nothing(zeros: Int, digits: [u8]) {
-  require zeros >= 0
-  claim value_of_digits(repeated_byte('0', zeros) + digits, 10) == value_of_digits(digits, 10)
 }
 
 fn power_of_ten(exponent: Size) -> Nat { Nat.from_u64(10).pow(exponent) }

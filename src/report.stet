@@ -73,7 +73,6 @@ fn recommendation_text(study: Study, index: Size, outcome: Outcome) -> Text {
   peak = outcome.peak.rounded_up_text()
   text = "Least laborious within the limit: {schedule_text(study, index)}.\n"
     + "It takes {minutes} minutes, and its peak risk is {peak}.\n"
-  prove shows_peak(peak, study, study.schedules[index])
   prove text == report_rules.recommendation(
     index + 1,
     intervals_text(study, study.schedules[index]),
@@ -105,6 +104,8 @@ pub fn flight_by_flight(study: Study, index: Size) -> Report {
   var run = Run(study, schedule)
   while not run.is_over() {
     invariant run.study == study and run.schedule == schedule and rows.size == run.flown + 1
+
+    // The rows so far are right.
     invariant every flight in 1..=run.flown { is_flight_row(rows[flight], flight, study, schedule) }
 
     rows.push(next_flight_row(edit run, hidden))
@@ -251,7 +252,6 @@ proof fn text_is_true(shown: OutcomeText, outcome: Outcome, study: Study, schedu
     outcome.average,
     rules.average_risk(study, schedule),
   )
-  int_reads_back(outcome.worst_flight, 0)
 }
 
 fn heading(study: Study) -> Text {

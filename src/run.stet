@@ -145,6 +145,7 @@ pub fn Run.outcome(self) -> Outcome {
   // A schedule passes if every flight meets the limit, and only then.
   claim result.passes == every risk in @risks { meets_limit(risk, @study.limit) }
 
+  // A run that ended early would have changed no more.
   prove every later in @flown..=@study.flights {
     world_after(@study, @schedule, later) == @states.world()
   } by {
@@ -184,14 +185,6 @@ proof fn peak_decides(study: Study, schedule: Schedule, risks: [Ratio], worst: I
   claim is_worst_flight(study, schedule, worst)
   claim meets_limit(peak, study.limit) == rules.passes(study, schedule)
   claim meets_limit(peak, study.limit) == every risk in risks { meets_limit(risk, study.limit) }
-
-  prove every risk in risks {
-    if meets_limit(peak, study.limit) { meets_limit(risk, study.limit) }
-  } by {
-    ratio.at_most_is_transitive(risk.value(), peak.value(), chance.as_fraction(study.limit))
-  }
-
-  prove peak.value() == risk_on(study, schedule, worst)
 }
 
 proof fn no_more_takeoffs(

@@ -39,8 +39,6 @@ pub fn Study.minutes(self, schedule: Schedule) -> Ratio {
 
   var hundredths = Nat.zero()
   for index, inspection in @inspections {
-    invariant hundredths.value() == labor_hundredths(@inspections[..index], schedule, @flights)
-
     proof count_by_division(schedule, index, @flights)
     interval = schedule.intervals[index] else continue
     times = Nat.from_u64(u64(@flights / interval))
