@@ -1,6 +1,6 @@
 // What a printed figure means to its reader, for claims.
 import big
-import ./ratio { Fraction, Ratio, at_most_is_transitive }
+import ./ratio { Fraction, Ratio }
 
 // The text is never below the exact number, and is above it by a thousandth of it at most.
 pub spec fn is_rounded_up(text: [u8], exact: Fraction) -> Bool {

@@ -25,7 +25,13 @@ table Exit    | code: u8 {
   output_lost | 3
 }
 
-fn load(file: cli.File) -> Study { read_study(io.read(file.path())) }
+fn load(file: cli.File) -> Study {
+  claim if succeeds {
+    any io.read(_, _) returned source { read_study(source) returned result }
+  }
+
+  read_study(io.read(file.path()))
+}
 
 fn run(command: Command) -> Report {
   // The report is the one that was asked for, of the study that was read.

@@ -9,7 +9,7 @@ import ./parts { PartSet, has_part }
 import ./ratio { Fraction, Ratio }
 import ./report_rules {
   has_state_rows, hidden_parts, is_conclusion, is_flight_row, is_schedule_row, is_summary,
-  lists_flights, lists_schedules, lists_states, recommends, shows_outcome, shows_peak,
+  lists_flights, lists_schedules, lists_states, recommends, shows_outcome,
 }
 import ./rules { passes, world_after }
 import ./run { Outcome, Run }
@@ -129,6 +129,7 @@ pub fn flight_by_flight(study: Study, index: Size) -> Report {
 }
 
 fn next_flight_row(edit run: Run, hidden: [Int]) -> List<Text> {
+  require not run.is_over()
   proved require hidden == hidden_parts(run.study)
   claim run.flown == old run.flown + 1
     and run.study == old run.study

@@ -45,7 +45,7 @@ pub spec fn recommendation(number: Int, intervals: [u8], minutes: [u8], peak: [u
     + ".\n"
 }
 
-pub spec fn shows_peak(text: [u8], study: Study, schedule: Schedule) -> Bool {
+spec fn shows_peak(text: [u8], study: Study, schedule: Schedule) -> Bool {
   any worst in 1..=study.flights {
     is_worst_flight(study, schedule, worst) and is_rounded_up(text, risk_on(study, schedule, worst))
   }

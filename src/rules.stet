@@ -79,7 +79,7 @@ pub spec fn labor(study: Study, schedule: Schedule) -> Fraction {
   Fraction { top: labor_hundredths(study.inspections, schedule, study.flights), bottom: 100 }
 }
 
-pub spec fn labor_hundredths(inspections: [Inspection], schedule: Schedule, flights: Int) -> Int {
+spec fn labor_hundredths(inspections: [Inspection], schedule: Schedule, flights: Int) -> Int {
   last = inspections.last() else return 0
   index = inspections.size - 1
   labor_hundredths(inspections[..index], schedule, flights)

@@ -3,7 +3,7 @@ import big { Nat }
 import ./chance { Chance }
 import ./parts { PartId, PartSet, max_parts }
 import ./ratio { Ratio }
-import ./rules { labor, labor_hundredths, times_due }
+import ./rules { labor, times_due }
 
 pub type Flights = Int where it >= 1
 pub type Minutes = Decimal(2) where it >= 0
