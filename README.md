@@ -77,15 +77,29 @@ The results say nothing about flights after the run, or about failures with a co
 Exact numbers grow with each flight, so the time grows with the square of the run's length, and doubles with each part. One of the example's schedules takes about 0.03 s for 1,000 flights, and 3.5 s for 10,000. With every state possible, 10 parts take 1.4 s for 200 flights, and 20 parts take 6 s and 250 MB for just three.
 
 ## How far it's checked
-Proved, for every study:
+The model above is written out in [src/rules.stet](src/rules.stet), and "true" here means by that model. The proofs start from a study as it has been read, and cover every one for which the program finishes.
+
+Proved of the calculation:
+- The chance of every state and the risk of every flight are the true ones: each step is taken once, in order, with the study's chances.
 - The chances of all states, including past losses, total exactly one after every step of every flight.
-- A repair leaves exactly the missed share of that part's faults, and doesn't change the chance that any other part has failed.
-- The work between two flights doesn't change the chance of a past loss, or of a hidden fault that no due inspection covers.
-- A schedule passes exactly when the risk that was worked out for each flight meets the limit. No flight is left out, unless a loss is already certain. The peak is the greatest of those risks, and its flight is the first to have it.
-- The schedule that's chosen passes, and none that passes has fewer minutes. One is chosen if any passes.
+- After the work that follows a flight, the chance of a fault is what it was, times the chance that every due inspection misses it. So it's unchanged if none covers the part, and it's zero if the part is noticed.
+- That work doesn't change the chance of a past loss. A whole flight never lowers it, and raises it by just that flight's risk to the aircraft that took off.
+- A schedule passes exactly when the true risk of every flight meets the limit. The peak is the greatest of those risks, and its flight is the first to have it. The average is the true one.
+- A schedule's minutes are those of the inspections that fall due in the study's flights, counted one by one.
+
+Proved of what's printed:
+- `compare` recommends by number a schedule that passes, and none that passes takes fewer minutes. It says that none is within the limit only if that's so.
+- The tables have a row for each schedule, each flight until a loss is certain, or each possible state. Their figures and verdicts, and those of the sentences that end `compare` and `flights`, are the true ones. A rounded chance, read back from its text, is never below the true one, and is at most 0.1% above it. Minutes, the total and `--exact` chances are exact.
+- The report that's printed is the one that the command asked for. Unless output was lost, the exit code is 1 exactly when no schedule passes `compare` or the one given to `flights` fails, and otherwise 0. A study that's refused prints no report, and exits with 2.
+
+Where those proofs stop:
+- They follow a table as far as its cells. The library that lines them up isn't covered. Nor are the column titles, the lines above a table (with the limit), the note that a run ended early, or the words that name states, inspections and a schedule's intervals.
+- The function that chooses is proved to break ties by peak and then by order, but the claim on the printed recommendation leaves ties open.
+- They don't say that a valid study is accepted, or that the program finishes without a panic.
+- They rely on the claims of Stet's own libraries, such as its big integers.
 
 Only tested:
-- That a flight takes the model's steps in order with the study's chances, the chance of each single state, the average, and the count of minutes. These are compared with a separate exact model on generated designs, and the example's 1,000 flights with an 80-digit calculation.
-- Reading a study and refusing its mistakes, breaking ties, rounding up, and all that's printed.
+- Reading a study, expanding its schedules and refusing its mistakes, and all that's listed as outside the proofs above.
+- That src/rules.stet says what the spec means. The program is compared with a separate exact model on generated designs of up to 4 parts, 12 flights and 3 schedules, and the example's 1,000 flights with an 80-digit calculation. All that the built program prints, apart from its padding, is compared with exact fractions on 250 generated studies of up to 8 parts or 200 flights, whose limits lie within 1e-18 of a peak.
 
-Indexes and the ranges of small numbers are checked as the program runs.
+Checked as the program runs: indexes, the ranges of small numbers, that a divisor isn't zero, that a chance to be rounded is at most 1, and that an exact figure has a last digit.
