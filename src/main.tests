@@ -104,6 +104,23 @@ test "states has only the losses once they're certain" with scenarios {
   })
 }
 
+test "states answers for the last flight of the longest run" with scenarios {
+  with_tool(() => {
+    last = Int.max_value()
+    write_file("doomed", pumps.replace("0.1", "1").replace(": 4,", ": {last},"))
+    stdout = """
+      After flight {last} of schedule 1 (no inspections).
+      Chances are exact.
+
+      state             chance
+      lubrication lost  1
+      total             1
+
+      """
+    expect run_command("states doomed 1 {last} --exact") == CommandResult { stdout }
+  })
+}
+
 test "a name can't send control characters to the terminal" with scenarios {
   with_tool(() => {
     write_file("odd", pumps.replace("spin", `sp\u001bin`).replace("backup", `back\u001bup`))
