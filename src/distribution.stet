@@ -7,6 +7,7 @@ import ./ratio { Ratio }
 import ./rules { World, is_failed_in, is_loss, new_world }
 
 pub type Distribution {
+  pub readonly part_count: PartCount,
   pub readonly weights: List<Nat>,  // by state, for an aircraft that's still flying
   pub readonly lost: Nat,           // for one that has lost lubrication
   pub readonly whole: Nat,          // the denominator
@@ -14,7 +15,7 @@ pub type Distribution {
   // The chances of all states, including past losses, total exactly one.
   claim total(@weights) + @lost.value() == @whole.value()
   claim @whole.value() > 0
-  claim @weights.size <= 1 << parts.max_parts
+  claim @weights.size == 1 << @part_count
 
 pub spec fn Distribution.world(self) -> World {
   World {
@@ -39,11 +40,12 @@ pub fn Distribution.new(part_count: PartCount) -> Distribution {
 
   var weights = List.filled(1 << part_count, Nat.zero())
   weights[0] = Nat.from_u64(1)
-  Distribution { weights, lost: Nat.zero(), whole: Nat.from_u64(1) }
+  Distribution { part_count, weights, lost: Nat.zero(), whole: Nat.from_u64(1) }
 }
 
 // If the part works, it fails with these odds.
 pub fn Distribution.wear(edit self, part: PartId, odds: Odds) {
+  require part < @part_count
   claim @world() == (old self).world().worn(part, odds)
 
   // The denominator grows by `tries`, so a weight that does the same is an unchanged chance.
@@ -60,6 +62,7 @@ pub fn Distribution.wear(edit self, part: PartId, odds: Odds) {
 
 // If the part has failed, it's found and repaired with these odds.
 pub fn Distribution.repair(edit self, part: PartId, detects: Odds) {
+  require part < @part_count
   claim @world() == (old self).world().repaired(part, detects)
   claim @whole.value() == (old @whole).value() * detects.tries
 
@@ -83,6 +86,7 @@ pub fn Distribution.repair(edit self, part: PartId, detects: Odds) {
 // With these odds, the part ends up failed or working, as `is_failed` says. Otherwise it stays as
 // it was.
 fn Distribution.set_part(edit self, part: PartId, is_failed: Bool, odds: Odds) {
+  require part < @part_count
   claim @whole.value() == (old @whole).value() * odds.tries
   claim @lost.value() == (old @lost).value() * odds.tries
   claim every each: PartId {
@@ -180,6 +184,7 @@ proof fn gather_one_more(
 }
 
 fn add_weight(edit weights: List<Nat>, state: PartSet, amount: Nat) {
+  require state < weights.size
   claim weights.size == (old weights).size
   claim every each in 0..weights.size {
     weights[each].value()

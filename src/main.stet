@@ -1,4 +1,6 @@
 // Reads the command line and the study, and prints a report.
+must only panic explicitly
+
 import cli
 import io
 import system
@@ -66,6 +68,9 @@ fn run(command: Command) -> Report {
 }
 
 fn schedule_index(study: Study, number: Int) -> Size {
+  claim succeeds == (1 <= number <= study.schedules.size)
+  claim if succeeds { result == number - 1 }
+
   if not 1 <= number <= study.schedules.size {
     fail Invalid { message: "SCHEDULE must be 1 to {study.schedules.size}, as compare lists them" }
   }

@@ -7,6 +7,7 @@ import ./rules { is_due, missed_by, missed_by_all, missed_share }
 import ./study { Coverage, Flights, Inspection, Schedule, Study }
 
 pub fn maintain(edit states: Distribution, study: Study, schedule: Schedule, flight: Flights) {
+  require states.part_count == study.parts.size, schedule.intervals.size == study.inspections.size
   claim states.world() == (old states).world().maintained(study, schedule, flight)
 
   // Of each part's faults, exactly the share that every due inspection misses is left.
@@ -66,6 +67,7 @@ pub fn maintain(edit states: Distribution, study: Study, schedule: Schedule, fli
 }
 
 fn repair_noticed(edit states: Distribution, study: Study) {
+  require states.part_count == study.parts.size
   claim states.world() == (old states).world().noticed_repaired(study.parts)
   claim states.whole.value() == (old states).whole.value()
     and states.lost.value() == (old states).lost.value()
@@ -84,6 +86,7 @@ fn repair_noticed(edit states: Distribution, study: Study) {
 }
 
 fn inspect(edit states: Distribution, covers: [Coverage]) {
+  require every coverage in covers { coverage.part < states.part_count }
   claim states.world() == (old states).world().covered(covers)
   claim every part: PartId {
     is_share_left(old states, states, part, missed_by(covers, part))

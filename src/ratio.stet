@@ -18,6 +18,8 @@ pub spec fn Ratio.value(self) -> Fraction {
   Fraction { top: @numerator.value(), bottom: @denominator.value() }
 }
 
+pub spec fn Ratio.is_chance(self) -> Bool { @numerator.value() <= @denominator.value() }
+
 // It's the same number, though perhaps in other terms.
 pub spec fn Ratio.stands_for(self, number: Fraction) -> Bool {
   number.bottom > 0 and @value().equals(number)
@@ -58,6 +60,18 @@ pub proof fn equal_sums(sum: Fraction, a: Fraction, same: Fraction, b: Fraction)
 pub proof fn equal_quotients(dividend: Fraction, divisor: Fraction, same: Fraction) {
   require divisor.equals(same)
   claim dividend.over(divisor).equals(dividend.over(same))
+}
+
+// A sum is at least one if either of its terms is.
+pub proof fn sum_is_at_least_one(sum: Fraction, a: Fraction, b: Fraction) {
+  require a.top >= 0, a.bottom > 0, b.top >= 0, b.bottom > 0, sum.bottom > 0, sum.equals(a.plus(b))
+  claim if a.top >= a.bottom or b.top >= b.bottom { sum.top >= sum.bottom }
+}
+
+// A chance that's divided by one or more is still a chance.
+pub proof fn quotient_is_chance(chance: Ratio, divisor: Ratio) {
+  require chance.is_chance(), divisor.numerator.value() >= divisor.denominator.value()
+  claim chance.value().over(divisor.value()).top <= chance.value().over(divisor.value()).bottom
 }
 
 pub spec fn is_at_most(a: Ratio, b: Ratio) -> Bool { a.value().is_at_most(b.value()) }

@@ -13,7 +13,7 @@ import ./report_rules {
 }
 import ./rules { passes, world_after }
 import ./run { Outcome, Run }
-import ./study { Schedule, Study }
+import ./study { Flights, Schedule, Study }
 
 pub data Report { text: Text, is_over_limit: Bool = false }
 
@@ -199,6 +199,7 @@ fn state_rows(study: Study, states: Distribution, is_exact: Bool) -> List<List<T
 }
 
 fn chance_text(share: Ratio, is_exact: Bool) -> Text {
+  proved require share.is_chance()
   claim report_rules.shows_chance(result, share.value(), is_exact)
 
   if is_exact { share.exact_text() } else { share.rounded_up_text() }
@@ -213,7 +214,9 @@ fn state_text(study: Study, state: PartSet) -> Text {
   if names.is_empty() { "all working" } else { "failed: {names.join(", ")}" }
 }
 
-fn due_text(study: Study, schedule: Schedule, flight: Int) -> Text {
+fn due_text(study: Study, schedule: Schedule, flight: Flights) -> Text {
+  require schedule.intervals.size == study.inspections.size
+
   var names = List<Text>()
   for index, inspection in study.inspections {
     if schedule.is_due(index, flight) { names.push(inspection.name) }
@@ -262,10 +265,14 @@ fn heading(study: Study) -> Text {
 
 // As in "schedule 2 (sensor test every 10 flights, pump run every flight)".
 fn schedule_text(study: Study, index: Size) -> Text {
+  require index < study.schedules.size
+
   "schedule {index + 1} ({intervals_text(study, study.schedules[index])})"
 }
 
 fn intervals_text(study: Study, schedule: Schedule) -> Text {
+  require schedule.intervals.size == study.inspections.size
+
   var pieces = List<Text>()
   for position, inspection in study.inspections {
     interval = schedule.intervals[position] else continue
@@ -278,5 +285,7 @@ fn intervals_text(study: Study, schedule: Schedule) -> Text {
 
 // For a table with figures in all its columns but the last, which has words.
 fn table_text(rows: [List<Text>]) -> Text {
+  require rows.size > 0 and rows[0].size > 0
+
   unicode.format_table(rows, List.filled(rows[0].size - 1, Align.right))
 }

@@ -16,6 +16,14 @@ pub type Run {
   worst_flight: Flights = 1,
   pub readonly risks: ProofOnly<List<Ratio>> = proof_only([]),  // of each flight so far
 }
+  // The states and the schedule are of this study's design.
+  claim @states.part_count == @study.parts.size
+  claim @schedule.intervals.size == @study.inspections.size
+  // The first flight is always begun, so the average is a chance, as the peak is.
+  claim @flown > 0 or not @states.is_all_lost()
+  claim if @flown > 0 { @takeoffs.numerator.value() >= @takeoffs.denominator.value() }
+  claim @peak.is_chance()
+  // The peak is the worst of the flights so far.
   claim @risks.size == @flown and @flown <= @study.flights
   claim if @flown > 0 { is_first_worst(@risks, @worst_flight, @peak) }
   // The states, and the risks so far, are those that rules.stet defines.
@@ -36,6 +44,7 @@ pub type Outcome {
   pub readonly risks: ProofOnly<List<Ratio>>,
 }
   claim is_first_worst(@risks, @worst_flight, @peak)
+  claim @peak.is_chance() and @average.is_chance()
 
 // This flight has the peak risk, no flight has a greater one, and all before it have less.
 pub spec fn is_first_worst(risks: [Ratio], flight: Int, peak: Ratio) -> Bool {
@@ -60,6 +69,8 @@ pub spec fn Outcome.is_true_of(self, study: Study, schedule: Schedule) -> Bool {
 }
 
 pub fn Run.new(study: Study, schedule: Schedule) -> Run {
+  require schedule.intervals.size == study.inspections.size
+
   Run {
     study,
     schedule,
@@ -78,7 +89,7 @@ pub fn Run.fly(edit self) -> Ratio {
   require not @is_over()
   claim @risks == old @risks + [result]
   claim @flown == old @flown + 1 and @study == old @study and @schedule == old @schedule
-  claim result.value() == risk_on(@study, @schedule, @flown)
+  claim result.value() == risk_on(@study, @schedule, @flown) and result.is_chance()
 
   // A lost aircraft stays lost, and the losses grow by just this risk to those that took off.
   spec lost_before = (old @states).world().lost_chance()
@@ -94,6 +105,11 @@ pub fn Run.fly(edit self) -> Ratio {
     @takeoffs.value(),
     (old @takeoffs).value(),
     takeoffs_in(@study, @schedule, @flown),
+    lost_before.complement(),
+  )
+  proof ratio.sum_is_at_least_one(
+    @takeoffs.value(),
+    (old @takeoffs).value(),
     lost_before.complement(),
   )
   wear_all(edit @states, @study.parts)
@@ -131,6 +147,7 @@ proof fn losses_add_up(
 }
 
 fn wear_all(edit states: Distribution, parts: [Part]) {
+  require parts.size == states.part_count
   claim states.world() == (old states).world().all_worn(parts)
   claim states.world().lost_chance().equals((old states).world().lost_chance())
 
@@ -160,6 +177,7 @@ pub fn Run.outcome(self) -> Outcome {
     @takeoffs.value(),
     takeoffs_in(@study, @schedule, @study.flights),
   )
+  proof ratio.quotient_is_chance(lost, @takeoffs)
   Outcome {
     peak: @peak,
     worst_flight: @worst_flight,
@@ -206,6 +224,7 @@ proof fn no_more_takeoffs(
 }
 
 pub fn assess(study: Study, schedule: Schedule) -> Outcome {
+  require schedule.intervals.size == study.inspections.size
   claim result.is_true_of(study, schedule)
   claim result.passes == every risk in result.risks { meets_limit(risk, study.limit) }
 

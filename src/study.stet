@@ -15,7 +15,10 @@ pub data Study {
   losses: List<PartSet>,  // the combinations of failed parts that lose lubrication
   inspections: List<Inspection>,
   schedules: List<Schedule>,
-} where parts.size <= max_parts
+}
+  where parts.size <= max_parts
+    and every inspection in inspections { inspection.fits(parts.size) }
+    and every schedule in schedules { schedule.intervals.size == inspections.size }
 
 // A failure that's noticed is repaired after its flight. Any other waits for an inspection.
 pub data Part { name: Text, failure_chance: Chance, is_noticed: Bool }
@@ -23,11 +26,17 @@ pub data Part { name: Text, failure_chance: Chance, is_noticed: Bool }
 pub data Inspection { name: Text, minutes: Minutes, covers: List<Coverage> }
 pub data Coverage { part: PartId, detects: Chance }
 
+// It covers only parts that the design has.
+pub fn Inspection.fits(self, part_count: Size) -> Bool {
+  @covers.all(coverage => coverage.part < part_count)
+}
+
 // Has the interval of each of the study's inspections, or none for one that's never done.
 pub data Schedule { intervals: List<Flights?> }
 
 // An inspection every n flights follows flights n, 2n and so on.
 pub fn Schedule.is_due(self, inspection: Size, flight: Flights) -> Bool {
+  require inspection < @intervals.size
   claim result == rules.is_due(self, inspection, flight)
 
   @intervals[inspection] is some(interval) and flight % interval == 0
@@ -35,6 +44,7 @@ pub fn Schedule.is_due(self, inspection: Size, flight: Flights) -> Bool {
 
 // The labor of all the inspections that the schedule plans for a whole run.
 pub fn Study.minutes(self, schedule: Schedule) -> Ratio {
+  require schedule.intervals.size == @inspections.size
   claim result.value() == labor(self, schedule)
 
   var hundredths = Nat.zero()

@@ -52,6 +52,8 @@ pub fn read_study(source: [u8]) -> Study {
 }
 
 fn read_combination(place: Str, names: [Text], part_names: [Text]) -> PartSet {
+  require part_names.size <= max_parts
+
   if names.is_empty() { refuse(place, "needs at least one part") }
   var combination: PartSet = 0
   for name in names {
@@ -66,6 +68,9 @@ fn read_combination(place: Str, names: [Text], part_names: [Text]) -> PartSet {
 }
 
 fn read_inspection(name: Str, entry: InspectionEntry, part_names: [Text]) -> Inspection {
+  require part_names.size <= max_parts
+  claim if succeeds { result.fits(part_names.size) }
+
   covers = entry.detects.map((part_name, detects) => {
     Coverage { part: find_part("inspections.{name}.detects", part_name, part_names), detects }
   })
@@ -79,8 +84,14 @@ fn read_schedules(
   choices: Map<Text, List<Flights>>,
   inspections: [Inspection],
 ) -> List<Schedule> {
+  claim if succeeds {
+    every schedule in result { schedule.intervals.size == inspections.size }
+  }
+
   var schedules: List<Schedule> = [Schedule { intervals: List.filled(inspections.size, none) }]
   for name, intervals in choices {
+    invariant every schedule in schedules { schedule.intervals.size == inspections.size }
+
     inspection = inspections.find_where(each => each.name == name)
       else refuse(place, "no inspection is named {json.quote(name)}")
     if intervals.is_empty() { refuse("{place}.{name}", "needs at least one interval") }
@@ -98,6 +109,9 @@ fn read_schedules(
 }
 
 fn find_part(place: Str, name: Str, part_names: [Text]) -> PartId {
+  require part_names.size <= max_parts
+  claim if succeeds { result < part_names.size }
+
   part_names.find_where(each => each == name)
     else refuse(place, "no part is named {json.quote(name)}")
 }
