@@ -92,14 +92,16 @@ Proved of what's printed:
 - The tables have a row for each schedule, each flight until a loss is certain, or each possible state. Their figures and verdicts, and those of the sentences that end `compare` and `flights`, are the true ones. A rounded chance, read back from its text, is never below the true one, and is at most 0.1% above it. Minutes, the total and `--exact` chances are exact.
 - The report that's printed is the one that the command asked for. Unless output was lost, the exit code is 1 exactly when no schedule passes `compare` or the one given to `flights` fails, and otherwise 0. A study that's refused prints no report, and exits with 2.
 
+Proved of the whole program: no study or command line makes its own code crash on an index, a number's range or a function's precondition.
+
 Where those proofs stop:
 - They follow a table as far as its cells. The library that lines them up isn't covered. Nor are the column titles, the lines above a table (with the limit), the note that a run ended early, or the words that name states, inspections and a schedule's intervals.
 - The function that chooses is proved to break ties by peak and then by order, but the claim on the printed recommendation leaves ties open.
-- They don't say that a valid study is accepted, or that the program finishes without a panic.
+- They don't say that a valid study is accepted, or that the program finishes in the time and memory that it has.
 - They rely on the claims of Stet's own libraries, such as its big integers.
 
 Only tested:
 - Reading a study, expanding its schedules and refusing its mistakes, and all that's listed as outside the proofs above.
 - That src/rules.stet says what the spec means. The program is compared with a separate exact model on generated designs of up to 4 parts, 12 flights and 3 schedules, and the example's 1,000 flights with an 80-digit calculation. All that the built program prints, apart from its padding, is compared with exact fractions on 250 generated studies of up to 8 parts or 200 flights, whose limits lie within 1e-18 of a peak.
 
-Checked as the program runs: indexes, the ranges of small numbers, that a divisor isn't zero, that a chance to be rounded is at most 1, and that an exact figure has a last digit.
+Checked as the program runs: that the losses are at most the whole, that a divisor isn't zero, that a rounded figure's digits and exponent don't overflow, and that an exact figure has a last digit.

@@ -153,7 +153,7 @@ fn summary_text(study: Study, schedule: Schedule, outcome: Outcome) -> Text {
 }
 
 // Has a row for each state that's possible after a flight and the inspections that follow it.
-pub fn states_after(study: Study, index: Size, flight: Size, is_exact: Bool) -> Report {
+pub fn states_after(study: Study, index: Size, flight: Flights, is_exact: Bool) -> Report {
   require index < study.schedules.size, flight <= study.flights
   claim not result.is_over_limit
   claim any unicode.format_table(rows, _) returned grid {

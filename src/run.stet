@@ -4,13 +4,13 @@ import ./distribution { Distribution }
 import ./maintenance { maintain }
 import ./ratio { Fraction, Ratio, is_at_most }
 import ./rules { average_risk, is_worst_flight, labor, risk_on, takeoffs_in, world_after }
-import ./study { Flights, Part, Schedule, Study }
+import ./study { FlightCount, Flights, Part, Schedule, Study }
 
 pub type Run {
   pub readonly study: read Study,
   pub readonly schedule: read Schedule,
   pub readonly states: Distribution,
-  pub readonly flown: Size = 0,
+  pub readonly flown: FlightCount = 0,
   takeoffs: Ratio,  // how many flights the aircraft is expected to have begun
   peak: Ratio,
   worst_flight: Flights = 1,

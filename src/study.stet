@@ -6,6 +6,7 @@ import ./ratio { Ratio }
 import ./rules { labor, times_due }
 
 pub type Flights = Int where it >= 1
+pub type FlightCount = Int where it >= 0
 pub type Minutes = Decimal(2) where it >= 0
 
 pub data Study {
