@@ -122,6 +122,16 @@ test "numbers out of range are refused, and none is rounded" {
   expect refusal(`"flights": 100`, `"flights": 0`) == "flights: must be at least 1"
 }
 
+// This is 1/30,000, as a script or a spreadsheet writes it.
+test "a small chance with too many places is told so" {
+  expect refusal("0.00002", "3.3333333333333335e-05")
+    == "parts.backup.failure_chance: must have at most 18 decimal places, but has 21"
+}
+
+test "a chance in quotes may have an exponent" {
+  expect read_study(sample.replace("0.00002", `"2e-5"`)) == read_study(sample)
+}
+
 test "a missing field and broken JSON are refused" {
   expect refusal(`"limit": 1e-7,`, "") == "limit: is needed"
   expect refusal(`"minutes": 2.5, `, "") == "inspections.spin.minutes: is needed"
