@@ -132,6 +132,69 @@ test "a chance in quotes may have an exponent" {
   expect read_study(sample.replace("0.00002", `"2e-5"`)) == read_study(sample)
 }
 
+// Each kind of decimal in the sample.
+table Field | written: Str | place: Str                        | places: Int {
+  limit     | "1e-7"       | "limit"                           | 18
+  failure   | "0.00002"    | "parts.backup.failure_chance"     | 18
+  detects   | "0.9"        | "inspections.spin.detects.backup" | 18
+  minutes   | "2.5"        | "inspections.spin.minutes"        | 2
+}
+
+fn Field.units_in(self, study: Study) -> Int {
+  match self {
+    :limit => study.limit.units
+    :failure => study.parts[1].failure_chance.units
+    :detects => study.inspections[0].covers[0].detects.units
+    :minutes => study.inspections[0].minutes.units
+  }
+}
+
+type Digits = Int where 1 <= it <= 9_999_999_999_999_999
+type Places = Int where 0 <= it <= 24
+
+// Returns ways to write `digits` with the point moved `places` to the left.
+fn spellings(digits: Digits, places: Places) -> List<Text> {
+  text = "{digits}"
+  padded = text.pad_start(places + 1, '0')
+  point = padded.size - places
+  [
+    "{padded[..point]}.{padded[point..]}0",
+    "{text}e-{places}",
+    "{text[..1]}.{text[1..]}00E{text.size - 1 - places}",
+  ]
+}
+
+test "a number is read exactly or refused for a true reason, however it's written" (
+  field: Field,
+  digits: Digits,
+  places: Places,
+  is_negative: Bool,
+) {
+  zeros = "{digits}".size - "{digits}".trim_chars("0").size
+  needed = places - zeros
+  is_above_one = places <= 18 and digits > Int(10).pow(places)
+  problem: Text? = if needed > field.places {
+    "must have at most {field.places} decimal places, but has {needed}"
+  } else if field is :minutes {
+    if is_negative { "must be at least 0" } else { none }
+  } else {
+    if is_negative or is_above_one { "must be 0 to 1" } else { none }
+  }
+
+  for spelling in spellings(digits, places) {
+    number = if is_negative { "-{spelling}" } else { spelling }
+    for written in [number, "\"{number}\""] {
+      if problem is some(reason) {
+        expect refusal(field.written, written) == "{field.place}: {reason}"
+      } else {
+        study = read_study(sample.replace(field.written, written))
+        expect field.units_in(study)
+          == digits / Int(10).pow(zeros) * Int(10).pow(field.places - needed)
+      }
+    }
+  }
+}
+
 test "a missing field and broken JSON are refused" {
   expect refusal(`"limit": 1e-7,`, "") == "limit: is needed"
   expect refusal(`"minutes": 2.5, `, "") == "inspections.spin.minutes: is needed"
