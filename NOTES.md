@@ -22,5 +22,5 @@
 - Once a loss is certain, the run ends, and its peak risk is 1.
 - Schedules are numbered in the order of their entries. Within an entry, the inspection that's named last changes fastest. A schedule that's listed twice is shown twice.
 - A study with no loss combinations or no schedules is refused. So is an empty combination, one that names a part twice, an empty list of intervals, and an unknown or repeated field.
-- A chance or a number of minutes may be in quotes, as in `"0.9"`, and is then read as that number.
+- A chance or a number of minutes may be in quotes, as in `"0.9"` or `"2e-5"`, and is then read as that number.
 - `states` leaves out the states whose chance is zero.

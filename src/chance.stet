@@ -2,7 +2,8 @@
 import decimal
 import ./ratio { Fraction, Ratio }
 
-pub type Chance = Decimal(18) where 0 <= it <= 1
+pub type EighteenPlaces = Decimal(18)
+pub type Chance = EighteenPlaces where 0 <= it <= 1
 
 const places = 18
 const units_in_one = 1_000_000_000_000_000_000

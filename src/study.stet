@@ -7,7 +7,8 @@ import ./rules { labor, times_due }
 
 pub type Flights = Int where it >= 1
 pub type FlightCount = Int where it >= 0
-pub type Minutes = Decimal(2) where it >= 0
+pub type TwoPlaces = Decimal(2)
+pub type Minutes = TwoPlaces where it >= 0
 
 pub data Study {
   flights: Flights,

@@ -1,23 +1,28 @@
 // Reads a study from JSON. README.md describes the format.
+import decimal { Unbounded }
 import json { Json }
-import ./chance { Chance }
+import ./chance { Chance, EighteenPlaces }
 import ./parts { PartId, PartSet, max_parts, with_part }
-import ./study { Coverage, Flights, Inspection, Minutes, Part, Schedule, Study }
+import ./study { Coverage, Flights, Inspection, Minutes, Part, Schedule, Study, TwoPlaces }
 
 // Says what's wrong with a study, and where.
 pub data Invalid { message: Text }
 
+// A chance or a time as it's written. These aren't decoded as Decimals, since the library calls one
+// with an exponent and too many places "out of range", and refuses an exponent in quotes.
+type Written = json.Tree
+
 data StudyEntry is Json {
   flights: Flights,
-  limit: Chance,
+  limit: Written,
   parts: Map<Text, PartEntry>,
   losses: List<List<Text>>,
   inspections: Map<Text, InspectionEntry>,
   schedules: List<Map<Text, List<Flights>>>,
 }
 
-data PartEntry { failure_chance: Chance, noticed: Bool = false }
-data InspectionEntry { minutes: Minutes, detects: Map<Text, Chance> }
+data PartEntry { failure_chance: Written, noticed: Bool = false }
+data InspectionEntry { minutes: Written, detects: Map<Text, Written> }
 
 pub fn read_study(source: [u8]) -> Study {
   entry = json.decode_strict<StudyEntry>(source) catch e {
@@ -31,9 +36,10 @@ pub fn read_study(source: [u8]) -> Study {
   part_names = entry.parts.keys()
   var study = Study {
     flights: entry.flights,
-    limit: entry.limit,
+    limit: read_chance("limit", entry.limit),
     parts: entry.parts.map((name, part) => {
-      Part { name, failure_chance: part.failure_chance, is_noticed: part.noticed }
+      failure_chance = read_chance("parts.{name}.failure_chance", part.failure_chance)
+      Part { name, failure_chance, is_noticed: part.noticed }
     }),
     losses: [],
     inspections: entry.inspections.map((name, each) => read_inspection(name, each, part_names)),
@@ -71,11 +77,13 @@ fn read_inspection(name: Str, entry: InspectionEntry, part_names: [Text]) -> Ins
   require part_names.size <= max_parts
   claim if succeeds { result.fits(part_names.size) }
 
-  covers = entry.detects.map((part_name, detects) => {
-    Coverage { part: find_part("inspections.{name}.detects", part_name, part_names), detects }
+  place = "inspections.{name}"
+  covers = entry.detects.map((part_name, written) => {
+    part = find_part("{place}.detects", part_name, part_names)
+    Coverage { part, detects: read_chance("{place}.detects.{part_name}", written) }
   })
 
-  Inspection { name, minutes: entry.minutes, covers }
+  Inspection { name, minutes: read_minutes("{place}.minutes", entry.minutes), covers }
 }
 
 // Returns a schedule for each way to choose one interval for every inspection that's named.
@@ -106,6 +114,33 @@ fn read_schedules(
   }
 
   schedules
+}
+
+fn read_chance(place: Str, written: Written) -> Chance {
+  number = read_decimal<EighteenPlaces>(place, written) else refuse(place, "must be 0 to 1")
+  Chance.of(number) else refuse(place, "must be 0 to 1")
+}
+
+fn read_minutes(place: Str, written: Written) -> Minutes {
+  number = read_decimal<TwoPlaces>(place, written) else refuse(place, "is out of range")
+  Minutes.of(number) else refuse(place, "must be at least 0")
+}
+
+// Never rounds. Returns none if the number is too far from zero for a D.
+fn read_decimal<D: Decimal>(place: Str, written: Written) -> D? {
+  exact = match written {
+    :number(number) => Unbounded.read(number.source)
+    :text(text) => Unbounded.read(text)
+    else => none
+  }
+
+  number = exact else refuse(place, "must be a number")
+  (_, places) = number.size()
+  if places > D.places {
+    refuse(place, "must have at most {D.places} decimal places, but has {places}")
+  }
+
+  number.to<D>()
 }
 
 fn find_part(place: Str, name: Str, part_names: [Text]) -> PartId {

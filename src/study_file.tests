@@ -110,14 +110,17 @@ test "lists that say nothing are refused" {
 test "numbers out of range are refused, and none is rounded" {
   expect refusal("0.00002", "1.5") == "parts.backup.failure_chance: must be 0 to 1"
   expect refusal("0.9", "-0.1") == "inspections.spin.detects.backup: must be 0 to 1"
-  expect refusal("1e-7", "1e-19") == "limit: is out of range"
-  expect refusal("0.00002", "1e-400") == "parts.backup.failure_chance: is out of range"
+  expect refusal("1e-7", "1e-19") == "limit: must have at most 18 decimal places, but has 19"
+  expect refusal("0.00002", "1e-400")
+    == "parts.backup.failure_chance: must have at most 18 decimal places, but has 400"
+  expect refusal("0.00002", "1e400") == "parts.backup.failure_chance: must be 0 to 1"
+  expect refusal("2.5", "1e400") == "inspections.spin.minutes: is out of range"
   expect refusal("0.9", "0.9000000000000000001")
-    == "inspections.spin.detects.backup: must have at most 18 digits after the point"
+    == "inspections.spin.detects.backup: must have at most 18 decimal places, but has 19"
   expect refusal("[5, 10]", "[5.5]") == "schedules[1].spin[0]: must be a whole number"
   expect refusal("2.5", "-1") == "inspections.spin.minutes: must be at least 0"
   expect refusal("2.5", "2.555")
-    == "inspections.spin.minutes: must have at most 2 digits after the point"
+    == "inspections.spin.minutes: must have at most 2 decimal places, but has 3"
   expect refusal("[5, 10]", "[5, 0]") == "schedules[1].spin[1]: must be at least 1"
   expect refusal(`"flights": 100`, `"flights": 0`) == "flights: must be at least 1"
 }
