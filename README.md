@@ -90,6 +90,7 @@ Proved of the calculation:
 Proved of what's printed:
 - `compare` recommends by number a schedule that passes, and none that passes takes fewer minutes. It says that none is within the limit only if that's so.
 - The tables have a row for each schedule, each flight until a loss is certain, or each possible state. Their figures and verdicts, and those of the sentences that end `compare` and `flights`, are the true ones. A rounded chance, read back from its text, is never below the true one, and is at most 0.1% above it. Minutes, the total and `--exact` chances are exact.
+- Every command that's understood is carried out, on the file that it names. Once the study is read, only a schedule or a flight that it doesn't have is refused.
 - The report that's printed is the one that the command asked for. Unless output was lost, the exit code is 1 exactly when no schedule passes `compare` or the one given to `flights` fails, and otherwise 0. A study that's refused prints no report, and exits with 2.
 
 Proved of the whole program: no study or command line makes its own code crash on an index, a number's range or a function's precondition.

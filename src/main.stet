@@ -29,7 +29,9 @@ table Exit    | code: u8 {
 
 fn load(file: cli.File) -> Study {
   claim if succeeds {
-    any io.read(_, _) returned source { read_study(source) returned result }
+    any io.read(path, _) returned source {
+      path == file.path() and read_study(source) returned result
+    }
   }
 
   read_study(io.read(file.path()))
@@ -47,6 +49,16 @@ fn run(command: Command) -> Report {
         :states(named, number, flight, digits) => file == named
           and report.states_after(study, number - 1, flight, digits.exact) returned result
       }
+    }
+  }
+
+  // Of a study that was read, only a schedule or a flight that it doesn't have is refused.
+  claim load called and every load(_) returned study {
+    succeeds == match command {
+      :compare(_) => true
+      :flights(_, number) => 1 <= number <= study.schedules.size
+      :states(_, number, flight, _) =>
+        1 <= number <= study.schedules.size and 1 <= flight <= study.flights
     }
   }
 
@@ -85,6 +97,9 @@ fn stop(exit: Exit, message: Str) -> u8 {
 fn main() -> u8 {
   claim run.calls.size <= 1
   claim before run(command) { cli.read<Command> returned command }
+
+  // A command that's understood is carried out, and any other is left to the library to report.
+  claim run called or (cli.read<Command> failed _ and cli.report returned result)
 
   // The report is printed as it is, and the exit code is its verdict, unless output was lost.
   claim every run(_) returned answer {
