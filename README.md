@@ -88,7 +88,7 @@ Proved of the calculation:
 - A schedule's minutes are those of the inspections that fall due in the study's flights, counted one by one.
 
 Proved of what's printed:
-- `compare` recommends by number a schedule that passes, and none that passes takes fewer minutes. It says that none is within the limit only if that's so.
+- `compare` recommends by number a schedule that passes, and none that passes takes fewer minutes. A tie goes to the lower peak, and then to the first. It says that none is within the limit only if that's so.
 - The tables have a row for each schedule, each flight until a loss is certain, or each possible state. Their figures and verdicts, and those of the sentences that end `compare` and `flights`, are the true ones. A rounded chance, read back from its text, is never below the true one, and is at most 0.1% above it. Minutes, the total and `--exact` chances are exact.
 - Every command that's understood is carried out, on the file that it names. Once the study is read, only a schedule or a flight that it doesn't have is refused.
 - The report that's printed is the one that the command asked for. Unless output was lost, the exit code is 1 exactly when no schedule passes `compare` or the one given to `flights` fails, and otherwise 0. A study that's refused prints no report, and exits with 2.
@@ -97,7 +97,6 @@ Proved of the whole program: no study or command line makes its own code crash o
 
 Where those proofs stop:
 - They follow a table as far as its cells. The library that lines them up isn't covered. Nor are the column titles, the lines above a table (with the limit), the note that a run ended early, or the words that name states, inspections and a schedule's intervals.
-- The function that chooses is proved to break ties by peak and then by order, but the claim on the printed recommendation leaves ties open.
 - They don't say that a valid study is accepted, or that the program finishes in the time and memory that it has.
 - They rely on the claims of Stet's own libraries, such as its big integers.
 

@@ -1,8 +1,8 @@
 // Chooses the schedule to recommend.
 import ./ratio { is_at_most }
-import ./rules { is_least_laborious, passes }
+import ./rules { has_lower_peak, is_least_laborious, passes, wins_every_tie }
 import ./run { Outcome, assess }
-import ./study { Study }
+import ./study { Schedule, Study }
 
 pub data Comparison {
   outcomes: List<Outcome>,  // of each of the study's schedules
@@ -18,6 +18,9 @@ pub fn compare_schedules(study: Study) -> Comparison {
   // The schedule that's chosen passes, and none that passes takes less labor.
   claim if result.chosen is some(index) { is_least_laborious(study, index) }
 
+  // Equal labor goes to the lower peak, and then to the first.
+  claim if result.chosen is some(index) { wins_every_tie(study, index) }
+
   // One is chosen if any passes.
   claim if result.chosen is none {
     every schedule in study.schedules { not passes(study, schedule) }
@@ -25,7 +28,27 @@ pub fn compare_schedules(study: Study) -> Comparison {
 
   outcomes = study.schedules.map(schedule => assess(study, schedule))
   chosen = least_laborious(outcomes)
+  prove every a in 0..outcomes.size {
+    every b in 0..outcomes.size {
+      has_lower_peak(study, study.schedules[a], study.schedules[b])
+        == not is_at_most(outcomes[b].peak, outcomes[a].peak)
+    }
+  } by {
+    peaks_compare(study, study.schedules[a], outcomes[a], study.schedules[b], outcomes[b])
+  }
+
   Comparison { outcomes, chosen }
+}
+
+proof fn peaks_compare(
+  study: Study,
+  schedule: Schedule,
+  outcome: Outcome,
+  other: Schedule,
+  rival: Outcome,
+) {
+  require outcome.is_true_of(study, schedule), rival.is_true_of(study, other)
+  claim has_lower_peak(study, schedule, other) == not is_at_most(rival.peak, outcome.peak)
 }
 
 // Returns the position of the least laborious schedule that passes. Of those with equal labor, it's

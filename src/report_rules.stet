@@ -4,7 +4,8 @@ import ./parts { PartId }
 import ./ratio { Fraction }
 import ./report { OutcomeText }
 import ./rules {
-  World, average_risk, is_least_laborious, is_worst_flight, labor, passes, risk_on, world_after,
+  World, average_risk, is_least_laborious, is_worst_flight, labor, passes, risk_on, wins_every_tie,
+  world_after,
 }
 import ./study { Schedule, Study }
 
@@ -15,7 +16,9 @@ pub spec fn is_conclusion(text: [u8], study: Study) -> Bool {
   }
 
   any index in 0..study.schedules.size {
-    is_least_laborious(study, index) and recommends(text, study, index)
+    is_least_laborious(study, index)
+      and wins_every_tie(study, index)
+      and recommends(text, study, index)
   }
 }
 

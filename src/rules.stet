@@ -99,6 +99,25 @@ pub spec fn is_least_laborious(study: Study, index: Int) -> Bool {
     }
 }
 
+// Of the schedules that pass with no more labor, it has the lowest peak, and then comes first.
+pub spec fn wins_every_tie(study: Study, index: Int) -> Bool {
+  study.schedules.get(index) is some(chosen) and every position, other in study.schedules {
+    if passes(study, other) and labor(study, other).is_at_most(labor(study, chosen)) {
+      not has_lower_peak(study, other, chosen)
+        and (index <= position or has_lower_peak(study, chosen, other))
+    }
+  }
+}
+
+pub spec fn has_lower_peak(study: Study, schedule: Schedule, other: Schedule) -> Bool {
+  any worst in 1..=study.flights {
+    is_worst_flight(study, schedule, worst) and any others_worst in 1..=study.flights {
+      is_worst_flight(study, other, others_worst)
+        and not risk_on(study, other, others_worst).is_at_most(risk_on(study, schedule, worst))
+    }
+  }
+}
+
 pub spec fn is_failed_in(state: Int, part: PartId) -> Bool {
   PartSet.of(state) is some(set) and has_part(set, part)
 }
