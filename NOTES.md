@@ -3,8 +3,10 @@
 ## Open questions about the spec
 - **Is a flight's risk counted from the start of the run, or for an aircraft that takes off on that flight?** It's taken to be the second. That figure is never the smaller, and with the first, earlier losses would make later flights look safe.
 - **Does the order of failures within one flight matter?** It's taken not to. A combination that's complete by the end of a flight is a loss, even if the backup failed last.
-- **Is an inspection that falls due after the last flight counted as labor?** It is, although it lowers no risk within the run. So every 500 flights costs twice as much as every 1,000 in a run of 1,000.
-- **How large may a study be?** The spec gives no bounds. The table of states doubles with each part, so more than 20 parts are refused. So is a chance with more than 18 decimal places, which is never rounded. The number of flights has no limit.
+- **Is an inspection that falls due after the last flight counted as labor?** It is, although it lowers no risk within the run. So every 500 flights costs twice as much as every 1,000 in a run of 1,000. This can decide the recommendation: in 50 flights, a 150-minute inspection every 26 beats a 100-minute one every 25, which would win if its second weren't counted.
+- **May an interval be longer than the run?** It may. That inspection is never done and costs nothing, so the example cut to 30 flights can recommend "teardown every 5000 flights", though nothing after flight 30 was worked out. The alternative is to refuse such an interval.
+- **Is a part that's in no loss combination a mistake?** It's taken not to be, so that a combination can be left out to see its effect. But a forgotten one then goes unremarked: without its second combination, the example recommends schedule 7, which fails with it. The alternative is to refuse the study.
+- **How large may a study be?** The spec gives no bounds. The table of states doubles with each part, so more than 20 parts are refused. So is a chance with more than 18 decimal places, which is never rounded, so 1/30,000 as a script writes it has to be shortened by hand. The number of flights has no limit. Nor has the number of schedules, and every command holds them all: seven inspections with ten intervals each take 1 GB.
 
 ## Rules that must always hold
 1. The chances of all states, including past losses, total exactly one after every flight.
@@ -16,7 +18,6 @@
 7. A mistake in a study, such as a misspelled part, is refused and never ignored.
 
 ## Other rules
-- An inspection whose interval is longer than the run is never done, and costs nothing.
 - Inspections that fall due together each take their full time, and each has its own chance to find a fault. Repairs take no time.
 - Minutes are as planned, and aren't reduced by the chance that the aircraft has been lost by then.
 - Once a loss is certain, the run ends, and its peak risk is 1.

@@ -49,7 +49,7 @@ Build it with `stet release -o out/hidden-backup`.
     lubrication lost             1.324e-4
     total                        1
 
-The exit code is 1 if no schedule passes `compare`, or if the one given to `flights` fails. It's 2 for a bad study or command line, 3 if the output couldn't be written, and otherwise 0.
+The exit code is 1 if no schedule passes `compare`, or if the one given to `flights` fails. It's 2 for a bad study or command line, 3 if the report couldn't be written, and otherwise 0. A pipe that closes early, as with `| head`, can end it with 141, and running out of memory with 102.
 
 ## A study
 A study is a JSON file such as [examples/gearbox.json](examples/gearbox.json), whose figures are made up. A chance is a number from 0 to 1 with at most 18 decimal places, such as `0.9` or `2e-5`.
@@ -93,7 +93,7 @@ Proved of what's printed:
 - Every command that's understood is carried out, on the file that it names. Once the study is read, only a schedule or a flight that it doesn't have is refused.
 - The report that's printed is the one that the command asked for. Unless output was lost, the exit code is 1 exactly when no schedule passes `compare` or the one given to `flights` fails, and otherwise 0. A study that's refused prints no report, and exits with 2.
 
-Proved of the whole program: no study or command line makes its own code crash on an index, a number's range or a function's precondition.
+Proved of the whole program: no study or command line can make its own code crash, except at the few checks that are listed last below.
 
 Where those proofs stop:
 - They follow a table as far as its cells. The library that lines them up isn't covered. Nor are the column titles, the lines above a table (with the limit), the note that a run ended early, or the words that name states, inspections and a schedule's intervals.
