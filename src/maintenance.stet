@@ -143,7 +143,11 @@ proof fn shares_multiply(
     failed_weight(third.weights, part),
   )
   (w1, w2, w3) = (first.whole.value(), second.whole.value(), third.whole.value())
+
+  // The second share, scaled to meet the first.
   prove (f3 * w2 * b.bottom) * (w1 * a.bottom) == (f2 * w3 * b.top) * (w1 * a.bottom)
+
+  // The first share, whose left side is now the right side above.
   prove (f2 * w1 * a.bottom) * (w3 * b.top) == (f1 * w2 * a.top) * (w3 * b.top)
   prove (f3 * w1 * (a.bottom * b.bottom)) * w2 == (f1 * w3 * (a.top * b.top)) * w2
 }
