@@ -162,3 +162,45 @@ test "a reader that goes away ends the tool with 141" with scenarios {
     expect process.wait_for_exit(1m) == 141
   })
 }
+
+// A study of two pumps, with these inspections and these entries for its schedules.
+fn design(flights: Int, inspections: Str, schedules: Str) -> Text {
+  """
+    \{
+      "flights": {flights},
+      "limit": 0.006,
+      "parts": \{
+        "main pump": \{"failure_chance": 0.1, "noticed": true},
+        "backup pump": \{"failure_chance": 0.01}
+      },
+      "losses": [["main pump", "backup pump"]],
+      "inspections": \{{inspections}},
+      "schedules": [{schedules}]
+    }
+    """
+}
+
+// Has a field with this value for each of "check 1", "check 2" and so on.
+fn checks(count: Size, value: Str) -> Text {
+  List.filled_by(count, n => "\"check {n + 1}\": {value}").join(", ")
+}
+
+const half_check = `{"minutes": 1, "detects": {"backup pump": 0.5}}`
+const ten_intervals = "[1, 2, 3, 4, 5, 6, 7, 8, 9, 10]"
+
+fn expect_every_command_refuses(source: Str, message: Str) {
+  write_file("study", source)
+  for command in ["states study 1 1", "flights study 1", "compare study"] {
+    expect run_command(command) == refused(message)
+  }
+}
+
+test "a study that stands for too many schedules is refused" with scenarios {
+  message = "schedules: can't stand for more than 100,000 schedules"
+  with_tool(() => {
+    one_over = design(20, checks(5, half_check), "\{{checks(5, ten_intervals)}}, \{}")
+    expect_every_command_refuses(one_over, message)
+    far_over = design(20, checks(8, half_check), "\{{checks(8, ten_intervals)}}")
+    expect_every_command_refuses(far_over, message)
+  })
+}
