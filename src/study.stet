@@ -5,6 +5,9 @@ import ./parts { PartId, PartSet, max_parts }
 import ./ratio { Ratio }
 import ./rules { labor, times_due }
 
+// Every command holds all of a study's schedules, and a few lines can stand for billions.
+pub const max_schedules = 100_000
+
 pub type Flights = Int where it >= 1
 pub type FlightCount = Int where it >= 0
 pub type TwoPlaces = Decimal(2)
@@ -19,6 +22,7 @@ pub data Study {
   schedules: List<Schedule>,
 }
   where parts.size <= max_parts
+    and schedules.size <= max_schedules
     and every inspection in inspections { inspection.fits(parts.size) }
     and every schedule in schedules { schedule.intervals.size == inspections.size }
 

@@ -3,7 +3,9 @@ import decimal { Unbounded }
 import json { Json }
 import ./chance { Chance, EighteenPlaces }
 import ./parts { PartId, PartSet, max_parts, with_part }
-import ./study { Coverage, Flights, Inspection, Minutes, Part, Schedule, Study, TwoPlaces }
+import ./study {
+  Coverage, Flights, Inspection, Minutes, Part, Schedule, Study, TwoPlaces, max_schedules,
+}
 
 // Says what's wrong with a study, and where.
 pub data Invalid { message: Text }
@@ -98,6 +100,8 @@ fn read_schedules(
 
   var schedules: List<Schedule> = [Schedule { intervals: List.filled(inspections.size, none) }]
   for name, intervals in choices {
+    // Too many are never built, even if the study would then be refused.
+    invariant schedules.size <= max_schedules
     invariant every schedule in schedules { schedule.intervals.size == inspections.size }
 
     inspection = inspections.find_where(each => each.name == name)
