@@ -6,7 +6,7 @@
 - **Is an inspection that falls due after the last flight counted as labor?** It is, although it lowers no risk within the run. So every 500 flights costs twice as much as every 1,000 in a run of 1,000. This can decide the recommendation: in 50 flights, a 150-minute inspection every 26 beats a 100-minute one every 25, which would win if its second weren't counted.
 - **May an interval be longer than the run?** It may. That inspection is never done and costs nothing, so the example cut to 30 flights can recommend "teardown every 5000 flights", though nothing after flight 30 was worked out. The alternative is to refuse such an interval.
 - **Is a part that's in no loss combination a mistake?** It's taken not to be, so that a combination can be left out to see its effect. But a forgotten one then goes unremarked: without its second combination, the example recommends schedule 7, which fails with it. The alternative is to refuse the study.
-- **How large may a study be?** The spec gives no bounds. The table of states doubles with each part, so more than 20 parts are refused. So is a chance with more than 18 decimal places, which is never rounded, so 1/30,000 as a script writes it has to be shortened by hand. The number of flights has no limit. Nor has the number of schedules, and every command holds them all: seven inspections with ten intervals each take 1 GB.
+- **How large may a study be?** The spec gives no bounds. The table of states doubles with each part, so more than 20 parts are refused. So is a chance with more than 18 decimal places, which is never rounded, so 1/30,000 as a script writes it has to be shortened by hand. The number of flights has no limit.
 
 ## Rules that must always hold
 1. The chances of all states, including past losses, total exactly one after every flight.

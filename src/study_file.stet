@@ -20,11 +20,15 @@ data StudyEntry is Json {
   parts: Map<Text, PartEntry>,
   losses: List<List<Text>>,
   inspections: Map<Text, InspectionEntry>,
-  schedules: List<Map<Text, List<Flights>>>,
+  schedules: List<Choices>,
 }
 
 data PartEntry { failure_chance: Written, noticed: Bool = false }
 data InspectionEntry { minutes: Written, detects: Map<Text, Written> }
+
+// An entry of `schedules`, which lists intervals for some inspections, by name.
+type Choices = Map<Text, Intervals>
+type Intervals = List<Flights> where it.size > 0, "needs at least one interval"
 
 pub fn read_study(source: [u8]) -> Study {
   entry = json.decode_strict<StudyEntry>(source) catch e {
@@ -34,6 +38,9 @@ pub fn read_study(source: [u8]) -> Study {
   if entry.parts.size > max_parts { refuse("parts", "can't have more than {max_parts} parts") }
   if entry.losses.is_empty() { refuse("losses", "needs at least one combination") }
   if entry.schedules.is_empty() { refuse("schedules", "needs at least one schedule") }
+  if not is_within_schedule_limit(entry.schedules) {
+    refuse("schedules", "can't stand for more than {max_schedules.with_commas()} schedules")
+  }
 
   part_names = entry.parts.keys()
   var study = Study {
@@ -53,6 +60,8 @@ pub fn read_study(source: [u8]) -> Study {
   }
 
   for index, choices in entry.schedules {
+    invariant study.schedules.size == schedule_count(entry.schedules[..index])
+
     study.schedules.append(read_schedules("schedules[{index}]", choices, study.inspections))
   }
 
@@ -88,36 +97,91 @@ fn read_inspection(name: Str, entry: InspectionEntry, part_names: [Text]) -> Ins
   Inspection { name, minutes: read_minutes("{place}.minutes", entry.minutes), covers }
 }
 
+// How many schedules the entries stand for, with repeats included.
+spec fn schedule_count(entries: [Choices]) -> Int {
+  entries.sum(choices => ways_to_pick(choices.values()))
+}
+
+spec fn ways_to_pick(lists: [Intervals]) -> Int {
+  claim result >= 1
+
+  last = lists.last() else return 1
+  ways_to_pick(lists[..lists.size - 1]) * last.size
+}
+
+// One more list never makes fewer ways, since none is empty.
+proof fn ways_only_grow(lists: [Intervals], count: Int) {
+  require 0 <= count <= lists.size
+  claim ways_to_pick(lists[..count]) <= ways_to_pick(lists)
+
+  if count < lists.size { ways_only_grow(lists[..lists.size - 1], count) }
+}
+
+// Builds no schedule, and stops counting at the limit, since the true count may not fit in an Int.
+fn is_within_schedule_limit(entries: [Choices]) -> Bool {
+  claim result == (schedule_count(entries) <= 100_000)
+
+  var total = 0
+  for index, choices in entries {
+    invariant 0 <= total <= max_schedules and total == schedule_count(entries[..index])
+
+    lists = choices.values()
+    var ways = 1
+    for done, intervals in lists {
+      invariant 1 <= ways <= max_schedules and ways == ways_to_pick(lists[..done])
+
+      proof ways_only_grow(lists, done + 1)
+      if intervals.size > max_schedules / ways { return false }
+      ways *= intervals.size
+    }
+
+    total += ways
+    if total > max_schedules { return false }
+  }
+
+  true
+}
+
 // Returns a schedule for each way to choose one interval for every inspection that's named.
-fn read_schedules(
-  place: Str,
-  choices: Map<Text, List<Flights>>,
-  inspections: [Inspection],
-) -> List<Schedule> {
+fn read_schedules(place: Str, choices: Choices, inspections: [Inspection]) -> List<Schedule> {
+  proved require ways_to_pick(choices.values()) <= max_schedules
+  claim if succeeds { result.size == ways_to_pick(choices.values()) }
   claim if succeeds {
     every schedule in result { schedule.intervals.size == inspections.size }
   }
 
   var schedules: List<Schedule> = [Schedule { intervals: List.filled(inspections.size, none) }]
-  for name, intervals in choices {
+  for done, MapEntry { key: name, value: intervals } in choices.entry_list() {
     // Too many are never built, even if the study would then be refused.
     invariant schedules.size <= max_schedules
+    invariant schedules.size == ways_to_pick(choices.values()[..done])
     invariant every schedule in schedules { schedule.intervals.size == inspections.size }
 
     inspection = inspections.find_where(each => each.name == name)
       else refuse(place, "no inspection is named {json.quote(name)}")
-    if intervals.is_empty() { refuse("{place}.{name}", "needs at least one interval") }
 
-    schedules = schedules.flat_map(schedule => {
-      intervals.map(interval => {
-        var chosen = schedule
-        chosen.intervals[inspection] = interval
-        chosen
-      })
-    })
+    proof ways_only_grow(choices.values(), done + 1)
+    schedules = with_each_interval(schedules, inspection, intervals)
   }
 
   schedules
+}
+
+fn with_each_interval(
+  schedules: [Schedule],
+  inspection: Size,
+  intervals: [Flights],
+) -> List<Schedule> {
+  require every schedule in schedules { inspection < schedule.intervals.size }
+  claim result.size == schedules.size * intervals.size
+
+  schedules.flat_map(schedule => {
+    intervals.map(interval => {
+      var chosen = schedule
+      chosen.intervals[inspection] = interval
+      chosen
+    })
+  })
 }
 
 fn read_chance(place: Str, written: Written) -> Chance {

@@ -214,3 +214,35 @@ test "a study may have twenty parts, and no more" {
   expect refusal(`"parts": {`, `"parts": {` + spares.join(""))
     == "parts: can't have more than 20 parts"
 }
+
+// Each entry is given as how many intervals it lists for each inspection. They're all repeats.
+fn study_of_entries(entries: [List<Int>]) -> Text {
+  fields = List.filled_by(70, n => "\"i{n}\": \{\"minutes\": 1, \"detects\": \{}}")
+  written = entries.map(sizes => {
+    lists = List.filled_by(sizes.size, n => "\"i{n}\": [{List.filled(sizes[n], "1").join(",")}]")
+    "\{{lists.join(",")}}"
+  })
+
+  sample
+    .replace(`"inspections": {`, `"inspections": {` + fields.join(",") + ",")
+    .replace(`{}, {"strip": [50, 100], "spin": [5, 10]}`, written.join(","))
+}
+
+const too_many = Invalid { message: "schedules: can't stand for more than 100,000 schedules" }
+
+test "a study may stand for 100,000 schedules over all its entries, and no more" {
+  entries: List<List<Int>> = each([[10, 10, 10, 10, 10]], [[100_000]], [[250, 200], [49_999], []])
+  expect read_study(study_of_entries(entries)).schedules.size == 100_000
+  expect read_study(study_of_entries(entries + [[]])) fails too_many
+}
+
+test "far too many schedules are refused before any is built" {
+  // The first two counts would wrap around to zero in 64 bits.
+  expect read_study(study_of_entries([List.filled(each(64, 70), 2)])) fails too_many
+  expect read_study(study_of_entries(List.filled(1000, [10, 10, 10, 10, 10]))) fails too_many
+
+  // An empty list makes the product zero, but only after the lists before it.
+  expect read_study(study_of_entries([List.filled(20, 10) + [0]])) fails Invalid {
+    message: "schedules[0].i20: needs at least one interval",
+  }
+}

@@ -1,0 +1,24 @@
+#!/bin/sh
+# Runs the most schedules that a study may stand for.
+set -eu
+
+checks='"c1": {"minutes": 1, "detects": {"backup": 0.5}}'
+intervals='"c1": [1, 2, 3, 4, 5, 6, 7, 8, 9, 10]'
+for n in 2 3 4 5; do
+  checks="$checks, \"c$n\": {\"minutes\": 1, \"detects\": {\"backup\": 0.5}}"
+  intervals="$intervals, \"c$n\": [1, 2, 3, 4, 5, 6, 7, 8, 9, 10]"
+done
+
+cat > many.json <<END
+{"flights": 11, "limit": 1, "losses": [["main", "backup"]],
+ "parts": {"main": {"failure_chance": 0.1, "noticed": true}, "backup": {"failure_chance": 0.01}},
+ "inspections": {$checks}, "schedules": [{$intervals}]}
+END
+
+"$PROGRAM" compare many.json > out
+[ "$(grep -c ' passes$' out)" = 100000 ]
+grep -q '^It takes 5 minutes' out
+"$PROGRAM" flights many.json 100000 > out
+grep -q '^This is schedule 100000 (c1 every 10 flights, .*, c5 every 10 flights)' out
+"$PROGRAM" states many.json 100000 11 > out
+tail -n 1 out | grep -q '^total  *1$'
