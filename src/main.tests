@@ -204,3 +204,11 @@ test "a study that stands for too many schedules is refused" with scenarios {
     expect_every_command_refuses(far_over, message)
   })
 }
+
+const teardown = `"teardown": {"minutes": 240, "detects": {"backup pump": 1}}`
+
+test "a study with a part that's in no loss combination is refused" with scenarios {
+  source = design(6, teardown, `{"teardown": [4, 3, 5]}`)
+    .replace("0.01}", `0.01}, "sensor": {"failure_chance": 0.02}`)
+  with_tool(() => expect_every_command_refuses(source, "parts.sensor: is in no loss combination"))
+}

@@ -6,7 +6,7 @@ import ./choice { compare_schedules }
 import ./ratio { Ratio }
 import ./run { Run }
 import ./study { Study }
-import ./study_file { read_study }
+import ./study_file { Invalid, read_study }
 
 const certain = 1_000_000_000_000_000_000
 
@@ -50,7 +50,10 @@ data Design {
   losses: List<State>,
   checks: List<Check>,
   schedules: List<Intervals>,
-} where 1 <= losses.size <= 3 and checks.size <= 3 and 1 <= schedules.size <= 3
+}
+
+type Drawn = Design
+  where 1 <= it.losses.size <= 3 and it.checks.size <= 3 and 1 <= it.schedules.size <= 3
 
 fn Design.parts(self) -> List<Int> { List.filled_by(@part_count, n => n) }
 
@@ -58,6 +61,18 @@ fn Design.parts(self) -> List<Int> { List.filled_by(@part_count, n => n) }
 fn Design.parts_of(self, loss: State) -> List<Int> {
   parts = @parts().filter(n => loss[n])
   if parts.is_empty() { @parts() } else { parts }
+}
+
+fn Design.is_every_part_in_a_loss(self) -> Bool {
+  @parts().all(n => @losses.any(loss => @parts_of(loss).has(n)))
+}
+
+// Returns the design without its mistakes, and with the same risks. A combination of all the parts
+// adds no way to lose lubrication, since it contains the others.
+fn Design.mended(self) -> Design {
+  var design: Design = self
+  if not @is_every_part_in_a_loss() { design.losses.push([true; 4]) }
+  design
 }
 
 fn object(fields: [Text]) -> Text { "\{{fields.join(",")}}" }
@@ -222,8 +237,10 @@ fn Flown.beats(self, other: Flown) -> Bool {
       or (@hundredths == other.hundredths and other.peak.exceeds(@peak)))
 }
 
-test "every state of every flight, the outcomes and the choice match the model" (design: Design) {
+test "every state of every flight, the outcomes and the choice match the model" (drawn: Drawn) {
   set_time_limit(120s)
+  design = drawn.mended()
+  if design != drawn { expect read_study(drawn.json()) fails Invalid { .. } }
   study = read_study(design.json())
   all = List.filled_by(design.schedules.size, number => design.fly(study, number))
   expect compare_schedules(study).chosen

@@ -1,7 +1,7 @@
 // A design, and the ways of inspecting it that are being compared.
 import big { Nat }
 import ./chance { Chance }
-import ./parts { PartId, PartSet, max_parts }
+import ./parts { PartId, PartSet, has_part, max_parts }
 import ./ratio { Ratio }
 import ./rules { labor, times_due }
 
@@ -23,11 +23,17 @@ pub data Study {
 }
   where parts.size <= max_parts
     and schedules.size <= max_schedules
+    and every id in 0..parts.size { can_cause_loss(id, losses) }
     and every inspection in inspections { inspection.fits(parts.size) }
     and every schedule in schedules { schedule.intervals.size == inspections.size }
 
 // A failure that's noticed is repaired after its flight. Any other waits for an inspection.
 pub data Part { name: Text, failure_chance: Chance, is_noticed: Bool }
+
+// A part that's in no combination can't affect any risk, so one was most likely forgotten.
+pub fn can_cause_loss(part: PartId, losses: [PartSet]) -> Bool {
+  losses.any(combination => has_part(combination, part))
+}
 
 pub data Inspection { name: Text, minutes: Minutes, covers: List<Coverage> }
 pub data Coverage { part: PartId, detects: Chance }

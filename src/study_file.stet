@@ -4,7 +4,8 @@ import json { Json }
 import ./chance { Chance, EighteenPlaces }
 import ./parts { PartId, PartSet, max_parts, with_part }
 import ./study {
-  Coverage, Flights, Inspection, Minutes, Part, Schedule, Study, TwoPlaces, max_schedules,
+  Coverage, Flights, Inspection, Minutes, Part, Schedule, Study, TwoPlaces, can_cause_loss,
+  max_schedules,
 }
 
 // Says what's wrong with a study, and where.
@@ -43,6 +44,15 @@ pub fn read_study(source: [u8]) -> Study {
   }
 
   part_names = entry.parts.keys()
+  var losses = List<PartSet>()
+  for index, names in entry.losses {
+    losses.push(read_combination("losses[{index}]", names, part_names))
+  }
+
+  for id, name in part_names {
+    if not can_cause_loss(id, losses) { refuse("parts.{name}", "is in no loss combination") }
+  }
+
   var study = Study {
     flights: entry.flights,
     limit: read_chance("limit", entry.limit),
@@ -50,13 +60,9 @@ pub fn read_study(source: [u8]) -> Study {
       failure_chance = read_chance("parts.{name}.failure_chance", part.failure_chance)
       Part { name, failure_chance, is_noticed: part.noticed }
     }),
-    losses: [],
+    losses,
     inspections: entry.inspections.map((name, each) => read_inspection(name, each, part_names)),
     schedules: [],
-  }
-
-  for index, names in entry.losses {
-    study.losses.push(read_combination("losses[{index}]", names, part_names))
   }
 
   for index, choices in entry.schedules {

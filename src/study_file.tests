@@ -107,6 +107,19 @@ test "lists that say nothing are refused" {
     == "schedules: needs at least one schedule"
 }
 
+test "the first part that's in no loss combination is refused, even if it's noticed" {
+  expect refusal(`["main", "backup"]`, `["main"]`) == "parts.backup: is in no loss combination"
+  expect refusal(`["main", "backup"]`, `["backup"]`) == "parts.main: is in no loss combination"
+  spares = `"parts": {"z": {"failure_chance": 0}, "a": {"failure_chance": 0}, `
+  expect refusal(`"parts": {`, spares) == "parts.z: is in no loss combination"
+}
+
+test "one combination is enough for a part, even if it contains another" {
+  losses =
+    each(`["main"], ["main", "backup"]`, `["main", "backup"], ["main"]`, `["main"], ["backup"]`)
+  expect refusal(`["main", "backup"]`, losses) == "accepted"
+}
+
 test "numbers out of range are refused, and none is rounded" {
   expect refusal("0.00002", "1.5") == "parts.backup.failure_chance: must be 0 to 1"
   expect refusal("0.9", "-0.1") == "inspections.spin.detects.backup: must be 0 to 1"
@@ -210,7 +223,11 @@ test "a missing field and broken JSON are refused" {
 
 test "a study may have twenty parts, and no more" {
   spares = List.filled_by(19, n => "\"spare {n}\": \{\"failure_chance\": 0}, ")
-  expect refusal(`"parts": {`, `"parts": {` + spares[..18].join("")) == "accepted"
+  names = List.filled_by(18, n => "\"spare {n}\"").join(", ")
+  twenty = sample
+    .replace(`"parts": {`, `"parts": {` + spares[..18].join(""))
+    .replace(`"losses": [`, "\"losses\": [[{names}], ")
+  expect read_study(twenty).parts.size == 20
   expect refusal(`"parts": {`, `"parts": {` + spares.join(""))
     == "parts: can't have more than 20 parts"
 }

@@ -216,16 +216,39 @@ def check(seed, expected, command, *arguments):
     assert (done.returncode, lines) == expected, (seed, words, done.returncode, lines)
 
 
+def save(study):
+    with open("study.json", "w") as file:
+        file.write(re.sub(r'"([\d.]+)"', r"\1", json.dumps(study, default=exact)))
+
+
+def check_refusal(seed, study, message):
+    save({**study, "limit": 1})
+    for command, *arguments in ["compare"], ["flights", "1"], ["states", "1", "1"]:
+        words = [os.environ["PROGRAM"], command, "study.json", *arguments]
+        done = subprocess.run(words, capture_output=True, text=True)
+        got = done.returncode, done.stdout, done.stderr
+        assert got == (2, "", f"hidden-backup: {message}\n"), (seed, words, got, message)
+
+
+def mend(seed, study):
+    """Checks that each mistake is refused, and then mends it in a way that changes no risk."""
+    unused = [name for name in study["parts"] if not any(name in loss for loss in study["losses"])]
+    if unused:
+        check_refusal(seed, study, f"parts.{unused[0]}: is in no loss combination")
+        study["losses"].append(list(study["parts"]))
+        seen["unused part"] += 1
+
+
 seen = Counter()
 for seed in range(250):
     rng = random.Random(seed)
     study = some_study(rng)
+    mend(seed, study)
     schedules = [dict(zip(e, picks)) for e in study["schedules"] for picks in product(*e.values())]
     outcomes = [fly(study, schedule) for schedule in schedules]
     to_whole = rng.choice([math.floor, math.ceil])
     study["limit"] = Fraction(to_whole(rng.choice(outcomes).peak * 10**18), 10**18)
-    with open("study.json", "w") as file:
-        file.write(re.sub(r'"([\d.]+)"', r"\1", json.dumps(study, default=exact)))
+    save(study)
 
     check(seed, comparison(study, schedules, outcomes), "compare")
     index = rng.randrange(len(schedules))
@@ -240,5 +263,5 @@ for seed in range(250):
     seen["at the limit"] += any(0 < outcome.peak == study["limit"] < 1 for outcome in outcomes)
 
 # The studies have to be of every kind, or agreement would show little.
-for kind in "passes", "fails", "fails and passes", "ends early", "at the limit":
+for kind in "passes", "fails", "fails and passes", "ends early", "at the limit", "unused part":
     assert seen[kind] >= 5, seen
