@@ -12,17 +12,17 @@ Build it with `stet release -o out/hidden-backup`.
 
     schedule  sensor test  pump run  teardown  minutes  peak risk  on flight  average risk  verdict
            1            -         -         -        0   6.452e-6       1000      3.316e-6  fails
-           2           10        25         -     1700   1.081e-7       1000      6.144e-8  passes
-           3           10        50         -     1100   1.633e-7       1000      9.140e-8  passes
-           4           10       100         -      800   2.731e-7       1000      1.502e-7  fails
-           5           25        25         -     1400   1.868e-7       1000      1.027e-7  passes
-           6           25        50         -      800   2.419e-7       1000      1.326e-7  passes
-           7           25       100         -      500   3.517e-7       1000      1.914e-7  fails
-           8            -         -        25     9600   1.747e-7         25      9.088e-8  passes
-           9            -         -        50     4800   3.486e-7         50      1.781e-7  fails
+           2           10        25         -     1665   1.081e-7       1000      6.144e-8  passes
+           3           10        50         -     1065   1.633e-7       1000      9.140e-8  passes
+           4           10       100         -      765   2.731e-7       1000      1.502e-7  fails
+           5           25        25         -     1365   1.868e-7       1000      1.027e-7  passes
+           6           25        50         -      765   2.419e-7       1000      1.326e-7  passes
+           7           25       100         -      465   3.517e-7       1000      1.914e-7  fails
+           8            -         -        25     9360   1.747e-7         25      9.088e-8  passes
+           9            -         -        50     4560   3.486e-7         50      1.781e-7  fails
 
     Least laborious within the limit: schedule 6 (sensor test every 25 flights, pump run every 50 flights).
-    It takes 800 minutes, and its peak risk is 2.419e-7.
+    It takes 765 minutes, and its peak risk is 2.419e-7.
 
 `flights` lists each flight of one schedule, by its number in that table.
 
@@ -68,9 +68,9 @@ Every part works at the start. Then, for each flight:
 1. Each working part fails with its own chance, independently of the others.
 2. If some combination has now wholly failed, lubrication is lost, and that aircraft flies no more.
 3. Noticed failures are repaired.
-4. Each inspection that's due finds each fault that it covers with its own chance, and repairs what it finds. One with an interval of 50 follows flights 50, 100 and so on.
+4. Each inspection that's due finds each fault that it covers with its own chance, and repairs what it finds. One with an interval of 50 follows flights 50, 100 and so on. None follows the last flight, since it would protect no flight.
 
-A flight's **risk** is the chance of a loss on it, for an aircraft that takes off. The **average** is the chance of a loss in the whole run, divided by the expected number of flights begun. A schedule's **minutes** are those of all the inspections that it plans. Of schedules that pass with equal minutes, the one with the lower peak is recommended, and then the first.
+A flight's **risk** is the chance of a loss on it, for an aircraft that takes off. The **average** is the chance of a loss in the whole run, divided by the expected number of flights begun. A schedule's **minutes** are those of the inspections that it plans between two flights of the run. Of schedules that pass with equal minutes, the one with the lower peak is recommended, and then the first.
 
 The results say nothing about flights after the run, or about failures with a common cause. If a schedule never covers some fault, its risk goes on rising, so make the run as long as the design's life.
 
@@ -85,7 +85,7 @@ Proved of the calculation:
 - After the work that follows a flight, the chance of a fault is what it was, times the chance that every due inspection misses it. So it's unchanged if none covers the part, and it's zero if the part is noticed.
 - That work doesn't change the chance of a past loss. A whole flight never lowers it, and raises it by just that flight's risk to the aircraft that took off.
 - A schedule passes exactly when the true risk of every flight meets the limit. The peak is the greatest of those risks, and its flight is the first to have it. The average is the true one.
-- A schedule's minutes are those of the inspections that fall due in the study's flights, counted one by one.
+- A schedule's minutes are those of the inspections that fall due between two flights of the run, counted one by one. After the last flight, noticed failures are repaired and nothing else is done.
 
 Proved of what's printed:
 - `compare` recommends by number a schedule that passes, and none that passes takes fewer minutes. A tie goes to the lower peak, and then to the first. It says that none is within the limit only if that's so.

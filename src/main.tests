@@ -26,11 +26,11 @@ test "compare lists each schedule, and recommends one" with scenarios {
 
     schedule  spin  minutes  peak risk  on flight  average risk  verdict
            1     -        0   3.077e-2          4      2.084e-2  fails
-           2     1       30   1.000e-2          1      1.000e-2  passes
-           3     2       15   1.819e-2          2      1.408e-2  passes
+           2     1     22.5   1.000e-2          1      1.000e-2  passes
+           3     2      7.5   1.819e-2          2      1.408e-2  passes
 
     Least laborious within the limit: schedule 3 (spin every 2 flights).
-    It takes 15 minutes, and its peak risk is 1.819e-2.
+    It takes 7.5 minutes, and its peak risk is 1.819e-2.
 
     """
   with_tool(() => {
@@ -57,10 +57,10 @@ test "flights shows the hidden faults building up between inspections" with scen
          1         0  1.000e-2     1.000e-2
          2  9.091e-2  1.819e-2     2.800e-2  spin
          3         0  1.000e-2     3.772e-2
-         4  9.091e-2  1.819e-2     5.522e-2  spin
+         4  9.091e-2  1.819e-2     5.522e-2
 
     The peak risk is 1.819e-2, on flight 2, and the average is 1.408e-2.
-    The schedule passes, and takes 15 minutes.
+    The schedule passes, and takes 7.5 minutes.
 
     """
   with_tool(() => {
@@ -211,4 +211,67 @@ test "a study with a part that's in no loss combination is refused" with scenari
   source = design(6, teardown, `{"teardown": [4, 3, 5]}`)
     .replace("0.01}", `0.01}, "sensor": {"failure_chance": 0.02}`)
   with_tool(() => expect_every_command_refuses(source, "parts.sensor: is in no loss combination"))
+}
+
+test "no inspection is charged after the last flight, so the riskier interval isn't favored"
+    with scenarios {
+  stdout = """
+    6 flights, with a limit of 6.000e-3 on each. Chances are rounded up.
+
+    schedule  teardown  minutes  peak risk  on flight  average risk  verdict
+           1         4      240   3.403e-3          4      1.980e-3  passes
+           2         3      240   2.689e-3          3      1.860e-3  passes
+           3         5      240   4.042e-3          5      2.337e-3  passes
+
+    Least laborious within the limit: schedule 2 (teardown every 3 flights).
+    It takes 240 minutes, and its peak risk is 2.689e-3.
+
+    """
+  with_tool(() => {
+    write_file("study", design(6, teardown, `{"teardown": [4, 3, 5]}`))
+    expect run_command("compare study") == CommandResult { stdout }
+  })
+}
+
+test "the last flight's row lists no inspection" with scenarios {
+  stdout = """
+    6 flights, with a limit of 6.000e-3 on each. Chances are rounded up.
+    This is schedule 1 (teardown every 3 flights).
+    Under a part is the chance that it has already failed, unnoticed, at takeoff.
+
+    flight  backup pump      risk  lost so far  then inspected
+         1            0  1.000e-3     1.000e-3
+         2     9.010e-3  1.892e-3     2.890e-3
+         3     1.706e-2  2.689e-3     5.572e-3  teardown
+         4            0  1.000e-3     6.566e-3
+         5     9.010e-3  1.892e-3     8.445e-3
+         6     1.706e-2  2.689e-3     1.112e-2
+
+    The peak risk is 2.689e-3, on flight 3, and the average is 1.860e-3.
+    The schedule passes, and takes 240 minutes.
+
+    """
+  with_tool(() => {
+    write_file("study", design(6, teardown, `{"teardown": [3]}`))
+    expect run_command("flights study 1") == CommandResult { stdout }
+  })
+}
+
+test "after the last flight, hidden faults are still there and noticed ones are repaired"
+    with scenarios {
+  stdout = """
+    After flight 2 of schedule 1 (teardown every flight).
+    Chances are exact.
+
+    state                chance
+    all working          0.98901
+    failed: backup pump  0.008991
+    lubrication lost     0.001999
+    total                1
+
+    """
+  with_tool(() => {
+    write_file("study", design(2, teardown, `{"teardown": [1]}`))
+    expect run_command("states study 1 2 --exact") == CommandResult { stdout }
+  })
 }

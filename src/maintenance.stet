@@ -22,21 +22,26 @@ pub fn maintain(edit states: Distribution, study: Study, schedule: Schedule, fli
 
   claim is_loss_kept(old states, states)
 
+  // After the last flight, noticed failures are repaired and nothing else is done.
+  claim if flight == study.flights {
+    states.world() == (old states).world().noticed_repaired(study.parts)
+  }
+
   repair_noticed(edit states, study)
   spec noticed = states
   for index, inspection in study.inspections {
     invariant states.world()
-      == noticed.world().inspected(study.inspections[..index], schedule, flight)
+      == noticed.world().inspected(study.inspections[..index], schedule, flight, study.flights)
     invariant every part: PartId {
       is_share_left(
         noticed,
         states,
         part,
-        missed_by_all(study.inspections[..index], schedule, flight, part),
+        missed_by_all(study.inspections[..index], schedule, flight, study.flights, part),
       )
     }
 
-    if not schedule.is_due(index, flight) { continue }
+    if not study.is_due(schedule, index, flight) { continue }
     spec before = states
     inspect(edit states, inspection.covers)
     prove every part: PartId {
@@ -44,7 +49,7 @@ pub fn maintain(edit states: Distribution, study: Study, schedule: Schedule, fli
         noticed,
         states,
         part,
-        missed_by_all(study.inspections[..index], schedule, flight, part)
+        missed_by_all(study.inspections[..index], schedule, flight, study.flights, part)
           .times(missed_by(inspection.covers, part)),
       )
     } by {
@@ -53,7 +58,7 @@ pub fn maintain(edit states: Distribution, study: Study, schedule: Schedule, fli
         before,
         states,
         part,
-        missed_by_all(study.inspections[..index], schedule, flight, part),
+        missed_by_all(study.inspections[..index], schedule, flight, study.flights, part),
         missed_by(inspection.covers, part),
       )
     }
@@ -62,7 +67,7 @@ pub fn maintain(edit states: Distribution, study: Study, schedule: Schedule, fli
   prove every part: PartId {
     if is_overlooked(study, schedule, flight, part) { is_kept(old states, states, part) }
   } by {
-    all_is_missed(study.inspections, schedule, flight, part)
+    all_is_missed(study.inspections, schedule, flight, study.flights, part)
   }
 }
 
@@ -167,19 +172,21 @@ proof fn all_is_missed(
   inspections: [Inspection],
   schedule: Schedule,
   flight: Flights,
+  flights: Flights,
   part: PartId,
 ) {
   require every index, inspection in inspections {
-    if is_due(schedule, index, flight) {
+    if is_due(schedule, index, flight, flights) {
       every coverage in inspection.covers { coverage.part != part }
     }
   }
 
-  claim missed_by_all(inspections, schedule, flight, part) == Fraction { top: 1, bottom: 1 }
+  claim missed_by_all(inspections, schedule, flight, flights, part)
+    == Fraction { top: 1, bottom: 1 }
 
   if inspections.last() is some(last) {
-    all_is_missed(inspections[..inspections.size - 1], schedule, flight, part)
-    if is_due(schedule, inspections.size - 1, flight) {
+    all_is_missed(inspections[..inspections.size - 1], schedule, flight, flights, part)
+    if is_due(schedule, inspections.size - 1, flight, flights) {
       prove every n in 0..=last.covers.size {
         missed_by(last.covers[..n], part) == Fraction { top: 1, bottom: 1 }
       }

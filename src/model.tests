@@ -190,6 +190,7 @@ fn Design.fly(self, study: Study, number: Int) -> Flown {
   for flight in 1..=@flights {
     var due = List<Check>()
     for index, check in @checks {
+      if flight == @flights { break }
       if @schedules[number][index] is some(interval) and flight % interval == 0 { due.push(check) }
     }
 

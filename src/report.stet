@@ -219,7 +219,7 @@ fn due_text(study: Study, schedule: Schedule, flight: Flights) -> Text {
 
   var names = List<Text>()
   for index, inspection in study.inspections {
-    if schedule.is_due(index, flight) { names.push(inspection.name) }
+    if study.is_due(schedule, index, flight) { names.push(inspection.name) }
   }
 
   names.join(", ")

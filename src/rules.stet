@@ -83,11 +83,12 @@ spec fn labor_hundredths(inspections: [Inspection], schedule: Schedule, flights:
   last = inspections.last() else return 0
   index = inspections.size - 1
   labor_hundredths(inspections[..index], schedule, flights)
-    + times_due(schedule, index, flights) * last.minutes.units
+    + times_due(schedule, index, flights, flights) * last.minutes.units
 }
 
-pub spec fn times_due(schedule: Schedule, inspection: Int, flights: Int) -> Int {
-  range_list(1, flights + 1).count(flight => is_due(schedule, inspection, flight))
+// How often the inspection falls due after the first `flown` of a run's flights.
+pub spec fn times_due(schedule: Schedule, inspection: Int, flown: Int, flights: Int) -> Int {
+  range_list(1, flown + 1).count(flight => is_due(schedule, inspection, flight, flights))
 }
 
 // The schedule at this position passes, and none that passes takes less labor.
@@ -187,7 +188,7 @@ pub spec fn World.landed(self, combinations: [PartSet]) -> World {
 // The work after a flight: noticed failures are repaired, and then each due inspection is done
 // once.
 pub spec fn World.maintained(self, study: Study, schedule: Schedule, flight: Int) -> World {
-  @noticed_repaired(study.parts).inspected(study.inspections, schedule, flight)
+  @noticed_repaired(study.parts).inspected(study.inspections, schedule, flight, study.flights)
 }
 
 pub spec fn World.noticed_repaired(self, parts: [Part]) -> World {
@@ -201,11 +202,12 @@ pub spec fn World.inspected(
   inspections: [Inspection],
   schedule: Schedule,
   flight: Int,
+  flights: Int,
 ) -> World {
   last = inspections.last() else return self
   index = inspections.size - 1
-  before = @inspected(inspections[..index], schedule, flight)
-  if is_due(schedule, index, flight) { before.covered(last.covers) } else { before }
+  before = @inspected(inspections[..index], schedule, flight, flights)
+  if is_due(schedule, index, flight, flights) { before.covered(last.covers) } else { before }
 }
 
 pub spec fn World.covered(self, covers: [Coverage]) -> World {
@@ -213,9 +215,11 @@ pub spec fn World.covered(self, covers: [Coverage]) -> World {
   @covered(covers[..covers.size - 1]).repaired(last.part, odds(last.detects))
 }
 
-// An inspection every n flights follows flights n, 2n and so on.
-pub spec fn is_due(schedule: Schedule, inspection: Int, flight: Int) -> Bool {
-  schedule.intervals.get(inspection) is some(some(interval)) and flight % interval == 0
+// An inspection every n flights follows flights n, 2n and so on, where the run has a next flight.
+pub spec fn is_due(schedule: Schedule, inspection: Int, flight: Int, flights: Int) -> Bool {
+  schedule.intervals.get(inspection) is some(some(interval))
+    and flight % interval == 0
+    and flight + 1 <= flights
 }
 
 // The chance that a fault in this part is still there after the work that follows a flight. It's
@@ -225,21 +229,26 @@ pub spec fn missed_share(study: Study, schedule: Schedule, flight: Int, part: Pa
     return Fraction { top: 0, bottom: 1 }
   }
 
-  missed_by_all(study.inspections, schedule, flight, part)
+  missed_by_all(study.inspections, schedule, flight, study.flights, part)
 }
 
 pub spec fn missed_by_all(
   inspections: [Inspection],
   schedule: Schedule,
   flight: Int,
+  flights: Int,
   part: PartId,
 ) -> Fraction {
   claim result.bottom > 0
 
   last = inspections.last() else return Fraction { top: 1, bottom: 1 }
   index = inspections.size - 1
-  before = missed_by_all(inspections[..index], schedule, flight, part)
-  if is_due(schedule, index, flight) { before.times(missed_by(last.covers, part)) } else { before }
+  before = missed_by_all(inspections[..index], schedule, flight, flights, part)
+  if is_due(schedule, index, flight, flights) {
+    before.times(missed_by(last.covers, part))
+  } else {
+    before
+  }
 }
 
 pub spec fn missed_by(covers: [Coverage], part: PartId) -> Fraction {

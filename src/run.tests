@@ -38,7 +38,7 @@ test "a perfect inspection takes the risk back to that of the first flight" {
   expect outcome.peak.compare(Ratio.of(1, 55)) == 0 and outcome.worst_flight == 2
   expect outcome.lost.exact_text() == "0.055216"
   expect outcome.average.compare(Ratio.of(28, 1990)) == 0
-  expect outcome.minutes.exact_text() == "15"
+  expect outcome.minutes.exact_text() == "7.5"
 }
 
 test "a missed fault carries forward" {
@@ -68,4 +68,17 @@ test "a run ends once the loss is certain" {
   for edit part in study.parts { part.failure_chance = 1 }
   expect risks_of(study) == ["1.000e0"]
   expect not outcome_of(study).passes
+}
+
+test "an inspection is charged only between two flights, however long the run" {
+  for (flights, interval, minutes) in [
+    (1000, 500, "7.5"),
+    (1000, 501, "7.5"),
+    (1000, 999, "7.5"),
+    (1001, 500, "15"),
+    (Int.max_value(), 1, "69175290276410818545"),
+  ] {
+    study = two_pumps(flights, "1", `{"backup": 1}`, interval)
+    expect study.minutes(study.schedules[0]).exact_text() == minutes
+  }
 }

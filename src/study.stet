@@ -46,38 +46,38 @@ pub fn Inspection.fits(self, part_count: Size) -> Bool {
 // Has the interval of each of the study's inspections, or none for one that's never done.
 pub data Schedule { intervals: List<Flights?> }
 
-// An inspection every n flights follows flights n, 2n and so on.
-pub fn Schedule.is_due(self, inspection: Size, flight: Flights) -> Bool {
-  require inspection < @intervals.size
-  claim result == rules.is_due(self, inspection, flight)
+// An inspection every n flights follows flights n, 2n and so on, but never the last flight.
+pub fn Study.is_due(self, schedule: Schedule, inspection: Size, flight: Flights) -> Bool {
+  require inspection < schedule.intervals.size
+  claim result == rules.is_due(schedule, inspection, flight, @flights)
 
-  @intervals[inspection] is some(interval) and flight % interval == 0
+  flight < @flights and schedule.intervals[inspection] is some(interval) and flight % interval == 0
 }
 
-// The labor of all the inspections that the schedule plans for a whole run.
+// The labor of all the inspections that the schedule plans between two flights of the run.
 pub fn Study.minutes(self, schedule: Schedule) -> Ratio {
   require schedule.intervals.size == @inspections.size
   claim result.value() == labor(self, schedule)
 
   var hundredths = Nat.zero()
   for index, inspection in @inspections {
-    proof count_by_division(schedule, index, @flights)
+    proof count_by_division(schedule, index, @flights, @flights)
     interval = schedule.intervals[index] else continue
-    times = Nat.from_u64(u64(@flights / interval))
+    times = Nat.from_u64(u64((@flights - 1) / interval))
     hundredths = hundredths.add(times.mul(Nat.from_u64(u64(inspection.minutes.units))))
   }
 
   Ratio { numerator: hundredths, denominator: Nat.from_u64(100) }
 }
 
-proof fn count_by_division(schedule: Schedule, inspection: Int, flights: Int) {
-  require flights >= 0
-  claim times_due(schedule, inspection, flights)
+proof fn count_by_division(schedule: Schedule, inspection: Int, flown: Int, flights: Int) {
+  require 0 <= flown <= flights and flights >= 1
+  claim times_due(schedule, inspection, flown, flights)
     == if schedule.intervals.get(inspection) is some(some(interval)) {
-      flights / interval
+      min(flown, flights - 1) / interval
     } else {
       0
     }
 
-  if flights > 0 { count_by_division(schedule, inspection, flights - 1) }
+  if flown > 0 { count_by_division(schedule, inspection, flown - 1, flights) }
 }

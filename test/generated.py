@@ -81,6 +81,8 @@ def hidden_parts(study):
 
 
 def due(study, schedule, flight):
+    if flight == study["flights"]:
+        return []
     return [n for n in study["inspections"] if n in schedule and flight % schedule[n] == 0]
 
 
