@@ -61,7 +61,7 @@ A study is a JSON file such as [examples/gearbox.json](examples/gearbox.json), w
 | `parts` | Up to 20 parts, by name, each with its `failure_chance` per flight. A failure stays hidden unless the part has `"noticed": true`. |
 | `losses` | The combinations of parts that lose lubrication once all of them have failed. Every part must be in at least one. |
 | `inspections` | By name, each with the `minutes` that it takes (to two places), and for each part that it covers, the chance that it `detects` a fault. |
-| `schedules` | The candidates. An entry lists intervals for some inspections, and stands for every way to pick one interval for each. An inspection that it leaves out is never done, so `{}` is no inspections at all. The entries together may stand for at most 100,000 schedules, with repeats included. |
+| `schedules` | The candidates. An entry lists intervals for some inspections, and stands for every way to pick one interval for each. An interval must be shorter than the run. An inspection that it leaves out is never done, so `{}` is no inspections at all. The entries together may stand for at most 100,000 schedules, with repeats included. |
 
 ## The model
 Every part works at the start. Then, for each flight:

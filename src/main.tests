@@ -275,3 +275,10 @@ test "after the last flight, hidden faults are still there and noticed ones are 
     expect run_command("states study 1 2 --exact") == CommandResult { stdout }
   })
 }
+
+test "a study with an interval as long as its run is refused" with scenarios {
+  message = "schedules[0].teardown[1]: must be shorter than the run of 6 flights"
+  with_tool(
+    () => expect_every_command_refuses(design(6, teardown, `{"teardown": [3, 6]}`), message)
+  )
+}

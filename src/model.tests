@@ -68,10 +68,17 @@ fn Design.is_every_part_in_a_loss(self) -> Bool {
 }
 
 // Returns the design without its mistakes, and with the same risks. A combination of all the parts
-// adds no way to lose lubrication, since it contains the others.
+// adds no way to lose lubrication, since it contains the others. An inspection whose interval isn't
+// shorter than the run would never be done.
 fn Design.mended(self) -> Design {
   var design: Design = self
   if not @is_every_part_in_a_loss() { design.losses.push([true; 4]) }
+  for edit intervals in design.schedules {
+    for index in 0..@checks.size {
+      if intervals[index] is some(interval) and interval >= @flights { intervals[index] = none }
+    }
+  }
+
   design
 }
 

@@ -1,7 +1,7 @@
 import ./study_file { read_study }
 
 // The main pump fails on one flight in ten, and so does the backup.
-fn two_pumps(flights: Int, limit: Str, detects: Str, interval: Int) -> Study {
+fn two_pumps(flights: Int, limit: Str, detects: Str, interval: Int?) -> Study {
   text = `
     {
       "flights": FLIGHTS,
@@ -9,7 +9,7 @@ fn two_pumps(flights: Int, limit: Str, detects: Str, interval: Int) -> Study {
       "parts": {"main": {"failure_chance": 0.1, "noticed": true}, "backup": {"failure_chance": 0.1}},
       "losses": [["main", "backup"]],
       "inspections": {"spin": {"minutes": 7.5, "detects": DETECTS}},
-      "schedules": [{"spin": [INTERVAL]}]
+      "schedules": [SCHEDULE]
     }
     `
   read_study(
@@ -17,7 +17,7 @@ fn two_pumps(flights: Int, limit: Str, detects: Str, interval: Int) -> Study {
       .replace("FLIGHTS", "{flights}")
       .replace("LIMIT", limit)
       .replace("DETECTS", detects)
-      .replace("INTERVAL", "{interval}")
+      .replace("SCHEDULE", interval.map(n => "\{\"spin\": [{n}]}") else `{}`)
   )
 }
 
@@ -47,7 +47,7 @@ test "a missed fault carries forward" {
 }
 
 test "an inspection that doesn't cover the fault, or never detects it, changes nothing" {
-  uninspected = risks_of(two_pumps(6, "1", `{"backup": 1}`, 7))
+  uninspected = risks_of(two_pumps(6, "1", `{"backup": 1}`, none))
   expect risks_of(two_pumps(6, "1", each(`{"main": 1}`, `{"backup": 0}`, `{}`), 1)) == uninspected
 }
 
@@ -59,8 +59,8 @@ test "a good average doesn't make up for the worst flight" {
 test "the limit is met exactly, to its last digit" {
   expect outcome_of(two_pumps(5, "0.01", `{"backup": 1}`, 1)).passes
   expect not outcome_of(two_pumps(5, "0.009999999999999999", `{"backup": 1}`, 1)).passes
-  expect outcome_of(two_pumps(2, "0.018181818181818182", `{"backup": 1}`, 2)).passes
-  expect not outcome_of(two_pumps(2, "0.018181818181818181", `{"backup": 1}`, 2)).passes
+  expect outcome_of(two_pumps(2, "0.018181818181818182", `{"backup": 1}`, none)).passes
+  expect not outcome_of(two_pumps(2, "0.018181818181818181", `{"backup": 1}`, none)).passes
 }
 
 test "a run ends once the loss is certain" {

@@ -26,6 +26,7 @@ pub data Study {
     and every id in 0..parts.size { can_cause_loss(id, losses) }
     and every inspection in inspections { inspection.fits(parts.size) }
     and every schedule in schedules { schedule.intervals.size == inspections.size }
+    and every schedule in schedules { schedule.fits(flights) }
 
 // A failure that's noticed is repaired after its flight. Any other waits for an inspection.
 pub data Part { name: Text, failure_chance: Chance, is_noticed: Bool }
@@ -45,6 +46,11 @@ pub fn Inspection.fits(self, part_count: Size) -> Bool {
 
 // Has the interval of each of the study's inspections, or none for one that's never done.
 pub data Schedule { intervals: List<Flights?> }
+
+// Each interval is shorter than the run, or its inspection would never be done.
+pub fn Schedule.fits(self, flights: Flights) -> Bool {
+  @intervals.all(interval => if interval is some(length) { length < flights } else { true })
+}
 
 // An inspection every n flights follows flights n, 2n and so on, but never the last flight.
 pub fn Study.is_due(self, schedule: Schedule, inspection: Size, flight: Flights) -> Bool {

@@ -53,25 +53,23 @@ pub fn read_study(source: [u8]) -> Study {
     if not can_cause_loss(id, losses) { refuse("parts.{name}", "is in no loss combination") }
   }
 
-  var study = Study {
-    flights: entry.flights,
-    limit: read_chance("limit", entry.limit),
-    parts: entry.parts.map((name, part) => {
-      failure_chance = read_chance("parts.{name}.failure_chance", part.failure_chance)
-      Part { name, failure_chance, is_noticed: part.noticed }
-    }),
-    losses,
-    inspections: entry.inspections.map((name, each) => read_inspection(name, each, part_names)),
-    schedules: [],
-  }
+  limit = read_chance("limit", entry.limit)
+  all_parts = entry.parts.map((name, part) => {
+    failure_chance = read_chance("parts.{name}.failure_chance", part.failure_chance)
+    Part { name, failure_chance, is_noticed: part.noticed }
+  })
 
+  inspections = entry.inspections.map((name, each) => read_inspection(name, each, part_names))
+
+  // The Study is made last, since a change to one would check all its schedules again.
+  var schedules = List<Schedule>()
   for index, choices in entry.schedules {
-    invariant study.schedules.size == schedule_count(entry.schedules[..index])
+    invariant schedules.size == schedule_count(entry.schedules[..index])
 
-    study.schedules.append(read_schedules("schedules[{index}]", choices, study.inspections))
+    schedules.append(read_schedules("schedules[{index}]", choices, inspections, entry.flights))
   }
 
-  study
+  Study { flights: entry.flights, limit, parts: all_parts, losses, inspections, schedules }
 }
 
 fn read_combination(place: Str, names: [Text], part_names: [Text]) -> PartSet {
@@ -149,11 +147,18 @@ fn is_within_schedule_limit(entries: [Choices]) -> Bool {
 }
 
 // Returns a schedule for each way to choose one interval for every inspection that's named.
-fn read_schedules(place: Str, choices: Choices, inspections: [Inspection]) -> List<Schedule> {
+fn read_schedules(
+  place: Str,
+  choices: Choices,
+  inspections: [Inspection],
+  flights: Flights,
+) -> List<Schedule> {
   proved require ways_to_pick(choices.values()) <= max_schedules
   claim if succeeds { result.size == ways_to_pick(choices.values()) }
   claim if succeeds {
-    every schedule in result { schedule.intervals.size == inspections.size }
+    every schedule in result {
+      schedule.intervals.size == inspections.size and schedule.fits(flights)
+    }
   }
 
   var schedules: List<Schedule> = [Schedule { intervals: List.filled(inspections.size, none) }]
@@ -161,10 +166,16 @@ fn read_schedules(place: Str, choices: Choices, inspections: [Inspection]) -> Li
     // Too many are never built, even if the study would then be refused.
     invariant schedules.size <= max_schedules
     invariant schedules.size == ways_to_pick(choices.values()[..done])
-    invariant every schedule in schedules { schedule.intervals.size == inspections.size }
+    invariant every schedule in schedules {
+      schedule.intervals.size == inspections.size and schedule.fits(flights)
+    }
 
     inspection = inspections.find_where(each => each.name == name)
       else refuse(place, "no inspection is named {json.quote(name)}")
+    if intervals.find_where(interval => interval >= flights) is some(at) {
+      run = flights.with_noun("flight", "flights")
+      refuse("{place}.{name}[{at}]", "must be shorter than the run of {run}")
+    }
 
     proof ways_only_grow(choices.values(), done + 1)
     schedules = with_each_interval(schedules, inspection, intervals)

@@ -11,7 +11,7 @@ const sample = `
       "spin": {"minutes": 2.5, "detects": {"backup": 0.9}},
       "strip": {"minutes": 240, "detects": {"backup": 1, "main": 1}}
     },
-    "schedules": [{}, {"strip": [50, 100], "spin": [5, 10]}]
+    "schedules": [{}, {"strip": [50, 99], "spin": [5, 10]}]
   }
   `
 
@@ -36,8 +36,8 @@ test "reads every part of a study" {
       Schedule { intervals: [none, none] },
       Schedule { intervals: [5, 50] },
       Schedule { intervals: [10, 50] },
-      Schedule { intervals: [5, 100] },
-      Schedule { intervals: [10, 100] },
+      Schedule { intervals: [5, 99] },
+      Schedule { intervals: [10, 99] },
     ],
   }
 }
@@ -103,7 +103,7 @@ test "lists that say nothing are refused" {
   expect refusal(`[["main", "backup"]]`, "[]") == "losses: needs at least one combination"
   expect refusal(`["main", "backup"]`, "[]") == "losses[0]: needs at least one part"
   expect refusal("[5, 10]", "[]") == "schedules[1].spin: needs at least one interval"
-  expect refusal(`{}, {"strip": [50, 100], "spin": [5, 10]}`, "")
+  expect refusal(`{}, {"strip": [50, 99], "spin": [5, 10]}`, "")
     == "schedules: needs at least one schedule"
 }
 
@@ -118,6 +118,23 @@ test "one combination is enough for a part, even if it contains another" {
   losses =
     each(`["main"], ["main", "backup"]`, `["main", "backup"], ["main"]`, `["main"], ["backup"]`)
   expect refusal(`["main", "backup"]`, losses) == "accepted"
+}
+
+test "an interval must be shorter than the run" {
+  too_long = each(100, 101, Int.max_value())
+  expect refusal("[50, 99]", "[50, {too_long}]")
+    == "schedules[1].strip[1]: must be shorter than the run of 100 flights"
+  expect refusal("[5, 10]", "[{too_long}, 10]")
+    == "schedules[1].spin[0]: must be shorter than the run of 100 flights"
+}
+
+test "a run of one flight can have no inspection" {
+  single = sample.replace(`"flights": 100`, `"flights": 1`)
+  entry = `{"strip": [50, 99], "spin": [5, 10]}`
+  expect read_study(single.replace(entry, `{}`)).schedules.size == 2
+  expect read_study(single.replace(entry, `{"spin": [1]}`)) fails Invalid {
+    message: "schedules[1].spin[0]: must be shorter than the run of 1 flight",
+  }
 }
 
 test "numbers out of range are refused, and none is rounded" {
@@ -242,7 +259,7 @@ fn study_of_entries(entries: [List<Int>]) -> Text {
 
   sample
     .replace(`"inspections": {`, `"inspections": {` + fields.join(",") + ",")
-    .replace(`{}, {"strip": [50, 100], "spin": [5, 10]}`, written.join(","))
+    .replace(`{}, {"strip": [50, 99], "spin": [5, 10]}`, written.join(","))
 }
 
 const too_many = Invalid { message: "schedules: can't stand for more than 100,000 schedules" }

@@ -233,12 +233,28 @@ def check_refusal(seed, study, message):
 
 
 def mend(seed, study):
-    """Checks that each mistake is refused, and then mends it in a way that changes no risk."""
+    """Checks that each mistake is refused, and then mends it."""
+    flights, too_long = study["flights"], []
+    for index, entry in enumerate(study["schedules"]):
+        for name, intervals in entry.items():
+            places = [at for at, interval in enumerate(intervals) if interval >= flights]
+            too_long += [f"schedules[{index}].{name}[{at}]" for at in places]
+
     unused = [name for name in study["parts"] if not any(name in loss for loss in study["losses"])]
     if unused:
         check_refusal(seed, study, f"parts.{unused[0]}: is in no loss combination")
         study["losses"].append(list(study["parts"]))
         seen["unused part"] += 1
+
+    if too_long:
+        run = "1 flight" if flights == 1 else f"{flights} flights"
+        check_refusal(seed, study, f"{too_long[0]}: must be shorter than the run of {run}")
+        for entry in study["schedules"]:
+            for name in list(entry):
+                entry[name] = [interval for interval in entry[name] if interval < flights]
+                if not entry[name]:
+                    del entry[name]
+        seen["long interval"] += 1
 
 
 seen = Counter()
@@ -265,5 +281,6 @@ for seed in range(250):
     seen["at the limit"] += any(0 < outcome.peak == study["limit"] < 1 for outcome in outcomes)
 
 # The studies have to be of every kind, or agreement would show little.
-for kind in "passes", "fails", "fails and passes", "ends early", "at the limit", "unused part":
+mistakes = "unused part", "long interval"
+for kind in "passes", "fails", "fails and passes", "ends early", "at the limit", *mistakes:
     assert seen[kind] >= 5, seen

@@ -22,3 +22,14 @@ grep -q '^It takes 5 minutes' out
 grep -q '^This is schedule 100000 (c1 every 10 flights, .*, c5 every 10 flights)' out
 "$PROGRAM" states many.json 100000 11 > out
 tail -n 1 out | grep -q '^total  *1$'
+
+# As many again, each in an entry of its own. Reading them takes well under a second, and would take
+# most of a minute if each entry cost as much as all those before it.
+{
+  sed 's/"schedules": .*/"schedules": [/' many.json
+  seq 99999 | sed 's/.*/{"c1": [3]},/'
+  echo '{}]}'
+} > entries.json
+
+timeout 15 "$PROGRAM" states entries.json 100000 1 > out
+grep -q '^After flight 1 of schedule 100000 (no inspections)' out
