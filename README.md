@@ -52,7 +52,7 @@ Build it with `stet release -o out/hidden-backup`.
 The exit code is 1 if no schedule passes `compare`, or if the one given to `flights` fails. It's 2 for a bad study or command line, 3 if the report couldn't be written, and otherwise 0. A pipe that closes early, as with `| head`, can end it with 141, and running out of memory with 102.
 
 ## A study
-A study is a JSON file such as [examples/gearbox.json](examples/gearbox.json), whose figures are made up. A chance is a number from 0 to 1 with at most 18 decimal places, such as `0.9` or `2e-5`.
+A study is a JSON file such as [examples/gearbox.json](examples/gearbox.json), whose figures are made up. A chance is a number from 0 to 1 with at most 18 decimal places, such as `0.9` or `2e-5`. The name of a part or an inspection can't be blank.
 
 | Field | What it holds |
 |-|-|

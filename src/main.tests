@@ -282,3 +282,9 @@ test "a study with an interval as long as its run is refused" with scenarios {
     () => expect_every_command_refuses(design(6, teardown, `{"teardown": [3, 6]}`), message)
   )
 }
+
+test "a study with a blank name is refused, even if no schedule uses it" with scenarios {
+  blank = `" ": {"minutes": 5, "detects": {"backup pump": 0.5}}`
+  source = design(6, "{teardown}, {blank}", `{"teardown": [4, 3, 5]}`)
+  with_tool(() => expect_every_command_refuses(source, `inspections: the name " " is blank`))
+}

@@ -10,6 +10,7 @@ pub const max_schedules = 100_000
 
 pub type Flights = Int where it >= 1
 pub type FlightCount = Int where it >= 0
+pub type Name = Text where not it.is_blank()
 pub type TwoPlaces = Decimal(2)
 pub type Minutes = TwoPlaces where it >= 0
 
@@ -29,14 +30,14 @@ pub data Study {
     and every schedule in schedules { schedule.fits(flights) }
 
 // A failure that's noticed is repaired after its flight. Any other waits for an inspection.
-pub data Part { name: Text, failure_chance: Chance, is_noticed: Bool }
+pub data Part { name: Name, failure_chance: Chance, is_noticed: Bool }
 
 // A part that's in no combination can't affect any risk, so one was most likely forgotten.
 pub fn can_cause_loss(part: PartId, losses: [PartSet]) -> Bool {
   losses.any(combination => has_part(combination, part))
 }
 
-pub data Inspection { name: Text, minutes: Minutes, covers: List<Coverage> }
+pub data Inspection { name: Name, minutes: Minutes, covers: List<Coverage> }
 pub data Coverage { part: PartId, detects: Chance }
 
 // It covers only parts that the design has.

@@ -4,7 +4,7 @@ import json { Json }
 import ./chance { Chance, EighteenPlaces }
 import ./parts { PartId, PartSet, max_parts, with_part }
 import ./study {
-  Coverage, Flights, Inspection, Minutes, Part, Schedule, Study, TwoPlaces, can_cause_loss,
+  Coverage, Flights, Inspection, Minutes, Name, Part, Schedule, Study, TwoPlaces, can_cause_loss,
   max_schedules,
 }
 
@@ -43,6 +43,8 @@ pub fn read_study(source: [u8]) -> Study {
     refuse("schedules", "can't stand for more than {max_schedules.with_commas()} schedules")
   }
 
+  limit = read_chance("limit", entry.limit)
+  all_parts = entry.parts.map((name, part) => read_part(name, part))
   part_names = entry.parts.keys()
   var losses = List<PartSet>()
   for index, names in entry.losses {
@@ -52,12 +54,6 @@ pub fn read_study(source: [u8]) -> Study {
   for id, name in part_names {
     if not can_cause_loss(id, losses) { refuse("parts.{name}", "is in no loss combination") }
   }
-
-  limit = read_chance("limit", entry.limit)
-  all_parts = entry.parts.map((name, part) => {
-    failure_chance = read_chance("parts.{name}.failure_chance", part.failure_chance)
-    Part { name, failure_chance, is_noticed: part.noticed }
-  })
 
   inspections = entry.inspections.map((name, each) => read_inspection(name, each, part_names))
 
@@ -70,6 +66,12 @@ pub fn read_study(source: [u8]) -> Study {
   }
 
   Study { flights: entry.flights, limit, parts: all_parts, losses, inspections, schedules }
+}
+
+fn read_part(written_name: Str, entry: PartEntry) -> Part {
+  name = read_name("parts", written_name)
+  failure_chance = read_chance("parts.{name}.failure_chance", entry.failure_chance)
+  Part { name, failure_chance, is_noticed: entry.noticed }
 }
 
 fn read_combination(place: Str, names: [Text], part_names: [Text]) -> PartSet {
@@ -88,10 +90,11 @@ fn read_combination(place: Str, names: [Text], part_names: [Text]) -> PartSet {
   combination
 }
 
-fn read_inspection(name: Str, entry: InspectionEntry, part_names: [Text]) -> Inspection {
+fn read_inspection(written_name: Str, entry: InspectionEntry, part_names: [Text]) -> Inspection {
   require part_names.size <= max_parts
   claim if succeeds { result.fits(part_names.size) }
 
+  name = read_name("inspections", written_name)
   place = "inspections.{name}"
   covers = entry.detects.map((part_name, written) => {
     part = find_part("{place}.detects", part_name, part_names)
@@ -199,6 +202,10 @@ fn with_each_interval(
       chosen
     })
   })
+}
+
+fn read_name(place: Str, written: Str) -> Name {
+  Name.of(written) else refuse(place, "the name {json.quote(written)} is blank")
 }
 
 fn read_chance(place: Str, written: Written) -> Chance {

@@ -99,6 +99,18 @@ test "a chance or a time in quotes is read as that number, and held to the same 
   expect refusal(number, each(`"-1"`, `"0.0000000000000000001"`, `""`)) != "accepted"
 }
 
+test "a blank name is refused" {
+  blank = each(`""`, `" "`, `"   "`, `" \t\n"`, "\"\u{a0}\u{3000}\"")
+  expect refusal(each(`"main"`, `"backup"`), blank) == "parts: the name {blank} is blank"
+  expect refusal(each(`"spin"`, `"strip"`), blank) == "inspections: the name {blank} is blank"
+}
+
+test "a name may have commas and spaces, and is kept as it's written" {
+  name = each("pump, oil", " pump ", ",")
+  expect read_study(sample.replace("backup", name)).parts[1].name == name
+  expect read_study(sample.replace("spin", name)).inspections[0].name == name
+}
+
 test "lists that say nothing are refused" {
   expect refusal(`[["main", "backup"]]`, "[]") == "losses: needs at least one combination"
   expect refusal(`["main", "backup"]`, "[]") == "losses[0]: needs at least one part"
