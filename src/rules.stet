@@ -45,6 +45,43 @@ pub spec fn risk_on(study: Study, schedule: Schedule, flight: Int) -> Fraction {
   Fraction { top: airborne.losing(study.losses), bottom: airborne.whole - airborne.lost }
 }
 
+// A flight has the same risk in a longer run, where an inspection may follow what was the last
+// flight. So leaving that inspection out changes no risk.
+pub proof fn risk_ignores_run_length(study: Study, longer: Study, schedule: Schedule, flight: Int) {
+  require longer.parts == study.parts, longer.losses == study.losses
+  require longer.inspections == study.inspections
+  require 1 <= flight <= study.flights <= longer.flights
+  claim risk_on(longer, schedule, flight) == risk_on(study, schedule, flight)
+  claim world_after(longer, schedule, flight - 1) == world_after(study, schedule, flight - 1)
+
+  if flight > 1 {
+    risk_ignores_run_length(study, longer, schedule, flight - 1)
+    before = world_after(study, schedule, flight - 2)
+    repaired = before.all_worn(study.parts).landed(study.losses).noticed_repaired(study.parts)
+    inspected_alike(
+      repaired,
+      study.inspections,
+      schedule,
+      flight - 1,
+      study.flights,
+      longer.flights,
+    )
+  }
+}
+
+proof fn inspected_alike(
+  world: World,
+  inspections: [Inspection],
+  schedule: Schedule,
+  flight: Int,
+  flights: Int,
+  more: Int,
+) {
+  require flight < flights <= more
+  claim world.inspected(inspections, schedule, flight, more)
+    == world.inspected(inspections, schedule, flight, flights)
+}
+
 // A schedule passes if every flight of the study meets the limit, and only then.
 pub spec fn passes(study: Study, schedule: Schedule) -> Bool {
   every flight in 1..=study.flights {
@@ -74,7 +111,7 @@ pub spec fn takeoffs_in(study: Study, schedule: Schedule, flights: Int) -> Fract
   takeoffs_in(study, schedule, flights - 1).plus(flying)
 }
 
-// The minutes of every inspection that falls due in the study's flights.
+// The minutes of every inspection that falls due between two of the study's flights.
 pub spec fn labor(study: Study, schedule: Schedule) -> Fraction {
   Fraction { top: labor_hundredths(study.inspections, schedule, study.flights), bottom: 100 }
 }

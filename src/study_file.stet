@@ -61,6 +61,9 @@ pub fn read_study(source: [u8]) -> Study {
   var schedules = List<Schedule>()
   for index, choices in entry.schedules {
     invariant schedules.size == schedule_count(entry.schedules[..index])
+    invariant every schedule in schedules {
+      schedule.intervals.size == inspections.size and schedule.fits(entry.flights)
+    }
 
     schedules.append(read_schedules("schedules[{index}]", choices, inspections, entry.flights))
   }
