@@ -39,35 +39,13 @@ pub fn read_study(source: [u8]) -> Study {
   if entry.parts.size > max_parts { refuse("parts", "can't have more than {max_parts} parts") }
   if entry.losses.is_empty() { refuse("losses", "needs at least one combination") }
   if entry.schedules.is_empty() { refuse("schedules", "needs at least one schedule") }
-  if not is_within_schedule_limit(entry.schedules) {
-    refuse("schedules", "can't stand for more than {max_schedules.with_commas()} schedules")
-  }
 
   limit = read_chance("limit", entry.limit)
   all_parts = entry.parts.map((name, part) => read_part(name, part))
   part_names = entry.parts.keys()
-  var losses = List<PartSet>()
-  for index, names in entry.losses {
-    losses.push(read_combination("losses[{index}]", names, part_names))
-  }
-
-  for id, name in part_names {
-    if not can_cause_loss(id, losses) { refuse("parts.{name}", "is in no loss combination") }
-  }
-
+  losses = read_losses(entry.losses, part_names)
   inspections = entry.inspections.map((name, each) => read_inspection(name, each, part_names))
-
-  // The Study is made last, since a change to one would check all its schedules again.
-  var schedules = List<Schedule>()
-  for index, choices in entry.schedules {
-    invariant schedules.size == schedule_count(entry.schedules[..index])
-    invariant every schedule in schedules {
-      schedule.intervals.size == inspections.size and schedule.fits(entry.flights)
-    }
-
-    schedules.append(read_schedules("schedules[{index}]", choices, inspections, entry.flights))
-  }
-
+  schedules = read_all_schedules(entry.schedules, inspections, entry.flights)
   Study { flights: entry.flights, limit, parts: all_parts, losses, inspections, schedules }
 }
 
@@ -75,6 +53,24 @@ fn read_part(written_name: Str, entry: PartEntry) -> Part {
   name = read_name("parts", written_name)
   failure_chance = read_chance("parts.{name}.failure_chance", entry.failure_chance)
   Part { name, failure_chance, is_noticed: entry.noticed }
+}
+
+fn read_losses(combinations: [List<Text>], part_names: [Text]) -> List<PartSet> {
+  require part_names.size <= max_parts
+  claim if succeeds {
+    every id in 0..part_names.size { can_cause_loss(id, result) }
+  }
+
+  var losses = List<PartSet>()
+  for index, names in combinations {
+    losses.push(read_combination("losses[{index}]", names, part_names))
+  }
+
+  for id, name in part_names {
+    if not can_cause_loss(id, losses) { refuse("parts.{name}", "is in no loss combination") }
+  }
+
+  losses
 }
 
 fn read_combination(place: Str, names: [Text], part_names: [Text]) -> PartSet {
@@ -105,6 +101,39 @@ fn read_inspection(written_name: Str, entry: InspectionEntry, part_names: [Text]
   })
 
   Inspection { name, minutes: read_minutes("{place}.minutes", entry.minutes), covers }
+}
+
+fn read_all_schedules(
+  entries: [Choices],
+  inspections: [Inspection],
+  flights: Flights,
+) -> List<Schedule> {
+  // Too many are refused, and never cut down to the limit.
+  claim if succeeds {
+    result.size == schedule_count(entries) and result.size <= max_schedules
+  }
+
+  claim if succeeds {
+    every schedule in result {
+      schedule.intervals.size == inspections.size and schedule.fits(flights)
+    }
+  }
+
+  if not is_within_schedule_limit(entries) {
+    refuse("schedules", "can't stand for more than {max_schedules.with_commas()} schedules")
+  }
+
+  var schedules = List<Schedule>()
+  for index, choices in entries {
+    invariant schedules.size == schedule_count(entries[..index])
+    invariant every schedule in schedules {
+      schedule.intervals.size == inspections.size and schedule.fits(flights)
+    }
+
+    schedules.append(read_schedules("schedules[{index}]", choices, inspections, flights))
+  }
+
+  schedules
 }
 
 // How many schedules the entries stand for, with repeats included.
