@@ -166,6 +166,7 @@ pub fn Run.outcome(self) -> Outcome {
   prove every later in @flown..=@study.flights {
     world_after(@study, @schedule, later) == @states.world()
   } by {
+    // Once every aircraft is lost, each later world is the same one.
     rules.loss_is_final(@study, @schedule, @flown, later)
   }
 

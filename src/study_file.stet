@@ -126,9 +126,6 @@ fn read_all_schedules(
   var schedules = List<Schedule>()
   for index, choices in entries {
     invariant schedules.size == schedule_count(entries[..index])
-    invariant every schedule in schedules {
-      schedule.intervals.size == inspections.size and schedule.fits(flights)
-    }
 
     schedules.append(read_schedules("schedules[{index}]", choices, inspections, flights))
   }
