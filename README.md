@@ -74,16 +74,21 @@ A flight's **risk** is the chance of a loss on it, for an aircraft that takes of
 
 The results say nothing about flights after the run, or about failures with a common cause. If a schedule never covers some fault, its risk goes on rising, so make the run as long as the design's life.
 
-Exact numbers grow with each flight, so the time grows with the square of the run's length, and doubles with each part. One of the example's schedules takes about 0.03 s for 1,000 flights, and 3.5 s for 10,000. With every state possible, 10 parts take 1.4 s for 200 flights, and 20 parts take 6 s and 250 MB for just three.
+Exact numbers grow with each flight, so the time grows with the square of the run's length, and doubles with each part. One of the example's schedules takes about 0.03 s for 1,000 flights, and 3.5 s for 10,000. With every state possible, 10 parts take 1.4 s for 200 flights, and 20 parts take 6 s and 250 MB for just three. `compare` keeps every schedule's exact figures until it prints. With two parts and 20 flights, 100,000 schedules take 4 s and 110 MB. With the example's design, 2,000 take a minute and 80 MB, so 100,000 would take about 50 minutes and 4 GB.
 
 ## How far it's checked
-The model above is written out in [src/rules.stet](src/rules.stet), and "true" here means by that model. The proofs start from a study as it has been read, and cover every one for which the program finishes.
+The model above is written out in [src/rules.stet](src/rules.stet), and "true" here means by that model. Apart from the first list, the proofs start from a study as it has been read, and cover every one for which the program finishes.
+
+Proved of a study that's accepted, by any command:
+- Each of its parts is in a loss combination, each of its intervals is shorter than the run, and none of its names is blank. That these are the file's own parts, intervals and names is only tested.
+- It has as many schedules as its entries stand for, and at most 100,000. The count that decides this is right however large it is, and no entry is expanded past the limit.
 
 Proved of the calculation:
 - The chance of every state and the risk of every flight are the true ones: each step is taken once, in order, with the study's chances.
 - The chances of all states, including past losses, total exactly one after every step of every flight.
 - After the work that follows a flight, the chance of a fault is what it was, times the chance that every due inspection misses it. So it's unchanged if none covers the part, and it's zero if the part is noticed.
 - That work doesn't change the chance of a past loss. A whole flight never lowers it, and raises it by just that flight's risk to the aircraft that took off.
+- A flight has the same risk in a longer run, so doing no inspection after the last flight changes no risk.
 - A schedule passes exactly when the true risk of every flight meets the limit. The peak is the greatest of those risks, and its flight is the first to have it. The average is the true one.
 - A schedule's minutes are those of the inspections that fall due between two flights of the run, counted one by one. After the last flight, noticed failures are repaired and nothing else is done.
 
@@ -101,7 +106,7 @@ Where those proofs stop:
 - They rely on the claims of Stet's own libraries, such as its big integers.
 
 Only tested:
-- Reading a study, expanding its schedules and refusing its mistakes, and all that's listed as outside the proofs above.
-- That src/rules.stet says what the spec means. The program is compared with a separate exact model on generated designs of up to 4 parts, 12 flights and 3 schedules, and the example's 1,000 flights with an 80-digit calculation. All that the built program prints, apart from its padding, is compared with exact fractions on 250 generated studies of up to 8 parts or 200 flights, whose limits lie within 1e-18 of a peak.
+- Reading a study's values, which intervals each schedule gets, refusing its other mistakes, the words of each refusal, and all that's listed as outside the proofs above.
+- That src/rules.stet says what the spec means. The program is compared with a separate exact model on generated designs of up to 4 parts, 12 flights and 3 schedules, and the example's 1,000 flights with an 80-digit calculation. All that the built program prints, apart from its padding, is compared with exact fractions on 250 generated studies of up to 8 parts or 200 flights, whose limits lie within 1e-18 of a peak. A generated study with an unused part or too long an interval has to be refused, and is mended before it's compared.
 
 Checked as the program runs: that the losses are at most the whole, that a divisor isn't zero, that a rounded figure's digits and exponent don't overflow, and that an exact figure has a last digit.
