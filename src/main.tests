@@ -288,3 +288,45 @@ test "a study with a blank name is refused, even if no schedule uses it" with sc
   source = design(6, "{teardown}, {blank}", `{"teardown": [4, 3, 5]}`)
   with_tool(() => expect_every_command_refuses(source, `inspections: the name " " is blank`))
 }
+
+const pump_run = `"pump run": {"minutes": 30, "detects": {"backup pump": 0.9}}`
+
+// Twelve flights, with a pump run and a teardown to choose from.
+fn twelve_flights(schedules: Str, limit: Str = "0.0035") -> Text {
+  design(12, "{pump_run}, {teardown}", schedules).replace("0.006", limit)
+}
+
+test "compare has a row for each step of a range, and for never" with scenarios {
+  schedules = `
+    {"pump run": ["never", {"from": 3, "to": 12, "step": 4}, 2]},
+    {"teardown": [{"from": 4, "to": 5}, {"from": 11, "to": 11}]}
+    `
+  stdout = """
+    12 flights, with a limit of 3.500e-3 on each. Chances are rounded up.
+
+    schedule  pump run  teardown  minutes  peak risk  on flight  average risk  verdict
+           1         -         -        0   7.038e-3         12      4.518e-3  fails
+           2         3         -       90   2.896e-3         12      2.029e-3  passes
+           3         7         -       30   5.132e-3          7      3.134e-3  fails
+           4        11         -       30   6.731e-3         11      4.078e-3  fails
+           5         2         -      150   2.056e-3         12      1.588e-3  passes
+           6         -         4      480   3.403e-3          4      2.244e-3  passes
+           7         -         5      480   4.042e-3          5      2.412e-3  fails
+           8         -        11      240   6.731e-3         11      4.030e-3  fails
+
+    Least laborious within the limit: schedule 2 (pump run every 3 flights).
+    It takes 90 minutes, and its peak risk is 2.896e-3.
+
+    """
+  with_tool(() => {
+    write_file("study", twelve_flights(schedules))
+    expect run_command("compare study") == CommandResult { stdout }
+  })
+}
+
+test "a range of a trillion intervals is refused at once" with scenarios {
+  source =
+    design(1_000_000_000_000_000, pump_run, `{"pump run": [{"from": 1, "to": 1000000000000}]}`)
+  message = "schedules: can't stand for more than 100,000 schedules"
+  with_tool(() => expect_every_command_refuses(source, message))
+}

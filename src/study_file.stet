@@ -2,6 +2,7 @@
 import decimal { Unbounded }
 import json { Json }
 import ./chance { Chance, EighteenPlaces }
+import ./intervals { Intervals, all_choices_fit, choices_in, count_choices, list_choices }
 import ./parts { PartId, PartSet, max_parts, with_part }
 import ./study {
   Coverage, Flights, Inspection, Minutes, Name, Part, Schedule, Study, TwoPlaces, can_cause_loss,
@@ -29,7 +30,6 @@ data InspectionEntry { minutes: Written, detects: Map<Text, Written> }
 
 // An entry of `schedules`, which lists intervals for some inspections, by name.
 type Choices = Map<Text, Intervals>
-type Intervals = List<Flights> where it.size > 0, "needs at least one interval"
 
 pub fn read_study(source: [u8]) -> Study {
   entry = json.decode_strict<StudyEntry>(source) catch e {
@@ -142,7 +142,7 @@ spec fn ways_to_pick(lists: [Intervals]) -> Int {
   claim result >= 1
 
   last = lists.last() else return 1
-  ways_to_pick(lists[..lists.size - 1]) * last.size
+  ways_to_pick(lists[..lists.size - 1]) * choices_in(last).size
 }
 
 // One more list never makes fewer ways, since none is empty.
@@ -163,12 +163,12 @@ fn is_within_schedule_limit(entries: [Choices]) -> Bool {
 
     lists = choices.values()
     var ways = 1
-    for done, intervals in lists {
+    for done, items in lists {
       invariant 1 <= ways <= max_schedules and ways == ways_to_pick(lists[..done])
 
       proof ways_only_grow(lists, done + 1)
-      if intervals.size > max_schedules / ways { return false }
-      ways *= intervals.size
+      count = count_choices(items, max_schedules / ways) else return false
+      ways *= count
     }
 
     total += ways
@@ -194,7 +194,7 @@ fn read_schedules(
   }
 
   var schedules: List<Schedule> = [Schedule { intervals: List.filled(inspections.size, none) }]
-  for done, MapEntry { key: name, value: intervals } in choices.entry_list() {
+  for done, MapEntry { key: name, value: items } in choices.entry_list() {
     // Too many are never built, even if the study would then be refused.
     invariant schedules.size <= max_schedules
     invariant schedules.size == ways_to_pick(choices.values()[..done])
@@ -204,13 +204,14 @@ fn read_schedules(
 
     inspection = inspections.find_where(each => each.name == name)
       else refuse(place, "no inspection is named {json.quote(name)}")
-    if intervals.find_where(interval => interval >= flights) is some(at) {
+    if items.find_where(item => not item.fits(flights)) is some(at) {
       run = flights.with_noun("flight", "flights")
       refuse("{place}.{name}[{at}]", "must be shorter than the run of {run}")
     }
 
     proof ways_only_grow(choices.values(), done + 1)
-    schedules = with_each_interval(schedules, inspection, intervals)
+    proof all_choices_fit(items, flights)
+    schedules = with_each_interval(schedules, inspection, list_choices(items))
   }
 
   schedules
@@ -219,13 +220,13 @@ fn read_schedules(
 fn with_each_interval(
   schedules: [Schedule],
   inspection: Size,
-  intervals: [Flights],
+  choices: [Flights?],
 ) -> List<Schedule> {
   require every schedule in schedules { inspection < schedule.intervals.size }
-  claim result.size == schedules.size * intervals.size
+  claim result.size == schedules.size * choices.size
 
   schedules.flat_map(schedule => {
-    intervals.map(interval => {
+    choices.map(interval => {
       var chosen = schedule
       chosen.intervals[inspection] = interval
       chosen

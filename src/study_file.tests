@@ -292,3 +292,72 @@ test "far too many schedules are refused before any is built" {
     message: "schedules[0].i20: needs at least one interval",
   }
 }
+
+// Returns the intervals of "spin" in the schedules that this list stands for.
+fn spin_intervals(items: Str, flights: Int = 100) -> List<Flights?> {
+  source = sample
+    .replace(`"flights": 100`, "\"flights\": {flights}")
+    .replace(`{}, {"strip": [50, 99], "spin": [5, 10]}`, "\{\"spin\": [{items}]}")
+  read_study(source).schedules.map(schedule => schedule.intervals[0])
+}
+
+fn range_text(from: Int, to: Int, step: Int) -> Text {
+  "\{\"from\": {from}, \"to\": {to}, \"step\": {step}}"
+}
+
+test "a range stands for its steps, and never for one more choice, at their places in the list" {
+  expect spin_intervals(`7, {"from": 10, "to": 22, "step": 5}, "never", 3`)
+    == [7, 10, 15, 20, none, 3]
+  expect spin_intervals(`{"from": 10, "to": 20, "step": 5}`) == [10, 15, 20]
+  expect spin_intervals(`{"from": 2, "to": 4}, {"from": 3, "to": 3}`) == [2, 3, 4, 3]
+  expect spin_intervals(`"never", "never"`, flights: 1) == [none, none]
+}
+
+test "every small range stands for what counting gives, or is refused and never trimmed" {
+  (from, to, step) = (each(1..=8), each(1..=8), each(1..=8))
+  counted = List.filled_by(8, n => from + n * step).filter(interval => interval <= to)
+  if counted.is_empty() or counted.any(interval => interval >= 6) {
+    expect spin_intervals(range_text(from, to, step), flights: 6) fails Invalid { .. }
+  } else {
+    expect spin_intervals(range_text(from, to, step), flights: 6) == counted.map(n => Flights.of(n))
+  }
+}
+
+test "a range of the largest numbers doesn't overflow" {
+  most = Int.max_value()
+  expect spin_intervals(range_text(1, most, most)) == [1]
+  expect spin_intervals(range_text(1, most, most - 2), flights: most) == [1, most - 1]
+  expect refusal("5, 10", "5, {range_text(1, most, most - 1)}")
+    == "schedules[1].spin[1]: must be shorter than the run of 100 flights"
+}
+
+test "any other range or word is refused" {
+  for (item, problem) in [
+    (`{"from": 3, "to": 2}`, `: "from" must be at most "to"`),
+    (`{"from": 0, "to": 2}`, ".from: must be at least 1"),
+    (`{"from": 1, "to": 2, "step": 0}`, ".step: must be at least 1"),
+    (`{"from": 2, "to": 2, "step": -1}`, ".step: must be at least 1"),
+    (`{"from": 1, "to": 2, "step": null}`, ".step: is null"),
+    (`{"from": 1, "to": 2.5}`, ".to: must be a whole number"),
+    (`{"from": 1, "to": "never"}`, ".to: must be a whole number"),
+    (`{"from": 1}`, ".to: is needed"),
+    (`{"to": 1}`, ".from: is needed"),
+    (`{"from": 1, "to": 2, "to": 3}`, ".to: appears twice"),
+    (`{"from": 1, "to": 2, "stp": 1}`, ".stp: line 13: stp isn't allowed here. Did you mean step?"),
+    (`"Never"`, `: must be a whole number, a range or "never"`),
+    (`"5"`, `: must be a whole number, a range or "never"`),
+  ] {
+    expect refusal("5, 10", "5, {item}") == "schedules[1].spin[1]{problem}"
+  }
+}
+
+test "ranges and never count toward the limit, however long the ranges are" {
+  most = Int.max_value()
+  full = range_text(2, 200_001, 2)
+  expect spin_intervals(full, flights: most).size == 100_000
+  expect spin_intervals("{full}, \"never\"", flights: most) fails too_many
+
+  // These counts add up to 2^64.
+  longest = range_text(1, most - 1, 1)
+  expect spin_intervals("{longest}, {longest}, 1, 2, 3, 4", flights: most) fails too_many
+}
