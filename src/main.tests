@@ -330,3 +330,49 @@ test "a range of a trillion intervals is refused at once" with scenarios {
   message = "schedules: can't stand for more than 100,000 schedules"
   with_tool(() => expect_every_command_refuses(source, message))
 }
+
+fn nested(source: Str) -> Text { source.replace(`"schedules"`, `"nested": true, "schedules"`) }
+
+test "a nested study numbers the schedules that it keeps, with no gaps" with scenarios {
+  look = `"look": {"minutes": 5, "detects": {"backup pump": 0.2}}`
+  schedules = `{"look": [2], "pump run": [{"from": 2, "to": 4}], "teardown": [6, 8, "never"]}, {}`
+  source = design(12, "{look}, {pump_run}, {teardown}", schedules).replace("0.006", "0.0035")
+  stdout = """
+    12 flights, with a limit of 3.500e-3 on each. Chances are rounded up.
+
+    schedule  look  pump run  teardown  minutes  peak risk  on flight  average risk  verdict
+           1     2         2         6      415   2.021e-3          6      1.534e-3  passes
+           2     2         2         8      415   2.021e-3          8      1.534e-3  passes
+           3     2         2         -      175   2.021e-3         12      1.558e-3  passes
+           4     2         4         8      325   3.227e-3          8      2.142e-3  passes
+           5     2         4         -       85   3.232e-3         12      2.201e-3  passes
+           6     -         -         -        0   7.038e-3         12      4.518e-3  fails
+
+    Least laborious within the limit: schedule 5 (look every 2 flights, pump run every 4 flights).
+    It takes 85 minutes, and its peak risk is 3.232e-3.
+
+    """
+  with_tool(() => {
+    write_file("study", nested(source))
+    expect run_command("compare study") == CommandResult { stdout }
+    for command in ["flights study 5", "states study 5 1"] {
+      expect run_command(command).stdout
+        .contains("(look every 2 flights, pump run every 4 flights)")
+    }
+  })
+}
+
+test "an interval that's too long is refused, even if nesting would drop it" with scenarios {
+  source = nested(twelve_flights(`{"pump run": [5], "teardown": [{"from": 5, "to": 12}]}`))
+  message = "schedules[0].teardown[0]: must be shorter than the run of 12 flights"
+  with_tool(() => expect_every_command_refuses(source, message))
+}
+
+test "an entry in which nothing nests is refused" with scenarios {
+  schedules = `
+    {"pump run": [3], "teardown": [6]},
+    {"pump run": [4], "teardown": [{"from": 5, "to": 7}]}
+    `
+  message = "schedules[1]: has no schedule whose intervals nest"
+  with_tool(() => expect_every_command_refuses(nested(twelve_flights(schedules)), message))
+}

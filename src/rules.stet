@@ -259,6 +259,15 @@ pub spec fn is_due(schedule: Schedule, inspection: Int, flight: Int, flights: In
     and flight + 1 <= flights
 }
 
+// Of every two inspections that are done, one's interval is a whole multiple of the other's.
+pub spec fn nests(schedule: Schedule) -> Bool {
+  every one in schedule.intervals {
+    every other in schedule.intervals {
+      if one is some(a) and other is some(b) { a % b == 0 or b % a == 0 }
+    }
+  }
+}
+
 // The chance that a fault in this part is still there after the work that follows a flight. It's
 // worked out from the study's own figures, without the steps above.
 pub spec fn missed_share(study: Study, schedule: Schedule, flight: Int, part: PartId) -> Fraction {

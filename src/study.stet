@@ -53,6 +53,14 @@ pub fn Schedule.fits(self, flights: Flights) -> Bool {
   @intervals.all(interval => if interval is some(length) { length < flights } else { true })
 }
 
+// The bigger of any two checks shares its stops with the smaller.
+pub fn Schedule.nests(self) -> Bool {
+  claim result == rules.nests(self)
+
+  done = @intervals.filter_map(interval => interval)
+  done.all(longer => done.all(shorter => longer <= shorter or longer % shorter == 0))
+}
+
 // An inspection every n flights follows flights n, 2n and so on, but never the last flight.
 pub fn Study.is_due(self, schedule: Schedule, inspection: Size, flight: Flights) -> Bool {
   require inspection < schedule.intervals.size

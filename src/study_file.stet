@@ -8,6 +8,7 @@ import ./study {
   Coverage, Flights, Inspection, Minutes, Name, Part, Schedule, Study, TwoPlaces, can_cause_loss,
   max_schedules,
 }
+import ./rules
 
 // Says what's wrong with a study, and where.
 pub data Invalid { message: Text }
@@ -23,6 +24,7 @@ data StudyEntry is Json {
   losses: List<List<Text>>,
   inspections: Map<Text, InspectionEntry>,
   schedules: List<Choices>,
+  nested: Bool = false,
 }
 
 data PartEntry { failure_chance: Written, noticed: Bool = false }
@@ -32,6 +34,15 @@ data InspectionEntry { minutes: Written, detects: Map<Text, Written> }
 type Choices = Map<Text, Intervals>
 
 pub fn read_study(source: [u8]) -> Study {
+  // A study has its entries' schedules, in order. If it's nested, it has just those that nest.
+  claim if succeeds {
+    any json.decode_strict<StudyEntry>(text, _, _) returned written {
+      text == source
+        and result.schedules
+          == kept(all_schedules(written.schedules, result.inspections), written.nested)
+    }
+  }
+
   entry = json.decode_strict<StudyEntry>(source) catch e {
     refuse(if e.path.is_empty() { "the study" } else { e.path }, "{e.reason}")
   }
@@ -45,7 +56,7 @@ pub fn read_study(source: [u8]) -> Study {
   part_names = entry.parts.keys()
   losses = read_losses(entry.losses, part_names)
   inspections = entry.inspections.map((name, each) => read_inspection(name, each, part_names))
-  schedules = read_all_schedules(entry.schedules, inspections, entry.flights)
+  schedules = read_all_schedules(entry.schedules, inspections, entry.flights, entry.nested)
   Study { flights: entry.flights, limit, parts: all_parts, losses, inspections, schedules }
 }
 
@@ -107,11 +118,15 @@ fn read_all_schedules(
   entries: [Choices],
   inspections: [Inspection],
   flights: Flights,
+  is_nested: Bool,
 ) -> List<Schedule> {
-  // Too many are refused, and never cut down to the limit.
   claim if succeeds {
-    result.size == schedule_count(entries) and result.size <= max_schedules
+    result == kept(all_schedules(entries, inspections), is_nested)
   }
+
+  // Too many are refused, even if nesting would drop them, and never cut down to the limit.
+  claim if succeeds { result.size <= schedule_count(entries) <= max_schedules }
+  claim if succeeds and not is_nested { result.size == schedule_count(entries) }
 
   claim if succeeds {
     every schedule in result {
@@ -125,12 +140,55 @@ fn read_all_schedules(
 
   var schedules = List<Schedule>()
   for index, choices in entries {
-    invariant schedules.size == schedule_count(entries[..index])
+    invariant schedules.size <= schedule_count(entries[..index])
+    invariant is_nested or schedules.size == schedule_count(entries[..index])
+    invariant schedules == kept(all_schedules(entries[..index], inspections), is_nested)
 
-    schedules.append(read_schedules("schedules[{index}]", choices, inspections, flights))
+    place = "schedules[{index}]"
+    var of_entry = read_schedules(place, choices, inspections, flights)
+    if is_nested { of_entry = keep_nested(place, of_entry) }
+    schedules.append(of_entry)
   }
 
   schedules
+}
+
+fn keep_nested(place: Str, take schedules: List<Schedule>) -> List<Schedule> {
+  claim succeeds == (old schedules).any(schedule => rules.nests(schedule))
+  claim if succeeds { result == kept(old schedules, true) }
+
+  schedules.retain(schedule => schedule.nests())
+  if schedules.is_empty() { refuse(place, "has no schedule whose intervals nest") }
+  schedules
+}
+
+spec fn kept(schedules: [Schedule], is_nested: Bool) -> [Schedule] {
+  if is_nested { schedules.filter(schedule => rules.nests(schedule)) } else { schedules }
+}
+
+// The schedules that the entries stand for, in order, before nesting drops any.
+spec fn all_schedules(entries: [Choices], inspections: [Inspection]) -> List<Schedule> {
+  entries.flat_map(choices => picks(choices.entry_list(), inspections))
+}
+
+// Every way to pick one choice from each list, with the last list's changing fastest.
+spec fn picks(lists: [MapEntry<Text, Intervals>], inspections: [Inspection]) -> List<Schedule> {
+  last = lists.last() else return [Schedule { intervals: List.filled(inspections.size, none) }]
+  inspection = inspections.find_where(each => each.name == last.key) else return []
+  with_each_choice(picks(lists[..lists.size - 1], inspections), inspection, choices_in(last.value))
+}
+
+spec fn with_each_choice(
+  schedules: [Schedule],
+  inspection: Int,
+  choices: [Flights?],
+) -> List<Schedule> {
+  schedules.flat_map(schedule => choices.map(choice => with_choice(schedule, inspection, choice)))
+}
+
+spec fn with_choice(schedule: Schedule, inspection: Int, choice: Flights?) -> Schedule {
+  if not 0 <= inspection < schedule.intervals.size { return schedule }
+  Schedule { intervals: schedule.intervals.with_item_at(inspection, choice) }
 }
 
 // How many schedules the entries stand for, with repeats included.
@@ -186,6 +244,7 @@ fn read_schedules(
   flights: Flights,
 ) -> List<Schedule> {
   proved require ways_to_pick(choices.values()) <= max_schedules
+  claim if succeeds { result == picks(choices.entry_list(), inspections) }
   claim if succeeds { result.size == ways_to_pick(choices.values()) }
   claim if succeeds {
     every schedule in result {
@@ -198,6 +257,7 @@ fn read_schedules(
     // Too many are never built, even if the study would then be refused.
     invariant schedules.size <= max_schedules
     invariant schedules.size == ways_to_pick(choices.values()[..done])
+    invariant schedules == picks(choices.entry_list()[..done], inspections)
     invariant every schedule in schedules {
       schedule.intervals.size == inspections.size and schedule.fits(flights)
     }
@@ -224,6 +284,7 @@ fn with_each_interval(
 ) -> List<Schedule> {
   require every schedule in schedules { inspection < schedule.intervals.size }
   claim result.size == schedules.size * choices.size
+  claim result == with_each_choice(schedules, inspection, choices)
 
   schedules.flat_map(schedule => {
     choices.map(interval => {

@@ -361,3 +361,31 @@ test "ranges and never count toward the limit, however long the ranges are" {
   longest = range_text(1, most - 1, 1)
   expect spin_intervals("{longest}, {longest}, 1, 2, 3, 4", flights: most) fails too_many
 }
+
+fn nested(source: Str, value: Str = "true") -> Text {
+  source.replace(`"schedules"`, "\"nested\": {value}, \"schedules\"")
+}
+
+test "a schedule nests if every two of its intervals do, in any order" {
+  nesting: List<Flights?> = each([], [none], [7], [7, none], [3, 3], [8, none, 2, 4], [5, 1])
+  expect Schedule { intervals: nesting }.nests()
+  clashing: List<Flights?> = each([2, 3], [4, 2, 6], [2, 6, 3], [3, none, 2], [1, 4, 1, 6])
+  expect not Schedule { intervals: clashing }.nests()
+}
+
+test "only a study that says so is nested" {
+  expect read_study(nested(sample)).schedules == [
+    Schedule { intervals: [none, none] },
+    Schedule { intervals: [5, 50] },
+    Schedule { intervals: [10, 50] },
+  ]
+  expect read_study(nested(sample, "false")) == read_study(sample)
+  expect read_study(nested(sample, each("null", "1", `"true"`))) fails Invalid { .. }
+}
+
+test "the limit is counted before nesting drops any schedule" {
+  source =
+    sample.replace(`"flights": 100`, `"flights": 1000`).replace("50, 99", range_text(1, 500, 1))
+  expect read_study(nested(source.replace("5, 10", range_text(1, 199, 1)))).schedules.size < 4000
+  expect read_study(nested(source.replace("5, 10", range_text(1, 200, 1)))) fails too_many
+}
