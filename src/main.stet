@@ -5,14 +5,20 @@ import cli
 import io
 import system
 import ./report { Report }
+import ./search { RowCount }
 import ./study { Study }
 import ./study_file { Invalid, read_study }
 
 // Works out the odds, flight by flight, that a backup has silently failed before it's needed.
 type Command =
   | compare(study: cli.File)  // compare the schedules, and recommend the least laborious
+  | search(study: cli.File, Rows)  // recommend the same, but show only the best few
   | flights(study: cli.File, schedule: Int)  // list each flight of a schedule, by its number
   | states(study: cli.File, schedule: Int, flight: Int, Digits)  // list every state after a flight
+
+data Rows {
+  top: RowCount = 5,  // show up to N schedules
+}
 
 data Digits {
   exact: Bool,  // print every digit of each chance
@@ -44,6 +50,7 @@ fn run(command: Command) -> Report {
     any load(file) returned study {
       match command {
         :compare(named) => file == named and report.comparison(study) returned result
+        :search(named, rows) => file == named and report.shortlist(study, rows.top) returned result
         :flights(named, number) =>
           file == named and report.flight_by_flight(study, number - 1) returned result
         :states(named, number, flight, digits) => file == named
@@ -55,7 +62,7 @@ fn run(command: Command) -> Report {
   // Of a study that was read, only a schedule or a flight that it doesn't have is refused.
   claim load called and every load(_) returned study {
     succeeds == match command {
-      :compare(_) => true
+      :compare(_) | :search(_, _) => true
       :flights(_, number) => 1 <= number <= study.schedules.size
       :states(_, number, flight, _) =>
         1 <= number <= study.schedules.size and 1 <= flight <= study.flights
@@ -64,6 +71,7 @@ fn run(command: Command) -> Report {
 
   match command {
     :compare(file) => report.comparison(load(file))
+    :search(file, rows) => report.shortlist(load(file), rows.top)
     :flights(file, number) => {
       study = load(file)
       report.flight_by_flight(study, schedule_index(study, number))

@@ -124,7 +124,7 @@ test "states answers for the last flight of the longest run" with scenarios {
 test "a name can't send control characters to the terminal" with scenarios {
   with_tool(() => {
     write_file("odd", pumps.replace("spin", `sp\u001bin`).replace("backup", `back\u001bup`))
-    result = run_command(each("compare odd", "flights odd 3", "states odd 3 1"))
+    result = run_command(each("compare odd", "search odd", "flights odd 3", "states odd 3 1"))
     expect result.exit_code == 0 and not result.stdout.bytes.has(0x1b)
   })
 }
@@ -132,7 +132,7 @@ test "a name can't send control characters to the terminal" with scenarios {
 test "a name can't forge a line of the report" with scenarios {
   with_tool(() => {
     write_file("odd", pumps.replace("spin", `sp\nin`).replace("backup", `back\nup`))
-    command = each("compare FILE", "flights FILE 3", "states FILE 3 1")
+    command = each("compare FILE", "search FILE", "flights FILE 3", "states FILE 3 1")
     expect run_command(command.replace("FILE", "odd")).stdout.lines().size
       == run_command(command.replace("FILE", "pumps")).stdout.lines().size
   })
@@ -190,7 +190,7 @@ const ten_intervals = "[1, 2, 3, 4, 5, 6, 7, 8, 9, 10]"
 
 fn expect_every_command_refuses(source: Str, message: Str) {
   write_file("study", source)
-  for command in ["states study 1 1", "flights study 1", "compare study"] {
+  for command in ["states study 1 1", "flights study 1", "compare study", "search study"] {
     expect run_command(command) == refused(message)
   }
 }
@@ -375,4 +375,72 @@ test "an entry in which nothing nests is refused" with scenarios {
     `
   message = "schedules[1]: has no schedule whose intervals nest"
   with_tool(() => expect_every_command_refuses(nested(twelve_flights(schedules)), message))
+}
+
+test "search shows the least laborious that pass, without repeats" with scenarios {
+  schedules = `
+    {"pump run": [4, 5], "teardown": [{"from": 5, "to": 9}]},
+    {"pump run": [3, 4], "teardown": [9, 7]}
+    `
+  stdout = """
+    12 flights, with a limit of 3.500e-3 on each. Chances are rounded up.
+    Searched 14 schedules. The least laborious that pass are shown.
+
+    schedule  pump run  teardown  minutes  peak risk  on flight  average risk  verdict
+           3         4         7      300   3.467e-3         12      2.138e-3  passes
+          12         3         7      330   2.881e-3          6      1.833e-3  passes
+          11         3         9      330   2.895e-3          9      1.972e-3  passes
+           1         4         5      540   3.403e-3          4      1.844e-3  passes
+
+    Least laborious within the limit: schedule 3 (pump run every 4 flights, teardown every 7 flights).
+    It takes 300 minutes, and its peak risk is 3.467e-3.
+
+    """
+  with_tool(() => {
+    write_file("study", twelve_flights(schedules))
+    expect run_command("search study") == CommandResult { stdout }
+  })
+}
+
+test "search shows the lowest peaks, and exits with 1, if no schedule passes" with scenarios {
+  schedules = `{"pump run": [{"from": 4, "to": 6}, "never"], "teardown": [4, "never"]}`
+  stdout = """
+    12 flights, with a limit of 2.000e-3 on each. Chances are rounded up.
+    Searched 8 schedules. Those with the lowest peaks are shown.
+
+    schedule  pump run  teardown  minutes  peak risk  on flight  average risk  verdict
+           7         -         4      480   3.403e-3          4      2.244e-3  fails
+           5         6         4      510   3.403e-3          4      2.005e-3  fails
+           1         4         4      540   3.403e-3          4      2.244e-3  fails
+           3         5         4      540   3.403e-3          4      1.827e-3  fails
+
+    No schedule is within the limit.
+
+    """
+  with_tool(() => {
+    write_file("study", twelve_flights(schedules, limit: "0.002"))
+    expect run_command("search study --top 4") == CommandResult { exit_code: 1, stdout }
+  })
+}
+
+test "search shows five rows, unless --top asks for another number" with scenarios {
+  with_tool(() => {
+    write_file("study", twelve_flights(`{"pump run": [{"from": 1, "to": 11}]}`, limit: "1"))
+    for (option, rows) in [("", 5), (" --top 1", 1), (" --top {Int.max_value()}", 11)] {
+      expect run_command("search study{option}").stdout.count("passes\n") == rows
+    }
+
+    result = run_command("search study --top {each("0", "-1", "1.5", "all")}")
+    expect result.exit_code == 2 and result.stdout == "" and result.stderr.contains("--top")
+  })
+}
+
+test "search counts one schedule in the singular, and copes with a certain loss" with scenarios {
+  with_tool(() => {
+    write_file("doomed", pumps.replace("0.1", "1").replace(`, {"spin": [1, 2]}`, ""))
+    result = run_command("search doomed")
+    expect result.exit_code == 1
+    expect result.stdout == run_command("compare doomed").stdout
+      .replace("up.\n", "up.\nSearched 1 schedule. Those with the lowest peaks are shown.\n")
+  })
 }

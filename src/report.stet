@@ -13,9 +13,12 @@ import ./report_rules {
 }
 import ./rules { passes, world_after }
 import ./run { Outcome, Run }
+import ./search { RowCount, best_schedules }
 import ./study { Flights, Schedule, Study }
 
 pub data Report { text: Text, is_over_limit: Bool = false }
+
+const none_within_limit = "No schedule is within the limit.\n"
 
 // Has a row for each schedule, and then the recommendation.
 pub fn comparison(study: Study) -> Report {
@@ -27,11 +30,7 @@ pub fn comparison(study: Study) -> Report {
   }
 
   Comparison { outcomes, chosen } = compare_schedules(study)
-  var rows: List<List<Text>> = [
-    ["schedule"]
-      + study.inspections.map(inspection => inspection.name)
-      + ["minutes", "peak risk", "on flight", "average risk", "verdict"],
-  ]
+  var rows: List<List<Text>> = [schedule_titles(study)]
   for index, outcome in outcomes {
     invariant rows.size == index + 1 and every done in 0..index {
       is_schedule_row(rows[done + 1], done + 1, study, study.schedules[done])
@@ -43,7 +42,7 @@ pub fn comparison(study: Study) -> Report {
   conclusion = if chosen is some(index) {
     recommendation_text(study, index, outcomes[index])
   } else {
-    "No schedule is within the limit.\n"
+    none_within_limit
   }
 
   prove is_conclusion(conclusion, study)
@@ -51,6 +50,29 @@ pub fn comparison(study: Study) -> Report {
     text: "{heading(study)}\n{table_text(rows)}\n{conclusion}",
     is_over_limit: chosen is none,
   }
+}
+
+// Has a row for each of the best `top` schedules, and then the recommendation.
+pub fn shortlist(study: Study, top: RowCount) -> Report {
+  best = best_schedules(study, top)
+  rows =
+    [schedule_titles(study)] + best.map(found => schedule_row(study, found.index, found.outcome))
+  is_over_limit = best.is_empty() or not best[0].outcome.passes
+  (shown, conclusion): (Str, Text) = if is_over_limit {
+    ("Those with the lowest peaks", none_within_limit)
+  } else {
+    ("The least laborious that pass", recommendation_text(study, best[0].index, best[0].outcome))
+  }
+
+  introduction =
+    heading(study) + "Searched {study.schedules.size.with_noun("schedule")}. {shown} are shown.\n"
+  Report { text: "{introduction}\n{table_text(rows)}\n{conclusion}", is_over_limit }
+}
+
+fn schedule_titles(study: Study) -> List<Text> {
+  ["schedule"]
+    + study.inspections.map(inspection => inspection.name)
+    + ["minutes", "peak risk", "on flight", "average risk", "verdict"]
 }
 
 fn schedule_row(study: Study, index: Size, outcome: Outcome) -> List<Text> {
