@@ -39,8 +39,10 @@ pub proof fn loss_is_final(study: Study, schedule: Schedule, flight: Int, later:
 
 // The chance of a loss on this flight, for an aircraft that takes off on it. It's zero if none can.
 pub spec fn risk_on(study: Study, schedule: Schedule, flight: Int) -> Fraction {
+  claim result.bottom > 0
+
   before = world_after(study, schedule, flight - 1)
-  if before.is_all_lost() { return Fraction { top: 0, bottom: 1 } }
+  if before.lost >= before.whole { return Fraction { top: 0, bottom: 1 } }
   airborne = before.all_worn(study.parts)
   Fraction { top: airborne.losing(study.losses), bottom: airborne.whole - airborne.lost }
 }
@@ -176,6 +178,8 @@ pub spec fn new_world(part_count: Size) -> World {
 
 // Each part has its own chance to fail, once.
 pub spec fn World.all_worn(self, parts: [Part]) -> World {
+  claim if @lost < @whole { result.lost < result.whole }
+
   id = PartId.of(parts.size - 1) else return self
   @all_worn(parts[..id]).worn(id, odds(parts[id].failure_chance))
 }
