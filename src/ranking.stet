@@ -10,14 +10,18 @@ import ./study { Schedule, Study }
 pub spec fn is_shortlist(shown: [Int], study: Study, top: Int) -> Bool {
   shown.size <= top
     and every index in shown { is_contender(study, index) }
-    and every later in 0..shown.size {
-      every earlier in 0..later { ranks_ahead(study, shown[earlier], shown[later]) }
-    }
+    and is_in_order(shown, study)
     and every other in 0..study.schedules.size {
       if is_contender(study, other) and not shown.has(other) {
         shown.size == top and every index in shown { ranks_ahead(study, index, other) }
       }
     }
+}
+
+pub spec fn is_in_order(shown: [Int], study: Study) -> Bool {
+  every later in 0..shown.size {
+    every earlier in 0..later { ranks_ahead(study, shown[earlier], shown[later]) }
+  }
 }
 
 // It's no repeat, and it passes unless none does.
@@ -54,6 +58,8 @@ pub spec fn Standing.is_valid(self) -> Bool { @minutes.bottom == 100 and @peak.b
 // One that passes is ahead of one that fails. Those that pass go by minutes and then peak, and
 // those that fail by peak and then minutes. The lower number settles a tie.
 pub spec fn Standing.is_ahead_of(self, other: Standing) -> Bool {
+  opaque
+
   if @passes != other.passes { return @passes }
   if @passes and not @minutes.equals(other.minutes) { return @minutes.is_at_most(other.minutes) }
   if not @peak.equals(other.peak) { return @peak.is_at_most(other.peak) }
