@@ -6,14 +6,15 @@ import ./choice { Comparison, compare_schedules }
 import ./distribution { Distribution }
 import ./figures
 import ./parts { PartSet, has_part }
+import ./ranking
 import ./ratio { Fraction, Ratio }
 import ./report_rules {
-  has_state_rows, hidden_parts, is_conclusion, is_flight_row, is_schedule_row, is_summary,
-  lists_flights, lists_schedules, lists_states, recommends, shows_outcome,
+  has_rows_for, has_state_rows, hidden_parts, is_conclusion, is_flight_row, is_schedule_row,
+  is_summary, lists_best, lists_flights, lists_schedules, lists_states, recommends, shows_outcome,
 }
 import ./rules { passes, world_after }
 import ./run { Outcome, Run }
-import ./search { RowCount, best_schedules }
+import ./search { RowCount, best_schedules, indexes }
 import ./study { Flights, Schedule, Study }
 
 pub data Report { text: Text, is_over_limit: Bool = false }
@@ -54,19 +55,47 @@ pub fn comparison(study: Study) -> Report {
 
 // Has a row for each of the best `top` schedules, and then the recommendation.
 pub fn shortlist(study: Study, top: RowCount) -> Report {
-  best = best_schedules(study, top)
-  rows =
-    [schedule_titles(study)] + best.map(found => schedule_row(study, found.index, found.outcome))
-  is_over_limit = best.is_empty() or not best[0].outcome.passes
-  (shown, conclusion): (Str, Text) = if is_over_limit {
-    ("Those with the lowest peaks", none_within_limit)
-  } else {
-    ("The least laborious that pass", recommendation_text(study, best[0].index, best[0].outcome))
+  claim result.is_over_limit == every schedule in study.schedules { not passes(study, schedule) }
+  claim any unicode.format_table(rows, _) returned grid {
+    lists_best(rows, study, top) and any conclusion: Text {
+      result.text == "{search_heading(study, result.is_over_limit)}\n{grid}\n{conclusion}"
+        and is_conclusion(conclusion, study)
+    }
   }
 
-  introduction =
-    heading(study) + "Searched {study.schedules.size.with_noun("schedule")}. {shown} are shown.\n"
-  Report { text: "{introduction}\n{table_text(rows)}\n{conclusion}", is_over_limit }
+  best = best_schedules(study, top)
+  var rows: List<List<Text>> = [schedule_titles(study)]
+  for done, found in best {
+    invariant has_rows_for(rows, indexes(best)[..done], study) and rows[0].size > 0
+
+    rows.push(schedule_row(study, found.index, found.outcome))
+  }
+
+  prove has_rows_for(rows, indexes(best), study)
+  prove lists_best(rows, study, top)
+  proof ranking.first_is_recommended(indexes(best), study, top)
+  is_over_limit = best.is_empty() or not best[0].outcome.passes
+  conclusion = if is_over_limit {
+    none_within_limit
+  } else {
+    recommendation_text(study, best[0].index, best[0].outcome)
+  }
+
+  prove is_conclusion(conclusion, study)
+  Report {
+    text: "{search_heading(study, is_over_limit)}\n{table_text(rows)}\n{conclusion}",
+    is_over_limit,
+  }
+}
+
+fn search_heading(study: Study, is_over_limit: Bool) -> Text {
+  shown = if is_over_limit {
+    "Those with the lowest peaks"
+  } else {
+    "The least laborious that pass"
+  }
+
+  "{heading(study)}Searched {study.schedules.size.with_noun("schedule")}. {shown} are shown.\n"
 }
 
 fn schedule_titles(study: Study) -> List<Text> {

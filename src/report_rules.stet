@@ -1,6 +1,7 @@
 // What it takes for the parts of a report to be true of a study, for claims.
 import ./figures { is_exactly, is_rounded_up }
 import ./parts { PartId }
+import ./ranking { is_shortlist }
 import ./ratio { Fraction }
 import ./report { OutcomeText }
 import ./rules {
@@ -58,6 +59,20 @@ spec fn shows_peak(text: [u8], study: Study, schedule: Schedule) -> Bool {
 pub spec fn lists_schedules(rows: [List<Text>], study: Study) -> Bool {
   rows.size == study.schedules.size + 1 and every index, schedule in study.schedules {
     is_schedule_row(rows[index + 1], index + 1, study, schedule)
+  }
+}
+
+// Below the heading, there's a row for each of the best `top` schedules, under its own number.
+pub spec fn lists_best(rows: [List<Text>], study: Study, top: Int) -> Bool {
+  any shown: List<Int> {
+    is_shortlist(shown, study, top) and has_rows_for(rows, shown, study)
+  }
+}
+
+pub spec fn has_rows_for(rows: [List<Text>], shown: [Int], study: Study) -> Bool {
+  rows.size == shown.size + 1 and every place, index in shown {
+    study.schedules.get(index) is some(schedule)
+      and is_schedule_row(rows[place + 1], index + 1, study, schedule)
   }
 }
 
