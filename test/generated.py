@@ -12,7 +12,7 @@ import sys
 from collections import Counter, namedtuple
 from decimal import MIN_EMIN, ROUND_CEILING, Context, Decimal
 from fractions import Fraction
-from itertools import product
+from itertools import combinations, product
 
 if hasattr(sys, "set_int_max_str_digits"):
     sys.set_int_max_str_digits(0)
@@ -169,6 +169,22 @@ def comparison(study, schedules, outcomes):
     ]
 
 
+def search(study, schedules, outcomes, top):
+    """Picks its lines from those of the comparison."""
+    code, (first, _, titles, *rest) = comparison(study, schedules, outcomes)
+    distinct = [(n, o) for n, o in enumerate(outcomes) if schedules[n] not in schedules[:n]]
+    passing = [(o.minutes, o.peak, n) for n, o in distinct if o.peak <= study["limit"]]
+    ranked = sorted(passing or [(o.peak, o.minutes, n) for n, o in distinct])
+    count = "1 schedule" if len(schedules) == 1 else f"{len(schedules):,} schedules"
+    shown = "The least laborious that pass" if passing else "Those with the lowest peaks"
+    seen["repeats"] += len(distinct) < len(schedules)
+    seen["more pass" if passing else "more fail"] += len(ranked) > top
+    seen["tie at the cut"] += len(ranked) > top and ranked[top - 1][0] == ranked[top][0]
+    rows = [rest[n] for *_, n in ranked[:top]]
+    searched = f"Searched {count}. {shown} are shown."
+    return code, [first, searched, "", titles, *rows, *rest[len(schedules) :]]
+
+
 def flight_list(study, number, schedule, outcome):
     lines = [
         heading(study),
@@ -225,7 +241,7 @@ def save(study):
 
 def check_refusal(seed, study, message):
     save({**study, "limit": 1})
-    for command, *arguments in ["compare"], ["flights", "1"], ["states", "1", "1"]:
+    for command, *arguments in ["compare"], ["search"], ["flights", "1"], ["states", "1", "1"]:
         words = [os.environ["PROGRAM"], command, "study.json", *arguments]
         done = subprocess.run(words, capture_output=True, text=True)
         got = done.returncode, done.stdout, done.stderr
@@ -257,12 +273,29 @@ def mend(seed, study):
         seen["long interval"] += 1
 
 
-seen = Counter()
-for seed in range(250):
-    rng = random.Random(seed)
-    study = some_study(rng)
-    mend(seed, study)
-    schedules = [dict(zip(e, picks)) for e in study["schedules"] for picks in product(*e.values())]
+def some_item(rng, flights):
+    start = rng.randint(1, flights - 1)
+    span = {"from": start, "to": min(start + rng.randint(0, 4), flights - 1)}
+    return rng.choice([start, "never", span, {**span, "step": rng.randint(1, 3)}])
+
+
+def choices(item):
+    if isinstance(item, dict):
+        return range(item["from"], item["to"] + 1, item.get("step", 1))
+    return [item]
+
+
+def entry_schedules(study, entry):
+    lists = [[choice for item in items for choice in choices(item)] for items in entry.values()]
+    for picks in product(*lists):
+        schedule = {name: pick for name, pick in zip(entry, picks) if pick != "never"}
+        pairs = combinations(schedule.values(), 2)
+        if not study.get("nested") or all(a % b == 0 or b % a == 0 for a, b in pairs):
+            yield schedule
+
+
+def check_every_command(seed, rng, study):
+    schedules = [each for entry in study["schedules"] for each in entry_schedules(study, entry)]
     outcomes = [fly(study, schedule) for schedule in schedules]
     to_whole = rng.choice([math.floor, math.ceil])
     study["limit"] = Fraction(to_whole(rng.choice(outcomes).peak * 10**18), 10**18)
@@ -275,12 +308,44 @@ for seed in range(250):
     flight = rng.randint(1, study["flights"])
     check(seed, state_list(study, *chosen, flight, False), "states", index + 1, flight)
     check(seed, state_list(study, *chosen, flight, True), "states", index + 1, flight, "--exact")
+    top = rng.randint(1, 6)
+    check(seed, search(study, schedules, outcomes, top), "search", "--top", top)
 
     seen[" and ".join(sorted({verdict(study, outcome) for outcome in outcomes}))] += 1
     seen["ends early"] += len(outcomes[index].flights) < study["flights"]
     seen["at the limit"] += any(0 < outcome.peak == study["limit"] < 1 for outcome in outcomes)
 
+
+seen = Counter()
+for seed in range(250):
+    rng = random.Random(seed)
+    study = some_study(rng)
+    mend(seed, study)
+    check_every_command(seed, rng, study)
+
+# Ranges stand for more schedules, so these designs are smaller.
+for seed in range(250, 400):
+    rng = random.Random(seed)
+    study = some_study(rng)
+    while not (2 <= len(study["parts"]) <= 3 and 2 <= len(study["inspections"]) <= 3):
+        study = some_study(rng)
+    mend(seed, study)
+    flights = study["flights"] = rng.randint(2, 12)
+    study["nested"] = rng.random() < 0.5
+    for entry in study["schedules"]:
+        for name in entry:
+            entry[name] = [some_item(rng, flights) for _ in range(rng.randint(1, 3))]
+
+    for index, entry in enumerate(study["schedules"]):
+        if not list(entry_schedules(study, entry)):
+            check_refusal(seed, study, f"schedules[{index}]: has no schedule whose intervals nest")
+            study["nested"] = False
+            seen["nothing nests"] += 1
+    check_every_command(seed, rng, study)
+
 # The studies have to be of every kind, or agreement would show little.
-mistakes = "unused part", "long interval"
-for kind in "passes", "fails", "fails and passes", "ends early", "at the limit", *mistakes:
+verdicts = "passes", "fails", "fails and passes", "ends early", "at the limit"
+mistakes = "unused part", "long interval", "nothing nests"
+searches = "repeats", "more pass", "more fail", "tie at the cut"
+for kind in verdicts + mistakes + searches:
     assert seen[kind] >= 5, seen

@@ -17,6 +17,8 @@ END
 # All twenty fail with a chance of 2^-20, which is 9.5367e-7.
 "$PROGRAM" compare wide.json > out
 grep -q 'its peak risk is 9.537e-7' out
+"$PROGRAM" search wide.json > out
+grep -q 'its peak risk is 9.537e-7' out
 "$PROGRAM" flights wide.json 1 > out
 grep -q 'The peak risk is 9.537e-7' out
 "$PROGRAM" states wide.json 1 1 > out

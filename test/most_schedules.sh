@@ -18,6 +18,12 @@ END
 "$PROGRAM" compare many.json > out
 [ "$(grep -c ' passes$' out)" = 100000 ]
 grep -q '^It takes 5 minutes' out
+tail -n 2 out > recommended
+"$PROGRAM" search many.json --top 100000 > out
+[ "$(grep -c ' passes$' out)" = 100000 ]
+tail -n 2 out | diff recommended -
+"$PROGRAM" search many.json > out
+tail -n 2 out | diff recommended -
 "$PROGRAM" flights many.json 100000 > out
 grep -q '^This is schedule 100000 (c1 every 10 flights, .*, c5 every 10 flights)' out
 "$PROGRAM" states many.json 100000 11 > out
