@@ -55,8 +55,6 @@ pub fn count_choices(items: [Item], most: Size) -> Size? {
 
   var count = 0
   for done, item in items {
-    invariant 0 <= count <= most and count == choices_in(items[..done]).size
-
     proof choices_only_grow(items, done + 1)
     if item.count() > most - count { return none }
     count += item.count()
@@ -100,7 +98,6 @@ pub fn list_choices(items: [Item]) -> List<Flights?> {
   for done, item in items {
     invariant choices == choices_in(items[..done])
 
-    proof choices_only_grow(items, done + 1)
     choices.append(List.filled_by(item.count(), position => item.choice(position)))
   }
 

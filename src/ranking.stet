@@ -107,7 +107,6 @@ pub proof fn peak_is_worst(study: Study, index: Int) {
   }
 
   worst_is_first_peak(study, schedule, study.flights)
-  prove is_worst_flight(study, schedule, worst_of(study, schedule, study.flights))
 }
 
 // Apart from repeats, no schedule that's left out ranks ahead of one that's shown.

@@ -71,8 +71,6 @@ pub fn shortlist(study: Study, top: RowCount) -> Report {
     rows.push(schedule_row(study, found.index, found.outcome))
   }
 
-  prove has_rows_for(rows, indexes(best), study)
-  prove lists_best(rows, study, top)
   proof ranking.first_is_recommended(indexes(best), study, top)
   is_over_limit = best.is_empty() or not best[0].outcome.passes
   conclusion = if is_over_limit {
@@ -81,7 +79,6 @@ pub fn shortlist(study: Study, top: RowCount) -> Report {
     recommendation_text(study, best[0].index, best[0].outcome)
   }
 
-  prove is_conclusion(conclusion, study)
   Report {
     text: "{search_heading(study, is_over_limit)}\n{table_text(rows)}\n{conclusion}",
     is_over_limit,
@@ -189,6 +186,9 @@ fn next_flight_row(edit run: Run, hidden: [Int]) -> List<Text> {
 
   at_takeoff = hidden.map(id => run.states.failed_chance(id).rounded_up_text())
   risk = run.fly().rounded_up_text()
+
+  // The losses are a chance, since they're part of a total with no negative term.
+  prove distribution.total(run.states.weights) >= 0
   lost = run.states.lost_chance().rounded_up_text()
   ["{run.flown}"] + at_takeoff + [risk, lost, due_text(run.study, run.schedule, run.flown)]
 }

@@ -61,8 +61,6 @@ fn without_repeats(schedules: [Schedule]) -> List<Size> {
     }
 
     invariant every first in firsts { first < index and not is_repeat(schedules, first) }
-    invariant every done in 0..index { is_repeat(schedules, done) or firsts.has(done) }
-    invariant are_distinct(firsts)
 
     if seen.has(schedule.intervals) { continue }
     seen.add(schedule.intervals)
@@ -106,7 +104,6 @@ fn best_of(study: Study, candidates: [Size], goal: Goal, top: RowCount) -> Short
     invariant are_best_of(indexes(best), candidates[..done], study, goal, top)
 
     spec before = indexes(best)
-    prove candidates[..done + 1] == candidates[..done] + [index]
     if fly_unless_ruled_out(study, index, goal, rival: best.get(top - 1)) is some(found) {
       place = place_of(found, best, study, goal)
       best.insert(place, Frozen.of(found))
@@ -144,8 +141,10 @@ fn place_of(found: Found, best: [Frozen<Found>], study: Study, goal: Goal) -> Si
   var low = 0, high = best.size
   while low < high {
     invariant 0 <= low <= high <= best.size
-    invariant low == 0 or ranks_ahead(study, best[low - 1].index, found.index)
-    invariant high == best.size or not ranks_ahead(study, best[high].index, found.index)
+
+    // The place lies after one that's ahead, and before one that isn't.
+    invariant (low == 0 or ranks_ahead(study, best[low - 1].index, found.index))
+      and (high == best.size or not ranks_ahead(study, best[high].index, found.index))
 
     middle = (low + high) / 2
     proof score_is_true(best[middle], study, goal)
@@ -182,7 +181,6 @@ fn fly_unless_ruled_out(study: Study, index: Size, goal: Goal, rival: Frozen<Fou
 
   var run = Run(study, schedule)
   while not run.is_over() {
-    invariant run.study == study and run.schedule == schedule
     invariant if goal is :least_labor {
       every earlier in run.risks { meets_limit(earlier, study.limit) }
     }

@@ -47,7 +47,6 @@ proof fn optimism_is_safe(score: Score, study: Study, goal: Goal, rival: Frozen<
     is_beaten(study, score.index, goal, rival)
   }
 
-  peak_is_worst(study, score.index)
   peak = standing(study, score.index).peak
   if standing(study, score.index).passes {
     ratio.at_most_is_transitive(score.peak.value(), peak, chance.as_fraction(study.limit))
@@ -145,23 +144,9 @@ proof fn inserting_keeps_best(
     )
   }
 
-  prove is_in_order(after, study)
   prove every other in done {
     if place < best.size and ranks_ahead(study, best[place], other) {
       ranks_ahead(study, next, other)
-    }
-  } by {
-    ahead_is_transitive(standing(study, next), standing(study, best[place]), standing(study, other))
-  }
-
-  prove place == top or after[place] == next
-  prove every at, other in best {
-    if at < place {
-      after[at] == other
-    } else if at + 1 < top {
-      after[at + 1] == other
-    } else {
-      every index in after { ranks_ahead(study, index, other) }
     }
   }
 }

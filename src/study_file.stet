@@ -140,9 +140,9 @@ fn read_all_schedules(
 
   var schedules = List<Schedule>()
   for index, choices in entries {
-    invariant schedules.size <= schedule_count(entries[..index])
-    invariant is_nested or schedules.size == schedule_count(entries[..index])
+    // Nesting one entry at a time keeps the same schedules as nesting them all at once.
     invariant schedules == kept(all_schedules(entries[..index], inspections), is_nested)
+    invariant schedules.size <= schedule_count(entries[..index])
 
     place = "schedules[{index}]"
     var of_entry = read_schedules(place, choices, inspections, flights)
@@ -257,7 +257,6 @@ fn read_schedules(
     // Too many are never built, even if the study would then be refused.
     invariant schedules.size <= max_schedules
     invariant schedules.size == ways_to_pick(choices.values()[..done])
-    invariant schedules == picks(choices.entry_list()[..done], inspections)
     invariant every schedule in schedules {
       schedule.intervals.size == inspections.size and schedule.fits(flights)
     }
