@@ -24,7 +24,23 @@ Build it with `stet release -o out/hidden-backup`.
     Least laborious within the limit: schedule 6 (sensor test every 25 flights, pump run every 50 flights).
     It takes 765 minutes, and its peak risk is 2.419e-7.
 
-`flights` lists each flight of one schedule, by its number in that table.
+`search` recommends the same schedule, but shows only the five best that pass: fewest minutes first, then lowest peak, then lowest number. If none passes, it shows those that come closest: lowest peak first, then fewest minutes, then lowest number. `--top N` shows up to N. Each keeps its number from `compare`, and one with the same intervals as an earlier one is left out. [examples/ranges.json](examples/ranges.json) has the same design, with every sensor test from 1 to 100 and every pump run from 1 to 200.
+
+    $ out/hidden-backup search examples/ranges.json
+    1,000 flights, with a limit of 2.500e-7 on each. Chances are rounded up.
+    Searched 20,000 schedules. The least laborious that pass are shown.
+
+    schedule  sensor test  pump run  teardown  minutes  peak risk  on flight  average risk  verdict
+        4265           22        65         -      675   2.479e-7        130      1.409e-7  passes
+        3667           19        67         -      680   2.445e-7        133      1.358e-7  passes
+        3272           17        72         -      680   2.465e-7        935      1.361e-7  passes
+        3668           19        68         -      680   2.481e-7        475      1.363e-7  passes
+        3273           17        73         -      680   2.486e-7        510      1.367e-7  passes
+
+    Least laborious within the limit: schedule 4265 (sensor test every 22 flights, pump run every 65 flights).
+    It takes 675 minutes, and its peak risk is 2.479e-7.
+
+`flights` lists each flight of one schedule, by its number in those tables.
 
     $ out/hidden-backup flights examples/gearbox.json 6
     ...
@@ -49,7 +65,7 @@ Build it with `stet release -o out/hidden-backup`.
     lubrication lost             1.324e-4
     total                        1
 
-The exit code is 1 if no schedule passes `compare`, or if the one given to `flights` fails. It's 2 for a bad study or command line, 3 if the report couldn't be written, and otherwise 0. A pipe that closes early, as with `| head`, can end it with 141, and running out of memory with 102.
+The exit code is 1 if no schedule passes `compare` or `search`, or if the one given to `flights` fails. It's 2 for a bad study or command line, 3 if the report couldn't be written, and otherwise 0. A pipe that closes early, as with `| head`, can end it with 141, and running out of memory with 102.
 
 ## A study
 A study is a JSON file such as [examples/gearbox.json](examples/gearbox.json), whose figures are made up. A chance is a number from 0 to 1 with at most 18 decimal places, such as `0.9` or `2e-5`. The name of a part or an inspection can't be blank.
@@ -61,7 +77,13 @@ A study is a JSON file such as [examples/gearbox.json](examples/gearbox.json), w
 | `parts` | Up to 20 parts, by name, each with its `failure_chance` per flight. A failure stays hidden unless the part has `"noticed": true`. |
 | `losses` | The combinations of parts that lose lubrication once all of them have failed. Every part must be in at least one. |
 | `inspections` | By name, each with the `minutes` that it takes (to two places), and for each part that it covers, the chance that it `detects` a fault. |
-| `schedules` | The candidates. An entry lists intervals for some inspections, and stands for every way to pick one interval for each. An interval must be shorter than the run. An inspection that it leaves out is never done, so `{}` is no inspections at all. The entries together may stand for at most 100,000 schedules, with repeats included. |
+| `schedules` | The candidates. An entry lists intervals for some inspections, and stands for every way to pick one interval for each. An interval must be shorter than the run. An inspection that it leaves out is never done, so `{}` is no inspections at all. The entries together may stand for at most 100,000 schedules, with repeats included, and before nesting drops any. |
+| `nested` | If it's `true`, a schedule is kept only if, of every two inspections that it does, one's interval is a whole multiple of the other's. Those kept are numbered with no gaps, and an entry that keeps none is refused. It's `false` if it's left out. |
+
+An item in a list of intervals is one of these:
+- A whole number of flights.
+- A range. `{"from": 10, "to": 22, "step": 5}` stands for 10, 15 and 20, and `step` is 1 if it's left out. All three are whole numbers of at least 1, and `from` is at most `to`. A range that stands for too long an interval is refused, and never trimmed.
+- `"never"`, the choice not to do that inspection.
 
 ## The model
 Every part works at the start. Then, for each flight:
@@ -76,12 +98,24 @@ The results say nothing about flights after the run, or about failures with a co
 
 Exact numbers grow with each flight, so the time grows with the square of the run's length, and doubles with each part. One of the example's schedules takes about 0.03 s for 1,000 flights, and 3.5 s for 10,000. With every state possible, 10 parts take 1.4 s for 200 flights, and 20 parts take 6 s and 250 MB for just three. `compare` keeps every schedule's exact figures until it prints. With two parts and 20 flights, 100,000 schedules take 4 s and 110 MB. With the example's design, 2,000 take a minute and 80 MB, so 100,000 would take about 50 minutes and 4 GB.
 
+`search` is just as exact, but gives up on a schedule at the first flight that rules it out, and keeps only the best so far. These were measured on the example's design, and use one core:
+
+| Sensor test | Pump run | Schedules | Limit | Time | Memory |
+|-|-|-:|-|-:|-:|
+| 1 to 100 | 1 to 200 | 20,000 | 2.5e-7 | 4 s | 13 MB |
+| 1 to 100 | 1 to 200 | 20,000 | 1e-9, which none meets | 3 s | 13 MB |
+| 1 to 250 | 1 to 400 | 100,000 | 2.5e-7 | 12 s | 19 MB |
+| 101 to 200 | 201 to 400 | 20,000 | 2.5e-7, which none meets | 30 s | 13 MB |
+
+It saves less when schedules are ruled out only late in the run, as in the last row, and nothing if `--top` asks for them all.
+
 ## How far it's checked
-The model above is written out in [src/rules.stet](src/rules.stet), and "true" here means by that model. Apart from the first list, the proofs start from a study as it has been read, and cover every one for which the program finishes.
+The model above is written out in [src/rules.stet](src/rules.stet), and "true" here means by that model. The order that `search` goes by is in [src/ranking.stet](src/ranking.stet). Apart from the first list, the proofs start from a study as it has been read, and cover every one for which the program finishes.
 
 Proved of a study that's accepted, by any command:
-- Each of its parts is in a loss combination, each of its intervals is shorter than the run, and none of its names is blank. That these are the file's own parts, intervals and names is only tested.
-- It has as many schedules as its entries stand for, and at most 100,000. The count that decides this is right however large it is, and no entry is expanded past the limit.
+- Each of its parts is in a loss combination, each of its intervals is shorter than the run, and none of its names is blank. That these are the file's own parts and names is only tested.
+- It has exactly the schedules that its entries stand for, ranges and "never" included, in order. If it's nested, it has all of those that nest, and no others. Decoding the entries from JSON, with the defaults for `step` and `nested`, is only tested.
+- Its entries stand for at most 100,000 schedules before nesting. The count that decides this is right however large it is, and no entry is expanded past the limit.
 
 Proved of the calculation:
 - The chance of every state and the risk of every flight are the true ones: each step is taken once, in order, with the study's chances.
@@ -94,19 +128,21 @@ Proved of the calculation:
 
 Proved of what's printed:
 - `compare` recommends by number a schedule that passes, and none that passes takes fewer minutes. A tie goes to the lower peak, and then to the first. It says that none is within the limit only if that's so.
-- The tables have a row for each schedule, each flight until a loss is certain, or each possible state. Their figures and verdicts, and those of the sentences that end `compare` and `flights`, are the true ones. A rounded chance, read back from its text, is never below the true one, and is at most 0.1% above it. Minutes, the total and `--exact` chances are exact.
+- `search` does the same, and only one schedule can meet that rule, so the two recommend the same one.
+- `search` has rows for the best schedules that pass, or the closest if none does, in order and under their own numbers. It has as many as were asked for, unless there are no more, and no repeats. Apart from repeats, none that it leaves out ranks ahead of one that it shows.
+- The other tables have a row for each schedule, each flight until a loss is certain, or each possible state. The figures and verdicts in every table, and those of the sentences that end `compare`, `search` and `flights`, are the true ones. A rounded chance, read back from its text, is never below the true one, and is at most 0.1% above it. Minutes, the total and `--exact` chances are exact.
 - Every command that's understood is carried out, on the file that it names. Once the study is read, only a schedule or a flight that it doesn't have is refused.
-- The report that's printed is the one that the command asked for. Unless output was lost, the exit code is 1 exactly when no schedule passes `compare` or the one given to `flights` fails, and otherwise 0. A study that's refused prints no report, and exits with 2.
+- The report that's printed is the one that the command asked for. Unless output was lost, the exit code is 1 exactly when no schedule passes `compare` or `search`, or the one given to `flights` fails, and otherwise 0. A study that's refused prints no report, and exits with 2.
 
 Proved of the whole program: no study or command line can make its own code crash, except at the few checks that are listed last below.
 
 Where those proofs stop:
-- They follow a table as far as its cells. The library that lines them up isn't covered. Nor are the column titles, the lines above a table (with the limit), the note that a run ended early, or the words that name states, inspections and a schedule's intervals.
+- They follow a table as far as its cells. The library that lines them up isn't covered. Nor are the column titles, the lines above a table (with the limit, and the count of schedules searched), the note that a run ended early, or the words that name states, inspections and a schedule's intervals.
 - They don't say that a valid study is accepted, or that the program finishes in the time and memory that it has.
 - They rely on the claims of Stet's own libraries, such as its big integers.
 
 Only tested:
-- Reading a study's values, which intervals each schedule gets, refusing its other mistakes, the words of each refusal, and all that's listed as outside the proofs above.
-- That src/rules.stet says what the spec means. The program is compared with a separate exact model on generated designs of up to 4 parts, 12 flights and 3 schedules, and the example's 1,000 flights with an 80-digit calculation. All that the built program prints, apart from its padding, is compared with exact fractions on 250 generated studies of up to 8 parts or 200 flights, whose limits lie within 1e-18 of a peak. A generated study with an unused part or too long an interval has to be refused, and is mended before it's compared.
+- Reading a study's values, refusing an entry in which nothing nests and its other mistakes, the words of each refusal, reading `--top`, the speed of `search`, and all that's listed as outside the proofs above.
+- That src/rules.stet says what the spec means. The program is compared with a separate exact model on generated designs of up to 4 parts, 12 flights and 3 schedules, and the example's 1,000 flights with an 80-digit calculation. All that the built program prints, apart from its padding, is compared with exact fractions on 400 generated studies of up to 8 parts or 200 flights, whose limits lie within 1e-18 of a peak. Of those, 150 small ones draw ranges, "never" and nesting. A generated study with an unused part or too long an interval has to be refused, and is mended before it's compared.
 
 Checked as the program runs: that the losses are at most the whole, that a divisor isn't zero, that a rounded figure's digits and exponent don't overflow, and that an exact figure has a last digit.
