@@ -162,6 +162,9 @@ pub fn Run.outcome(self) -> Outcome {
   // A schedule passes if every flight meets the limit, and only then.
   claim result.passes == every risk in @risks { meets_limit(risk, @study.limit) }
 
+  // The losses are a chance, since they're part of a total with no negative term.
+  prove distribution.total(@states.weights) >= 0
+
   // A run that ended early would have changed no more.
   prove every later in @flown..=@study.flights {
     world_after(@study, @schedule, later) == @states.world()

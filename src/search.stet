@@ -9,9 +9,9 @@ import ./ranking {
   standing,
 }
 import ./ratio { Ratio }
+import ./rules
 import ./run { Outcome, Run, meets_limit }
 import ./study { Flights, Schedule, Study }
-import ./rules
 
 pub type RowCount = Int where it >= 1
 
