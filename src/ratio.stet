@@ -74,6 +74,11 @@ pub proof fn quotient_is_chance(chance: Ratio, divisor: Ratio) {
   claim chance.value().over(divisor.value()).top <= chance.value().over(divisor.value()).bottom
 }
 
+pub proof fn quotient_is_defined(dividend: Ratio, divisor: Ratio, same: Fraction) {
+  require divisor.stands_for(same), divisor.numerator.value() > 0
+  claim dividend.value().over(same).bottom > 0
+}
+
 pub spec fn is_at_most(a: Ratio, b: Ratio) -> Bool { a.value().is_at_most(b.value()) }
 
 pub proof fn at_most_is_transitive(a: Fraction, b: Fraction, c: Fraction) {

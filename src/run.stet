@@ -182,6 +182,9 @@ pub fn Run.outcome(self) -> Outcome {
     takeoffs_in(@study, @schedule, @study.flights),
   )
   proof ratio.quotient_is_chance(lost, @takeoffs)
+
+  // The first flight is always begun, so the true average doesn't divide by zero.
+  proof ratio.quotient_is_defined(lost, @takeoffs, takeoffs_in(@study, @schedule, @study.flights))
   Outcome {
     peak: @peak,
     worst_flight: @worst_flight,
