@@ -1,7 +1,7 @@
 # Notes
 
 ## Open questions about the spec
-None.
+- Should a study be refused if an inspection is `part_of` one that doesn't cover all of its parts, or detects them less often? The ticket supposes that the larger one "finds those faults anyway", but doesn't list this among the refusals. So it's accepted, and by rule 2 the larger one finds only what its own `detects` says. The risks can then be higher than without `part_of`.
 
 ## Rules that must always hold
 1. The chances of all states, including past losses, total exactly one after every flight.
@@ -11,11 +11,12 @@ None.
 5. A lost aircraft stays lost: no inspection brings it back.
 6. Rounding never decides a verdict, and a printed risk is never lower than the true one.
 7. A mistake in a study, such as a misspelled part, is refused and never ignored. Every command refuses it, so it never gets a verdict.
-8. A schedule's minutes are those of just the inspections that it plans between two flights of the run, and the recommendation goes by those minutes.
+8. A schedule's minutes are those of just the inspections that it does between two flights of the run, and none that it skips. `compare` and `search` recommend by those minutes.
 9. No risk or verdict depends on what's done, or left undone, after the last flight.
 10. `search` recommends exactly the schedule that `compare` does, and each row that it shows has the true figures and verdict.
 11. Apart from repeats, no schedule that `search` leaves out ranks ahead of one that it shows. A shorter interval isn't always safer, so no schedule is judged by its neighbors.
 12. A nested study has all of its entries' schedules that nest, and no others.
+13. An inspection is skipped only at a stop where the one that it's part of is done.
 
 ## Other rules
 - A flight's risk is for an aircraft that takes off on it, so earlier losses don't make later flights look safe.
@@ -27,7 +28,8 @@ None.
 - The limit on schedules is checked before any interval's length, and that before nesting. So an interval that's too long is refused even if nesting would drop it.
 - A part that's in no loss combination is refused, even if it's noticed, and the message names the first such part. One combination is enough, even if it contains another.
 - A part or an inspection with a blank name is refused. Blank means empty or only spaces, and tabs, line breaks and Unicode's other spaces count as spaces. A name may have commas.
-- Inspections that fall due together each take their full time, and each has its own chance to find a fault. Repairs take no time.
+- Inspections that are done at the same stop each take their full time, and each has its own chance to find a fault. One that's skipped finds nothing. Repairs take no time.
+- A `part_of` of `null` is refused, like any other that isn't an inspection's name, even if no schedule uses its inspection. If several name the wrong inspection, the message gives the first in the file.
 - Minutes are as planned, and aren't reduced by the chance that the aircraft has been lost by then.
 - Once a loss is certain, the run ends, and its peak risk is 1.
 - Schedules are numbered in the order of their entries. Within an entry, the inspection that's named last changes fastest. `compare` shows a schedule that's listed twice both times. For `search`, an inspection that's `"never"` done is the same as one that's left out.
