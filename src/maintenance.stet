@@ -3,14 +3,14 @@ import ./chance { Odds, as_fraction, odds }
 import ./distribution { Distribution, failed_weight }
 import ./parts { PartId }
 import ./ratio { Fraction }
-import ./rules { is_due, missed_by, missed_by_all, missed_share }
+import ./rules { is_done, missed_by, missed_by_all, missed_share }
 import ./study { Coverage, Flights, Inspection, Schedule, Study }
 
 pub fn maintain(edit states: Distribution, study: Study, schedule: Schedule, flight: Flights) {
   require states.part_count == study.parts.size, schedule.intervals.size == study.inspections.size
   claim states.world() == (old states).world().maintained(study, schedule, flight)
 
-  // Of each part's faults, exactly the share that every due inspection misses is left.
+  // Of each part's faults, exactly the share that all the inspections done miss is left.
   claim every part: PartId {
     is_share_left(old states, states, part, missed_share(study, schedule, flight, part))
   }
@@ -41,7 +41,7 @@ pub fn maintain(edit states: Distribution, study: Study, schedule: Schedule, fli
       )
     }
 
-    if not study.is_due(schedule, index, flight) { continue }
+    if not study.is_done(schedule, index, flight) { continue }
     spec before = states
     inspect(edit states, inspection.covers)
     prove every part: PartId {
@@ -176,7 +176,7 @@ proof fn all_is_missed(
   part: PartId,
 ) {
   require every index, inspection in inspections {
-    if is_due(schedule, index, flight, flights) {
+    if is_done(schedule, index, inspection.part_of, flight, flights) {
       every coverage in inspection.covers { coverage.part != part }
     }
   }
@@ -186,7 +186,7 @@ proof fn all_is_missed(
 
   if inspections.last() is some(last) {
     all_is_missed(inspections[..inspections.size - 1], schedule, flight, flights, part)
-    if is_due(schedule, inspections.size - 1, flight, flights) {
+    if is_done(schedule, inspections.size - 1, last.part_of, flight, flights) {
       prove every n in 0..=last.covers.size {
         missed_by(last.covers[..n], part) == Fraction { top: 1, bottom: 1 }
       }

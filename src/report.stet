@@ -190,7 +190,7 @@ fn next_flight_row(edit run: Run, hidden: [Int]) -> List<Text> {
   // The losses are a chance, since they're part of a total with no negative term.
   prove distribution.total(run.states.weights) >= 0
   lost = run.states.lost_chance().rounded_up_text()
-  ["{run.flown}"] + at_takeoff + [risk, lost, due_text(run.study, run.schedule, run.flown)]
+  ["{run.flown}"] + at_takeoff + [risk, lost, done_text(run.study, run.schedule, run.flown)]
 }
 
 fn summary_text(study: Study, schedule: Schedule, outcome: Outcome) -> Text {
@@ -265,12 +265,12 @@ fn state_text(study: Study, state: PartSet) -> Text {
   if names.is_empty() { "all working" } else { "failed: {names.join(", ")}" }
 }
 
-fn due_text(study: Study, schedule: Schedule, flight: Flights) -> Text {
+fn done_text(study: Study, schedule: Schedule, flight: Flights) -> Text {
   require schedule.intervals.size == study.inspections.size
 
   var names = List<Text>()
   for index, inspection in study.inspections {
-    if study.is_due(schedule, index, flight) { names.push(inspection.name) }
+    if study.is_done(schedule, index, flight) { names.push(inspection.name) }
   }
 
   names.join(", ")

@@ -113,7 +113,7 @@ pub spec fn takeoffs_in(study: Study, schedule: Schedule, flights: Int) -> Fract
   takeoffs_in(study, schedule, flights - 1).plus(flying)
 }
 
-// The minutes of every inspection that falls due between two of the study's flights.
+// The minutes of every inspection that's done between two of the study's flights.
 pub spec fn labor(study: Study, schedule: Schedule) -> Fraction {
   Fraction { top: labor_hundredths(study.inspections, schedule, study.flights), bottom: 100 }
 }
@@ -122,12 +122,23 @@ spec fn labor_hundredths(inspections: [Inspection], schedule: Schedule, flights:
   last = inspections.last() else return 0
   index = inspections.size - 1
   labor_hundredths(inspections[..index], schedule, flights)
-    + times_due(schedule, index, flights, flights) * last.minutes.units
+    + times_done(schedule, index, last.part_of, flights, flights) * last.minutes.units
 }
 
 // How often the inspection falls due after the first `flown` of a run's flights.
 pub spec fn times_due(schedule: Schedule, inspection: Int, flown: Int, flights: Int) -> Int {
   range_list(1, flown + 1).count(flight => is_due(schedule, inspection, flight, flights))
+}
+
+// How often it's done after those flights.
+pub spec fn times_done(
+  schedule: Schedule,
+  inspection: Int,
+  part_of: Size?,
+  flown: Int,
+  flights: Int,
+) -> Int {
+  range_list(1, flown + 1).count(flight => is_done(schedule, inspection, part_of, flight, flights))
 }
 
 // The schedule at this position passes, and none that passes takes less labor.
@@ -227,7 +238,7 @@ pub spec fn World.landed(self, combinations: [PartSet]) -> World {
 }
 
 // The work after a flight: noticed failures are repaired, and then each due inspection is done
-// once.
+// once, unless it's skipped.
 pub spec fn World.maintained(self, study: Study, schedule: Schedule, flight: Int) -> World {
   @noticed_repaired(study.parts).inspected(study.inspections, schedule, flight, study.flights)
 }
@@ -248,7 +259,11 @@ pub spec fn World.inspected(
   last = inspections.last() else return self
   index = inspections.size - 1
   before = @inspected(inspections[..index], schedule, flight, flights)
-  if is_due(schedule, index, flight, flights) { before.covered(last.covers) } else { before }
+  if is_done(schedule, index, last.part_of, flight, flights) {
+    before.covered(last.covers)
+  } else {
+    before
+  }
 }
 
 pub spec fn World.covered(self, covers: [Coverage]) -> World {
@@ -263,7 +278,19 @@ pub spec fn is_due(schedule: Schedule, inspection: Int, flight: Int, flights: In
     and flight + 1 <= flights
 }
 
-// Of every two inspections that are done, one's interval is a whole multiple of the other's.
+// When an inspection and the one that it's part of both fall due, it's skipped.
+pub spec fn is_done(
+  schedule: Schedule,
+  inspection: Int,
+  part_of: Size?,
+  flight: Int,
+  flights: Int,
+) -> Bool {
+  if part_of is some(larger) and is_due(schedule, larger, flight, flights) { return false }
+  is_due(schedule, inspection, flight, flights)
+}
+
+// Of every two of a schedule's intervals, one is a whole multiple of the other's.
 pub spec fn nests(schedule: Schedule) -> Bool {
   every one in schedule.intervals {
     every other in schedule.intervals {
@@ -294,7 +321,7 @@ pub spec fn missed_by_all(
   last = inspections.last() else return Fraction { top: 1, bottom: 1 }
   index = inspections.size - 1
   before = missed_by_all(inspections[..index], schedule, flight, flights, part)
-  if is_due(schedule, index, flight, flights) {
+  if is_done(schedule, index, last.part_of, flight, flights) {
     before.times(missed_by(last.covers, part))
   } else {
     before

@@ -1,3 +1,4 @@
+import ./study { Coverage, Inspection }
 import ./study_file { read_study }
 
 // The main pump fails on one flight in ten, and so does the backup.
@@ -79,6 +80,47 @@ test "an inspection is charged only between two flights, however long the run" {
     (Int.max_value(), 1, "69175290276410818545"),
   ] {
     study = two_pumps(flights, "1", `{"backup": 1}`, interval)
+    expect study.minutes(study.schedules[0]).exact_text() == minutes
+  }
+}
+
+// Two pumps, with a perfect spin that's part of a strip. The strip takes no time.
+fn spin_in_strip(flights: Int, spin: Flights, strip: Flights?, covers: [Coverage] = []) -> Study {
+  study = two_pumps(flights, "1", `{"backup": 1}`, none)
+  Study {
+    ..study,
+    inspections: [
+      Inspection { ..study.inspections[0], part_of: 1 },
+      Inspection { name: "strip", minutes: 0, covers },
+    ],
+    schedules: [Schedule { intervals: [spin, strip] }],
+  }
+}
+
+test "a skipped inspection finds nothing, even where the larger one is worse at it" {
+  expect risks_of(spin_in_strip(6, 2, 2)) == risks_of(two_pumps(6, "1", `{}`, none))
+  expect risks_of(spin_in_strip(6, 2, 2, [Coverage { part: 1, detects: 0.5 }]))
+    == risks_of(two_pumps(6, "1", `{"backup": 0.5}`, 2))
+}
+
+test "nothing is skipped if the larger inspection is never done" {
+  expect risks_of(spin_in_strip(6, 2, none)) == risks_of(two_pumps(6, "1", `{"backup": 1}`, 2))
+}
+
+test "an inspection is charged only at the stops that it doesn't share, however long the run" {
+  longest = Int.max_value()
+  for (flights, spin, strip, minutes) in [
+    (12, 4, some(6), "15"),
+    (13, 4, some(6), "15"),
+    (17, 4, some(6), "22.5"),
+    (13, 4, none, "22.5"),
+    (13, 4, some(4), "0"),
+    (13, 4, some(2), "0"),
+    (longest, 1, some(2), "34587645138205409272.5"),
+    (longest, longest - 1, some(longest - 2), "7.5"),
+    (longest, longest / 2, some(longest - 1), "7.5"),
+  ] {
+    study = spin_in_strip(flights, spin, strip)
     expect study.minutes(study.schedules[0]).exact_text() == minutes
   }
 }

@@ -26,6 +26,7 @@ pub data Study {
     and schedules.size <= max_schedules
     and every id in 0..parts.size { can_cause_loss(id, losses) }
     and every inspection in inspections { inspection.fits(parts.size) }
+    and every inspection in inspections { inspection.fits_among(inspections) }
     and every schedule in schedules { schedule.intervals.size == inspections.size }
     and every schedule in schedules { schedule.fits(flights) }
 
@@ -37,12 +38,24 @@ pub fn can_cause_loss(part: PartId, losses: [PartSet]) -> Bool {
   losses.any(combination => has_part(combination, part))
 }
 
-pub data Inspection { name: Name, minutes: Minutes, covers: List<Coverage> }
+pub data Inspection {
+  name: Name,
+  minutes: Minutes,
+  covers: List<Coverage>,
+  part_of: Size? = none,  // the position of the larger one, which takes its place when both are due
+}
+
 pub data Coverage { part: PartId, detects: Chance }
 
 // It covers only parts that the design has.
 pub fn Inspection.fits(self, part_count: Size) -> Bool {
   @covers.all(coverage => coverage.part < part_count)
+}
+
+// If it's part of an inspection, that's one of these, and isn't part of any itself.
+pub fn Inspection.fits_among(self, inspections: [Inspection]) -> Bool {
+  position = @part_of else return true
+  inspections.get(position) is some(larger) and larger.part_of is none
 }
 
 // Has the interval of each of the study's inspections, or none for one that's never done.
@@ -62,28 +75,55 @@ pub fn Schedule.nests(self) -> Bool {
 }
 
 // An inspection every n flights follows flights n, 2n and so on, but never the last flight.
-pub fn Study.is_due(self, schedule: Schedule, inspection: Size, flight: Flights) -> Bool {
+fn Study.is_due(self, schedule: Schedule, inspection: Size, flight: Flights) -> Bool {
   require inspection < schedule.intervals.size
   claim result == rules.is_due(schedule, inspection, flight, @flights)
 
   flight < @flights and schedule.intervals[inspection] is some(interval) and flight % interval == 0
 }
 
-// The labor of all the inspections that the schedule plans between two flights of the run.
+// An inspection that's due is done, unless the one that it's part of is due too.
+pub fn Study.is_done(self, schedule: Schedule, inspection: Size, flight: Flights) -> Bool {
+  require schedule.intervals.size == @inspections.size, inspection < @inspections.size
+  spec part_of = @inspections[inspection].part_of
+  claim result == rules.is_done(schedule, inspection, part_of, flight, @flights)
+
+  @is_due(schedule, inspection, flight)
+    and not (@inspections[inspection].part_of is some(larger) and @is_due(schedule, larger, flight))
+}
+
+// The labor of all the inspections that the schedule does between two flights of the run.
 pub fn Study.minutes(self, schedule: Schedule) -> Ratio {
   require schedule.intervals.size == @inspections.size
   claim result.value() == labor(self, schedule)
 
   var hundredths = Nat.zero()
   for index, inspection in @inspections {
-    proof count_by_division(schedule, index, @flights, @flights)
-    interval = schedule.intervals[index] else continue
-    times = Nat.from_u64(u64((@flights - 1) / interval))
+    if schedule.intervals[index] is none { continue }
+    times = Nat.from_u64(u64(@times_done(schedule, index)))
     hundredths = hundredths.add(times.mul(Nat.from_u64(u64(inspection.minutes.units))))
   }
 
   Ratio { numerator: hundredths, denominator: Nat.from_u64(100) }
 }
+
+// Divides, since a run may be too long to count its stops one by one.
+fn Study.times_done(self, schedule: Schedule, inspection: Size) -> FlightCount {
+  require schedule.intervals.size == @inspections.size, inspection < @inspections.size
+  spec part_of = @inspections[inspection].part_of
+  claim result == rules.times_done(schedule, inspection, part_of, @flights, @flights)
+
+  proof count_by_division(schedule, inspection, @flights, @flights)
+  interval = schedule.intervals[inspection] else return 0
+  stops = (@flights - 1) / interval
+  larger = @inspections[inspection].part_of else return stops
+  larger_interval = schedule.intervals[larger] else return stops
+  stops - stops / stops_per_shared(interval, larger_interval)
+}
+
+// Every nth stop of this interval is also one of the other's, and this returns n. It counts stops
+// and not flights, since the intervals' least common multiple may not fit in an Int.
+fn stops_per_shared(interval: Flights, other: Flights) -> Int { other / interval.gcd(other) }
 
 proof fn count_by_division(schedule: Schedule, inspection: Int, flown: Int, flights: Int) {
   require 0 <= flown <= flights and flights >= 1
