@@ -444,3 +444,171 @@ test "search counts one schedule in the singular, and copes with a certain loss"
       .replace("up.\n", "up.\nSearched 1 schedule. Those with the lowest peaks are shown.\n")
   })
 }
+
+// The example's design, in which the sensor test and the pump run are part of the teardown.
+fn gearbox(flights: Int, schedules: Str) -> Text {
+  text = `
+    {
+      "flights": FLIGHTS,
+      "limit": 2.5e-7,
+      "parts": {
+        "main pump": {"failure_chance": 1e-4, "noticed": true},
+        "backup pump": {"failure_chance": 2e-5},
+        "sensor": {"failure_chance": 5e-5}
+      },
+      "losses": [["main pump", "backup pump"], ["main pump", "sensor"]],
+      "inspections": {
+        "sensor test": {"minutes": 5, "detects": {"sensor": 0.95}, "part_of": "teardown"},
+        "pump run": {"minutes": 30, "detects": {"backup pump": 0.9}, "part_of": "teardown"},
+        "teardown": {"minutes": 240, "detects": {"backup pump": 1, "sensor": 1}}
+      },
+      "schedules": [SCHEDULES]
+    }
+    `
+  text.replace("FLIGHTS", "{flights}").replace("SCHEDULES", schedules)
+}
+
+test "compare doesn't charge for a small inspection at a teardown" with scenarios {
+  schedules = `{"sensor test": [25], "pump run": [50], "teardown": ["never", 100, 120]}`
+  stdout = """
+    1,000 flights, with a limit of 2.500e-7 on each. Chances are rounded up.
+
+    schedule  sensor test  pump run  teardown  minutes  peak risk  on flight  average risk  verdict
+           1           25        50         -      765   2.419e-7       1000      1.326e-7  passes
+           2           25        50       100     2610   2.408e-7        100      1.256e-7  passes
+           3           25        50       120     2650   2.412e-7        600      1.153e-7  passes
+
+    Least laborious within the limit: schedule 1 (sensor test every 25 flights, pump run every 50 flights).
+    It takes 765 minutes, and its peak risk is 2.419e-7.
+
+    """
+  with_tool(() => {
+    write_file("study", gearbox(1000, schedules))
+    expect run_command("compare study") == CommandResult { stdout }
+  })
+}
+
+test "flights doesn't list a skipped inspection, whose later stops don't move" with scenarios {
+  stdout = """
+    12 flights, with a limit of 2.500e-7 on each. Chances are rounded up.
+    This is schedule 1 (sensor test every 2 flights, pump run every 4 flights, teardown every 6 flights).
+    Under a part is the chance that it has already failed, unnoticed, at takeoff.
+
+    flight  backup pump    sensor      risk  lost so far  then inspected
+         1            0         0  7.000e-9     7.000e-9
+         2     2.000e-5  5.000e-5  1.400e-8     2.100e-8  sensor test
+         3     4.000e-5  5.000e-6  1.150e-8     3.250e-8
+         4     5.999e-5  5.500e-5  1.850e-8     5.100e-8  sensor test, pump run
+         5     7.998e-6  5.250e-6  8.325e-9     5.932e-8
+         6     2.800e-5  5.525e-5  1.533e-8     7.465e-8  teardown
+         7            0         0  7.000e-9     8.165e-8
+         8     2.000e-5  5.000e-5  1.400e-8     9.565e-8  sensor test, pump run
+         9     4.000e-6  5.000e-6  7.900e-9     1.036e-7
+        10     2.400e-5  5.500e-5  1.490e-8     1.185e-7  sensor test
+        11     4.400e-5  5.250e-6  1.193e-8     1.304e-7
+        12     6.399e-5  5.525e-5  1.893e-8     1.493e-7
+
+    The peak risk is 1.893e-8, on flight 12, and the average is 1.245e-8.
+    The schedule passes, and takes 320 minutes.
+
+    """
+  with_tool(() => {
+    write_file("study", gearbox(12, `{"sensor test": [2], "pump run": [4], "teardown": [6]}`))
+    expect run_command("flights study 1") == CommandResult { stdout }
+  })
+}
+
+// Adds a valve that only the teardown covers, so that a schedule needs the teardown to pass.
+fn gearbox_with_valve(schedules: Str) -> Text {
+  gearbox(61, schedules)
+    .replace("2.5e-7", "1.15e-7")
+    .replace("5e-5}", `5e-5}, "valve": {"failure_chance": 3e-5}`)
+    .replace(`"sensor"]`, `"sensor"], ["main pump", "valve"]`)
+    .replace(`"sensor": 1}`, `"sensor": 1, "valve": 1}`)
+}
+
+test "compare recommends a shorter interval that shares the teardown's stops" with scenarios {
+  schedules = `{"sensor test": [5], "pump run": [13, 10], "teardown": [20]}`
+  stdout = """
+    61 flights, with a limit of 1.150e-7 on each. Chances are rounded up.
+
+    schedule  sensor test  pump run  teardown  minutes  peak risk  on flight  average risk  verdict
+           1            5        13        20      885   1.054e-7         39      5.907e-8  passes
+           2            5        10        20      855   1.082e-7         20      5.862e-8  passes
+
+    Least laborious within the limit: schedule 2 (sensor test every 5 flights, pump run every 10 flights, teardown every 20 flights).
+    It takes 855 minutes, and its peak risk is 1.082e-7.
+
+    """
+  with_tool(() => {
+    write_file("study", gearbox_with_valve(schedules))
+    expect run_command("compare study") == CommandResult { stdout }
+  })
+}
+
+test "search ranks by the minutes of the inspections that are done" with scenarios {
+  schedules = `
+    {
+      "sensor test": [{"from": 4, "to": 7}],
+      "pump run": [{"from": 9, "to": 14}],
+      "teardown": [20, 30]
+    }
+    `
+  stdout = """
+    61 flights, with a limit of 1.150e-7 on each. Chances are rounded up.
+    Searched 48 schedules. The least laborious that pass are shown.
+
+    schedule  sensor test  pump run  teardown  minutes  peak risk  on flight  average risk  verdict
+          39            7        10        20      850   1.137e-7         20      6.192e-8  passes
+          15            5        10        20      855   1.082e-7         20      5.862e-8  passes
+          27            6        10        20      855   1.135e-7         60      5.987e-8  passes
+           3            4        10        20      870   1.030e-7         20      5.603e-8  passes
+
+    Least laborious within the limit: schedule 39 (sensor test every 7 flights, pump run every 10 flights, teardown every 20 flights).
+    It takes 850 minutes, and its peak risk is 1.137e-7.
+
+    """
+  with_tool(() => {
+    write_file("study", gearbox_with_valve(schedules))
+    expect run_command("search study --top 4") == CommandResult { stdout }
+  })
+}
+
+test "an inspection that's always skipped keeps its interval, and makes no repeat" with scenarios {
+  source = gearbox(13, `{"sensor test": [8, "never"], "pump run": [4], "teardown": [4]}`)
+    .replace(`0.9}, "part_of": "teardown"`, "0.9}")
+  stdout = """
+    13 flights, with a limit of 2.500e-7 on each. Chances are rounded up.
+    Searched 2 schedules. The least laborious that pass are shown.
+
+    schedule  sensor test  pump run  teardown  minutes  peak risk  on flight  average risk  verdict
+           1            8         4         4      810   2.800e-8          4      1.669e-8  passes
+           2            -         4         4      810   2.800e-8          4      1.669e-8  passes
+
+    Least laborious within the limit: schedule 1 (sensor test every 8 flights, pump run every 4 flights, teardown every 4 flights).
+    It takes 810 minutes, and its peak risk is 2.800e-8.
+
+    """
+  with_tool(() => {
+    write_file("study", source)
+    expect run_command("search study") == CommandResult { stdout }
+  })
+}
+
+test "a wrong part_of is refused, and the message gives its inspection" with scenarios {
+  source = gearbox(1000, each(`{"teardown": [100]}`, `{"sensor test": [25]}`))
+  with_tool(() => {
+    expect_every_command_refuses(
+      source.replace(`0.9}, "part_of": "teardown"`, `0.9}, "part_of": "overhaul"`),
+      `inspections.pump run.part_of: no inspection is named "overhaul"`,
+    )
+    expect_every_command_refuses(
+      source.replace(`0.95}, "part_of": "teardown"`, `0.95}, "part_of": "sensor test"`),
+      "inspections.sensor test.part_of: an inspection can't be part of itself",
+    )
+    expect_every_command_refuses(
+      source.replace(`0.95}, "part_of": "teardown"`, `0.95}, "part_of": "pump run"`),
+      `inspections.sensor test.part_of: "pump run" has a part_of of its own`,
+    )
+  })
+}

@@ -28,7 +28,11 @@ data StudyEntry is Json {
 }
 
 data PartEntry { failure_chance: Written, noticed: Bool = false }
-data InspectionEntry { minutes: Written, detects: Map<Text, Written> }
+data InspectionEntry { minutes: Written, detects: Map<Text, Written>, part_of: Text? }
+
+InspectionEntry is Json { null_is_none = false }
+
+type NamedEntry = MapEntry<Text, InspectionEntry>
 
 // An entry of `schedules`, which lists intervals for some inspections, by name.
 type Choices = Map<Text, Intervals>
@@ -55,7 +59,7 @@ pub fn read_study(source: [u8]) -> Study {
   all_parts = entry.parts.map((name, part) => read_part(name, part))
   part_names = entry.parts.keys()
   losses = read_losses(entry.losses, part_names)
-  inspections = entry.inspections.map((name, each) => read_inspection(name, each, part_names))
+  inspections = read_inspections(entry.inspections.entry_list(), part_names)
   schedules = read_all_schedules(entry.schedules, inspections, entry.flights, entry.nested)
   Study { flights: entry.flights, limit, parts: all_parts, losses, inspections, schedules }
 }
@@ -100,7 +104,18 @@ fn read_combination(place: Str, names: [Text], part_names: [Text]) -> PartSet {
   combination
 }
 
-fn read_inspection(written_name: Str, entry: InspectionEntry, part_names: [Text]) -> Inspection {
+fn read_inspections(entries: [NamedEntry], part_names: [Text]) -> List<Inspection> {
+  require part_names.size <= max_parts
+
+  entries.map(each => read_inspection(each.key, each.value, entries, part_names))
+}
+
+fn read_inspection(
+  written_name: Str,
+  entry: InspectionEntry,
+  entries: [NamedEntry],
+  part_names: [Text],
+) -> Inspection {
   require part_names.size <= max_parts
   claim if succeeds { result.fits(part_names.size) }
 
@@ -111,7 +126,20 @@ fn read_inspection(written_name: Str, entry: InspectionEntry, part_names: [Text]
     Coverage { part, detects: read_chance("{place}.detects.{part_name}", written) }
   })
 
-  Inspection { name, minutes: read_minutes("{place}.minutes", entry.minutes), covers }
+  minutes = read_minutes("{place}.minutes", entry.minutes)
+  part_of = entry.part_of.map(larger => find_larger("{place}.part_of", name, larger, entries))
+  Inspection { name, minutes, covers, part_of }
+}
+
+fn find_larger(place: Str, own_name: Str, name: Str, entries: [NamedEntry]) -> Size {
+  if name == own_name { refuse(place, "an inspection can't be part of itself") }
+  position = entries.find_where(each => each.key == name)
+    else refuse(place, "no inspection is named {json.quote(name)}")
+  if entries[position].value.part_of is not none {
+    refuse(place, "{json.quote(name)} has a part_of of its own")
+  }
+
+  position
 }
 
 fn read_all_schedules(

@@ -389,3 +389,45 @@ test "the limit is counted before nesting drops any schedule" {
   expect read_study(nested(source.replace("5, 10", range_text(1, 199, 1)))).schedules.size < 4000
   expect read_study(nested(source.replace("5, 10", range_text(1, 200, 1)))) fails too_many
 }
+
+// The sample, with a look after its spin and strip. Each of the three gets its value as a part_of.
+fn with_part_of(spin: Str = "", strip: Str = "", look: Str = "") -> Text {
+  var source = sample.replace(`"main": 1}}`, `"main": 1}}, "look": {"minutes": 1, "detects": {}}`)
+  for (name, value) in [("spin", spin), ("strip", strip), ("look", look)] {
+    if value.is_empty() { continue }
+    source = source.replace("\"{name}\": \{", "\"{name}\": \{\"part_of\": {value}, ")
+  }
+
+  source
+}
+
+test "several inspections may be part of one, which may come before or after them" {
+  study = read_study(with_part_of(spin: `"strip"`, look: `"strip"`))
+  expect study.inspections.map(inspection => inspection.part_of) == [1, none, 1]
+}
+
+test "a part_of that isn't an inspection's name is refused, even if no schedule uses it" {
+  name = each(`"Strip"`, `"strip "`, `""`, `"backup"`, `"never"`)
+  expect read_study(with_part_of(look: name)) fails Invalid {
+    message: "inspections.look.part_of: no inspection is named {name}",
+  }
+}
+
+test "a part_of of the wrong kind is refused, and null isn't taken for none" {
+  value = each("null", "1", "true", `["strip"]`, `{}`)
+  expect refusal("2.5", "2.5, \"part_of\": {value}").starts_with("inspections.spin.part_of: ")
+}
+
+test "an inspection can't be part of itself, or of one that's part of another" {
+  expect read_study(with_part_of(strip: `"strip"`)) fails Invalid {
+    message: "inspections.strip.part_of: an inspection can't be part of itself",
+  }
+
+  expect read_study(with_part_of(spin: `"strip"`, look: `"spin"`)) fails Invalid {
+    message: `inspections.look.part_of: "spin" has a part_of of its own`,
+  }
+
+  expect read_study(with_part_of(spin: `"strip"`, strip: `"spin"`)) fails Invalid {
+    message: `inspections.spin.part_of: "strip" has a part_of of its own`,
+  }
+}
