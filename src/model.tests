@@ -39,7 +39,9 @@ type OneToTwelve = Int where 1 <= it <= 12
 type State = [Bool; 4]
 type Intervals = [OneToTwelve?; 3]
 
-data Check { detects: [Assumed?; 4], hundredths: u16 }
+type CheckId = Int where 0 <= it < 3
+
+data Check { detects: [Assumed?; 4], hundredths: u16, part_of: CheckId? }
 
 data Design {
   part_count: PartCount,
@@ -67,15 +69,22 @@ fn Design.is_every_part_in_a_loss(self) -> Bool {
   @parts().all(n => @losses.any(loss => @parts_of(loss).has(n)))
 }
 
-// Returns the design without its mistakes, and with the same risks. A combination of all the parts
-// adds no way to lose lubrication, since it contains the others. An inspection whose interval isn't
-// shorter than the run would never be done.
+// Returns the design without its mistakes. A combination of all the parts adds no way to lose
+// lubrication, since it contains the others. An inspection whose interval isn't shorter than the
+// run would never be done. A wrong part_of is dropped.
 fn Design.mended(self) -> Design {
   var design: Design = self
   if not @is_every_part_in_a_loss() { design.losses.push([true; 4]) }
   for edit intervals in design.schedules {
     for index in 0..@checks.size {
       if intervals[index] is some(interval) and interval >= @flights { intervals[index] = none }
+    }
+  }
+
+  for index, check in @checks {
+    position = check.part_of else continue
+    if position >= @checks.size or design.checks[position].part_of is not none {
+      design.checks[index].part_of = none
     }
   }
 
@@ -93,9 +102,12 @@ fn Design.json(self) -> Text {
   var inspections = List<Text>()
   for index, check in @checks {
     detects = @parts().filter_map(n => check.detects[n].map(chance => "\"p{n}\": {chance.json()}"))
-    inspections.push(
-      "\"i{index}\": \{\"minutes\": {check.hundredths}e-2, \"detects\": {object(detects)}}"
-    )
+    var fields: List<Text> = [
+      "\"minutes\": {check.hundredths}e-2",
+      "\"detects\": {object(detects)}",
+    ]
+    if check.part_of is some(larger) { fields.push("\"part_of\": \"i{larger}\"") }
+    inspections.push("\"i{index}\": {object(fields)}")
   }
 
   schedules = @schedules.map(intervals => {
@@ -195,13 +207,15 @@ fn Design.fly(self, study: Study, number: Int) -> Flown {
   var world = World.of_pairs([([false; 4], out_of(1, 1))])
   var lost = zero, takeoffs = zero, risks = List<Fraction>(), hundredths = 0
   for flight in 1..=@flights {
-    var due = List<Check>()
-    for index, check in @checks {
+    var due = List<Int>()
+    for index in 0..@checks.size {
       if flight == @flights { break }
-      if @schedules[number][index] is some(interval) and flight % interval == 0 { due.push(check) }
+      if @schedules[number][index] is some(interval) and flight % interval == 0 { due.push(index) }
     }
 
-    hundredths += due.sum(check => Int(check.hundredths))
+    var done = due.map(index => @checks[index])
+    done.retain(check => not (check.part_of is some(larger) and due.has(larger)))
+    hundredths += done.sum(check => Int(check.hundredths))
     flying = chance_of(world, _ => true)
     if flying == zero { continue }
     takeoffs = takeoffs.plus(flying)
@@ -215,7 +229,7 @@ fn Design.fly(self, study: Study, number: Int) -> Flown {
     risks.push(newly_lost.over(flying))
     world.retain((state, _) => not @is_loss(state))
     world = strike(world, @parts().map(n => if @noticed[n] { certain } else { 0 }), false)
-    for check in due {
+    for check in done {
       world = strike(world, @parts().map(n => check.detects[n]?.units() else 0), false)
     }
 

@@ -86,11 +86,16 @@ def due(study, schedule, flight):
     return [n for n in study["inspections"] if n in schedule and flight % schedule[n] == 0]
 
 
+def done_after(study, schedule, flight):
+    names = due(study, schedule, flight)
+    return [n for n in names if study["inspections"][n].get("part_of") not in names]
+
+
 def fly(study, schedule):
     states, lost, flights, minutes = {frozenset(): Fraction(1)}, 0, [], 0
     hidden = hidden_parts(study)
     for flight in range(1, study["flights"] + 1):
-        inspections = [study["inspections"][name] for name in due(study, schedule, flight)]
+        inspections = [study["inspections"][name] for name in done_after(study, schedule, flight)]
         minutes += sum(inspection["minutes"] for inspection in inspections)
         if not states:
             continue
@@ -195,7 +200,7 @@ def flight_list(study, number, schedule, outcome):
     ]
     for n, flight in enumerate(outcome.flights, 1):
         chances = map(rounded, [*flight.at_takeoff, flight.risk, flight.lost])
-        lines.append(row(n, *chances, ", ".join(due(study, schedule, n))))
+        lines.append(row(n, *chances, ", ".join(done_after(study, schedule, n))))
 
     lines.append("")
     if len(outcome.flights) < study["flights"]:
@@ -294,6 +299,35 @@ def entry_schedules(study, entry):
             yield schedule
 
 
+def add_parts_of(seed, rng, study):
+    """Checks that each wrong part_of is refused, and then drops it."""
+    inspections = study["inspections"]
+    for inspection in inspections.values():
+        if rng.random() < 0.8:
+            inspection["part_of"] = rng.choice([*inspections, "overhaul"])
+
+    for name, inspection in inspections.items():
+        larger = inspection.get("part_of")
+        if larger == "overhaul":
+            kind, problem = "part of nothing", 'no inspection is named "overhaul"'
+        elif larger == name:
+            kind, problem = "part of itself", "an inspection can't be part of itself"
+        elif larger and "part_of" in inspections[larger]:
+            kind, problem = "part of a part", f'"{larger}" has a part_of of its own'
+        else:
+            continue
+        check_refusal(seed, study, f"inspections.{name}.part_of: {problem}")
+        del inspection["part_of"]
+        seen[kind] += 1
+
+
+def note_skips(study, schedule):
+    for name in schedule:
+        stops = range(schedule[name], study["flights"], schedule[name])
+        skips = sum(name not in done_after(study, schedule, flight) for flight in stops)
+        seen["always skipped" if skips == len(stops) else "sometimes skipped"] += skips > 0
+
+
 def check_every_command(seed, rng, study):
     schedules = [each for entry in study["schedules"] for each in entry_schedules(study, entry)]
     outcomes = [fly(study, schedule) for schedule in schedules]
@@ -312,6 +346,7 @@ def check_every_command(seed, rng, study):
     check(seed, search(study, schedules, outcomes, top), "search", "--top", top)
 
     seen[" and ".join(sorted({verdict(study, outcome) for outcome in outcomes}))] += 1
+    note_skips(study, schedules[index])
     seen["ends early"] += len(outcomes[index].flights) < study["flights"]
     seen["at the limit"] += any(0 < outcome.peak == study["limit"] < 1 for outcome in outcomes)
 
@@ -343,9 +378,26 @@ for seed in range(250, 400):
             seen["nothing nests"] += 1
     check_every_command(seed, rng, study)
 
+# These have part_of, and short intervals, so that stops are often shared.
+for seed in range(400, 550):
+    rng = random.Random(seed)
+    study = some_study(rng)
+    while len(study["parts"]) > 3 or len(study["inspections"]) < 2:
+        study = some_study(rng)
+    mend(seed, study)
+    add_parts_of(seed, rng, study)
+    study["flights"] = rng.randint(7, 16)
+    study["schedules"] = [
+        {name: [rng.choice([1, 2, 3, 4, 6, "never"])] for name in study["inspections"]}
+        for _ in range(6)
+    ]
+    check_every_command(seed, rng, study)
+
 # The studies have to be of every kind, or agreement would show little.
 verdicts = "passes", "fails", "fails and passes", "ends early", "at the limit"
 mistakes = "unused part", "long interval", "nothing nests"
 searches = "repeats", "more pass", "more fail", "tie at the cut"
-for kind in verdicts + mistakes + searches:
+wrong_parts = "part of nothing", "part of itself", "part of a part"
+skips = "always skipped", "sometimes skipped"
+for kind in verdicts + mistakes + searches + wrong_parts + skips:
     assert seen[kind] >= 5, seen

@@ -49,3 +49,9 @@ schedule  sensor test  pump run  teardown  minutes  peak risk  on flight  averag
 Least laborious within the limit: schedule 366 (sensor test every 15 flights, pump run every 75 flights).
 It takes 720 minutes, and its peak risk is 2.445e-7.
 END
+
+sed -e '/"minutes": 240/!s/"minutes"/"part_of": "teardown", &/' \
+  -e 's/"to": 200}]/&, "teardown": [120]/' "$ranges" > part_of.json
+timeout 20 "$PROGRAM" search part_of.json > out
+grep -q '^It takes 2365 minutes' out
+expect_numbers '3860 4460 4260 4060 3660'
