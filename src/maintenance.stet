@@ -3,7 +3,7 @@ import ./chance { Odds, as_fraction, odds }
 import ./distribution { Distribution, failed_weight }
 import ./parts { PartId }
 import ./ratio { Fraction }
-import ./rules { is_done, missed_by, missed_by_all, missed_share }
+import ./rules { is_done, is_due, missed_by, missed_by_all, missed_share }
 import ./study { Coverage, Flights, Inspection, Schedule, Study }
 
 pub fn maintain(edit states: Distribution, study: Study, schedule: Schedule, flight: Flights) {
@@ -157,13 +157,14 @@ proof fn shares_multiply(
   prove (f3 * w1 * (a.bottom * b.bottom)) * w2 == (f1 * w3 * (a.top * b.top)) * w2
 }
 
-// The part fails unnoticed, and no inspection that covers it is due after this flight.
+// The part fails unnoticed, and any inspection that covers it is skipped or isn't due.
 spec fn is_overlooked(study: Study, schedule: Schedule, flight: Flights, part: PartId) -> Bool {
   part < study.parts.size
     and not study.parts[part].is_noticed
     and every index, inspection in study.inspections {
       if schedule.intervals.get(index) is some(some(interval)) and flight % interval == 0 {
-        every coverage in inspection.covers { coverage.part != part }
+        (inspection.part_of is some(larger) and is_due(schedule, larger, flight, study.flights))
+          or every coverage in inspection.covers { coverage.part != part }
       }
     }
 }

@@ -1,4 +1,6 @@
 // A design, and the ways of inspecting it that are being compared.
+part study_proofs
+
 import big { Nat }
 import ./chance { Chance }
 import ./parts { PartId, PartSet, has_part, max_parts }
@@ -88,6 +90,12 @@ pub fn Study.is_done(self, schedule: Schedule, inspection: Size, flight: Flights
   spec part_of = @inspections[inspection].part_of
   claim result == rules.is_done(schedule, inspection, part_of, flight, @flights)
 
+  // It's skipped only where the one that it's part of is really done, and not skipped in its turn.
+  claim if rules.is_due(schedule, inspection, flight, @flights) and not result {
+    part_of is some(larger)
+      and rules.is_done(schedule, larger, @inspections[larger].part_of, flight, @flights)
+  }
+
   @is_due(schedule, inspection, flight)
     and not (@inspections[inspection].part_of is some(larger) and @is_due(schedule, larger, flight))
 }
@@ -118,21 +126,10 @@ fn Study.times_done(self, schedule: Schedule, inspection: Size) -> FlightCount {
   stops = (@flights - 1) / interval
   larger = @inspections[inspection].part_of else return stops
   larger_interval = schedule.intervals[larger] else return stops
+  proof count_unshared(schedule, inspection, larger, @flights, @flights)
   stops - stops / stops_per_shared(interval, larger_interval)
 }
 
 // Every nth stop of this interval is also one of the other's, and this returns n. It counts stops
 // and not flights, since the intervals' least common multiple may not fit in an Int.
 fn stops_per_shared(interval: Flights, other: Flights) -> Int { other / interval.gcd(other) }
-
-proof fn count_by_division(schedule: Schedule, inspection: Int, flown: Int, flights: Int) {
-  require 0 <= flown <= flights and flights >= 1
-  claim times_due(schedule, inspection, flown, flights)
-    == if schedule.intervals.get(inspection) is some(some(interval)) {
-      min(flown, flights - 1) / interval
-    } else {
-      0
-    }
-
-  if flown > 0 { count_by_division(schedule, inspection, flown - 1, flights) }
-}

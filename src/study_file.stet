@@ -47,6 +47,12 @@ pub fn read_study(source: [u8]) -> Study {
     }
   }
 
+  claim if succeeds {
+    any json.decode_strict<StudyEntry>(text, _, _) returned written {
+      text == source and are_linked_as_written(result.inspections, written.inspections.entry_list())
+    }
+  }
+
   entry = json.decode_strict<StudyEntry>(source) catch e {
     refuse(if e.path.is_empty() { "the study" } else { e.path }, "{e.reason}")
   }
@@ -106,8 +112,27 @@ fn read_combination(place: Str, names: [Text], part_names: [Text]) -> PartSet {
 
 fn read_inspections(entries: [NamedEntry], part_names: [Text]) -> List<Inspection> {
   require part_names.size <= max_parts
+  claim if succeeds {
+    every inspection in result {
+      inspection.fits(part_names.size) and inspection.fits_among(result)
+    }
+  }
+
+  claim if succeeds { are_linked_as_written(result, entries) }
 
   entries.map(each => read_inspection(each.key, each.value, entries, part_names))
+}
+
+// Each inspection has its entry's name, and is part of just the one that its entry names, if any.
+spec fn are_linked_as_written(inspections: [Inspection], entries: [NamedEntry]) -> Bool {
+  inspections.size == entries.size and every index, inspection in inspections {
+    written = entries[index]
+    inspection.name == written.key and match inspection.part_of {
+      some(position) =>
+        entries.get(position) is some(larger) and written.value.part_of == larger.key
+      none => written.value.part_of is none
+    }
+  }
 }
 
 fn read_inspection(
@@ -118,6 +143,13 @@ fn read_inspection(
 ) -> Inspection {
   require part_names.size <= max_parts
   claim if succeeds { result.fits(part_names.size) }
+  claim if succeeds { result.name == written_name }
+  claim if succeeds { (result.part_of is none) == (entry.part_of is none) }
+  claim if succeeds and result.part_of is some(position) {
+    entries.get(position) is some(larger)
+      and entry.part_of == larger.key
+      and larger.value.part_of is none
+  }
 
   name = read_name("inspections", written_name)
   place = "inspections.{name}"
