@@ -46,21 +46,15 @@ proof fn quotient_steps(n: Int, divisor: Int) {
   claim n / divisor == (n - 1) / divisor + if n % divisor == 0 { 1 } else { 0 }
 }
 
+// Every nth stop of one interval is shared with the other, and no stop between those is.
 proof fn shared_stop(interval: Flights, other: Flights, stop: Int) {
   require stop >= 1
   claim (stop * interval % other == 0) == (stop % stops_per_shared(interval, other) == 0)
 
   common = interval.gcd(other)
   period = other / common
-  prove other == period * common and period >= 1
-  if stop % period == 0 {
-    prove stop == stop / period * period
-    prove interval == interval / common * common
-    division_is_unique(stop * interval, other, stop / period * (interval / common), 0)
-  } else if stop * interval % other == 0 {
-    division_is_unique(stop * other, other, stop, 0)
+  if stop * interval % other == 0 {
     divides_scaled_gcd(interval, other, stop, other)
-    prove stop * common == stop * common / other * other
     division_is_unique(stop, period, stop * common / other, 0)
   }
 }
@@ -71,32 +65,5 @@ proof fn divides_scaled_gcd(a: FlightCount, b: FlightCount, scale: Int, divisor:
   claim scale * a.gcd(b) % divisor == 0
   decreases b
 
-  if b > 0 {
-    remainder_is_multiple(a, b, scale, divisor)
-    gcd_step(a, b)
-    divides_scaled_gcd(b, a % b, scale, divisor)
-  }
-}
-
-proof fn remainder_is_multiple(a: Int, b: Int, scale: Int, divisor: Int) {
-  require a >= 0, b >= 1, scale >= 1, divisor >= 1, scale * b % divisor == 0
-  claim (scale * a % divisor == 0) == (scale * (a % b) % divisor == 0)
-
-  taken = a / b * (scale * b / divisor)
-  prove scale * a == taken * divisor + scale * (a % b)
-  division_is_unique(
-    scale * a,
-    divisor,
-    taken + scale * (a % b) / divisor,
-    scale * (a % b) % divisor,
-  )
-}
-
-proof fn gcd_step(a: FlightCount, b: Flights) {
-  claim a.gcd(b) == b.gcd(a % b)
-
-  remainder_is_multiple(a, b, 1, a.gcd(b))
-  remainder_is_multiple(a, b, 1, b.gcd(a % b))
-  prove a.gcd(b) % b.gcd(a % b) == 0
-  prove b.gcd(a % b) % a.gcd(b) == 0
+  if b > 0 { divides_scaled_gcd(b, a % b, scale, divisor) }
 }
