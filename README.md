@@ -76,23 +76,35 @@ A study is a JSON file such as [examples/gearbox.json](examples/gearbox.json), w
 | `limit` | The greatest risk that any one flight may have. A risk equal to it passes. |
 | `parts` | Up to 20 parts, by name, each with its `failure_chance` per flight. A failure stays hidden unless the part has `"noticed": true`. |
 | `losses` | The combinations of parts that lose lubrication once all of them have failed. Every part must be in at least one. |
-| `inspections` | By name, each with the `minutes` that it takes (to two places), and for each part that it covers, the chance that it `detects` a fault. |
+| `inspections` | By name, each with the `minutes` that it takes (to two places), and for each part that it covers, the chance that it `detects` a fault. It may be `part_of` a larger one, as below. |
 | `schedules` | The candidates. An entry lists intervals for some inspections, and stands for every way to pick one interval for each. An interval must be shorter than the run. An inspection that it leaves out is never done, so `{}` is no inspections at all. The entries together may stand for at most 100,000 schedules, with repeats included, and before nesting drops any. |
-| `nested` | If it's `true`, a schedule is kept only if, of every two inspections that it does, one's interval is a whole multiple of the other's. Those kept are numbered with no gaps, and an entry that keeps none is refused. It's `false` if it's left out. |
+| `nested` | If it's `true`, a schedule is kept only if, of every two of its intervals, one is a whole multiple of the other. Those kept are numbered with no gaps, and an entry that keeps none is refused. It's `false` if it's left out. |
 
 An item in a list of intervals is one of these:
 - A whole number of flights.
 - A range. `{"from": 10, "to": 22, "step": 5}` stands for 10, 15 and 20, and `step` is 1 if it's left out. All three are whole numbers of at least 1, and `from` is at most `to`. A range that stands for too long an interval is refused, and never trimmed.
 - `"never"`, the choice not to do that inspection.
 
+An inspection's `part_of` names one other inspection, which takes its place whenever both fall due after the same flight:
+
+    "sensor test": {"minutes": 5, "detects": {"sensor": 0.95}, "part_of": "teardown"},
+    "pump run": {"minutes": 30, "detects": {"backup pump": 0.9}, "part_of": "teardown"},
+    "teardown": {"minutes": 240, "detects": {"backup pump": 1, "sensor": 1}}
+
+With these every 25, 50 and 100 flights, the example's design takes 2610 minutes. Without `part_of` it takes 2925, for the same risks.
+- At a stop where it's skipped, an inspection takes no minutes and finds nothing, and `flights` doesn't list it. The larger one finds only what its own `detects` says, so list there all the faults that it finds.
+- Its other stops don't move. If a schedule never does the larger one, nothing is skipped.
+- Its interval is shown even if it's skipped at every stop. A schedule's number, nesting and repeats go by the intervals alone.
+- A study is refused if a `part_of` isn't the name of one of its inspections, or names the inspection itself, or names one that has a `part_of` of its own.
+
 ## The model
 Every part works at the start. Then, for each flight:
 1. Each working part fails with its own chance, independently of the others.
 2. If some combination has now wholly failed, lubrication is lost, and that aircraft flies no more.
 3. Noticed failures are repaired.
-4. Each inspection that's due finds each fault that it covers with its own chance, and repairs what it finds. One with an interval of 50 follows flights 50, 100 and so on. None follows the last flight, since it would protect no flight.
+4. An inspection that's due is done, unless it's part of one that's due too. Each that's done finds each fault that it covers with its own chance, and repairs what it finds. One with an interval of 50 follows flights 50, 100 and so on. None follows the last flight, since it would protect no flight.
 
-A flight's **risk** is the chance of a loss on it, for an aircraft that takes off. The **average** is the chance of a loss in the whole run, divided by the expected number of flights begun. A schedule's **minutes** are those of the inspections that it plans between two flights of the run. Of schedules that pass with equal minutes, the one with the lower peak is recommended, and then the first.
+A flight's **risk** is the chance of a loss on it, for an aircraft that takes off. The **average** is the chance of a loss in the whole run, divided by the expected number of flights begun. A schedule's **minutes** are those of the inspections that it does between two flights of the run. Of schedules that pass with equal minutes, the one with the lower peak is recommended, and then the first.
 
 The results say nothing about flights after the run, or about failures with a common cause. If a schedule never covers some fault, its risk goes on rising, so make the run as long as the design's life.
 
@@ -114,17 +126,19 @@ The model above is written out in [src/rules.stet](src/rules.stet), and "true" h
 
 Proved of a study that's accepted, by any command:
 - Each of its parts is in a loss combination, each of its intervals is shorter than the run, and none of its names is blank. That these are the file's own parts and names is only tested.
+- An inspection is part of just the one that its `part_of` names, if any. That's another of the study's inspections, and is part of none. Decoding `part_of` from JSON is only tested.
 - It has exactly the schedules that its entries stand for, ranges and "never" included, in order. If it's nested, it has all of those that nest, and no others. Decoding the entries from JSON, with the defaults for `step` and `nested`, is only tested.
 - Its entries stand for at most 100,000 schedules before nesting. The count that decides this is right however large it is, and no entry is expanded past the limit.
 
 Proved of the calculation:
 - The chance of every state and the risk of every flight are the true ones: each step is taken once, in order, with the study's chances.
 - The chances of all states, including past losses, total exactly one after every step of every flight.
-- After the work that follows a flight, the chance of a fault is what it was, times the chance that every due inspection misses it. So it's unchanged if none covers the part, and it's zero if the part is noticed.
+- After the work that follows a flight, the chance of a fault is what it was, times the chance that every inspection that's done misses it. So it's unchanged if none covers the part, even if one that's skipped does, and it's zero if the part is noticed.
 - That work doesn't change the chance of a past loss. A whole flight never lowers it, and raises it by just that flight's risk to the aircraft that took off.
 - A flight has the same risk in a longer run, so doing no inspection after the last flight changes no risk.
 - A schedule passes exactly when the true risk of every flight meets the limit. The peak is the greatest of those risks, and its flight is the first to have it. The average is the true one.
-- A schedule's minutes are those of the inspections that fall due between two flights of the run, counted one by one. After the last flight, noticed failures are repaired and nothing else is done.
+- An inspection that's due is skipped exactly when the one that it's part of is due too, and that one is then done.
+- A schedule's minutes are those of just the inspections that are done between two flights of the run, counted one by one. After the last flight, noticed failures are repaired and nothing else is done.
 
 Proved of what's printed:
 - `compare` recommends by number a schedule that passes, and none that passes takes fewer minutes. A tie goes to the lower peak, and then to the first. It says that none is within the limit only if that's so.
@@ -137,12 +151,12 @@ Proved of what's printed:
 Proved of the whole program: no study or command line can make its own code crash, except at the few checks that are listed last below.
 
 Where those proofs stop:
-- They follow a table as far as its cells. The library that lines them up isn't covered. Nor are the column titles, the lines above a table (with the limit, and the count of schedules searched), the note that a run ended early, or the words that name states, inspections and a schedule's intervals.
+- They follow a table as far as its cells. The library that lines them up isn't covered. Nor are the column titles, the lines above a table (with the limit, and the count of schedules searched), the note that a run ended early, the `then inspected` column of `flights`, or the words that name states, inspections and a schedule's intervals.
 - They don't say that a valid study is accepted, or that the program finishes in the time and memory that it has.
 - They rely on the claims of Stet's own libraries, such as its big integers.
 
 Only tested:
 - Reading a study's values, refusing an entry in which nothing nests and its other mistakes, the words of each refusal, reading `--top`, the speed of `search`, and all that's listed as outside the proofs above.
-- That src/rules.stet says what the spec means. The program is compared with a separate exact model on generated designs of up to 4 parts, 12 flights and 3 schedules, and the example's 1,000 flights with an 80-digit calculation. All that the built program prints, apart from its padding, is compared with exact fractions on 400 generated studies of up to 8 parts or 200 flights, whose limits lie within 1e-18 of a peak. Of those, 150 small ones draw ranges, "never" and nesting. A generated study with an unused part or too long an interval has to be refused, and is mended before it's compared.
+- That src/rules.stet says what the spec means. The program is compared with a separate exact model on generated designs of up to 4 parts, 12 flights and 3 schedules, and the example's 1,000 flights with an 80-digit calculation. All that the built program prints, apart from its padding, is compared with exact fractions on 550 generated studies of up to 8 parts or 200 flights, whose limits lie within 1e-18 of a peak. Of those, 150 small ones draw ranges, "never" and nesting, and another 150 draw `part_of`. A generated study with an unused part, a wrong `part_of` or too long an interval has to be refused, and is mended before it's compared.
 
 Checked as the program runs: that the losses are at most the whole, that a divisor isn't zero, that a rounded figure's digits and exponent don't overflow, and that an exact figure has a last digit.
