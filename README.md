@@ -122,41 +122,45 @@ Exact numbers grow with each flight, so the time grows with the square of the ru
 It saves less when schedules are ruled out only late in the run, as in the last row, and nothing if `--top` asks for them all.
 
 ## How far it's checked
-The model above is written out in [src/rules.stet](src/rules.stet), and "true" here means by that model. The order that `search` goes by is in [src/ranking.stet](src/ranking.stet). Apart from the first list, the proofs start from a study as it has been read, and cover every one for which the program finishes.
+"True" here means by the model above, which is written out in [src/rules.stet](src/rules.stet). The order that `search` goes by is in [src/ranking.stet](src/ranking.stet).
 
-Proved of a study that's accepted, by any command:
-- Each of its parts is in a loss combination, each of its intervals is shorter than the run, and none of its names is blank. That these are the file's own parts and names is only tested.
-- An inspection is part of just the one that its `part_of` names, if any. That's another of the study's inspections, and is part of none. Decoding `part_of` from JSON is only tested.
-- It has exactly the schedules that its entries stand for, ranges and "never" included, in order. If it's nested, it has all of those that nest, and no others. Decoding the entries from JSON, with the defaults for `step` and `nested`, is only tested.
-- Its entries stand for at most 100,000 schedules before nesting. The count that decides this is right however large it is, and no entry is expanded past the limit.
+The proofs start from the study and the command line as the program has read them. Reading them is only tested: that covers every name, number and loss combination, `noticed`, `part_of`, `--top` and the defaults.
+
+Proved of a study that any command accepts:
+- Each part is in a loss combination, each interval is shorter than the run, and no name is blank.
+- An inspection is part of just the one that its `part_of` names, if any. That one is in the study, and has no `part_of` of its own.
+- The study has exactly the schedules that its entries stand for, in order, with ranges and "never" included. If it's nested, it has all of those that nest, and no others.
+- Its entries stand for at most 100,000 schedules before nesting. A study with more is refused, however many more.
 
 Proved of the calculation:
-- The chance of every state and the risk of every flight are the true ones: each step is taken once, in order, with the study's chances.
+- The chance of every state and the risk of every flight are the true ones.
 - The chances of all states, including past losses, total exactly one after every step of every flight.
-- After the work that follows a flight, the chance of a fault is what it was, times the chance that every inspection that's done misses it. So it's unchanged if none covers the part, even if one that's skipped does, and it's zero if the part is noticed.
-- That work doesn't change the chance of a past loss. A whole flight never lowers it, and raises it by just that flight's risk to the aircraft that took off.
-- A flight has the same risk in a longer run, so doing no inspection after the last flight changes no risk.
-- A schedule passes exactly when the true risk of every flight meets the limit. The peak is the greatest of those risks, and its flight is the first to have it. The average is the true one.
-- An inspection that's due is skipped exactly when the one that it's part of is due too, and that one is then done.
-- A schedule's minutes are those of just the inspections that are done between two flights of the run, counted one by one. After the last flight, noticed failures are repaired and nothing else is done.
+- An inspection repairs only what it covers and detects. After a stop, the chance of a hidden fault is what it was, times the chance that every inspection done there misses it. A noticed failure is always repaired.
+- A lost aircraft stays lost. The chance of a past loss grows only by each flight's risk to the aircraft that took off.
+- No inspection follows the last flight, and that changes no risk: each flight has the same risk as it would in a longer run.
+- A schedule passes exactly when every flight of the run meets the limit. It may still fail in a longer run, even if it covers every fault.
+- The peak is the greatest risk of any flight, and its flight is the first to have it. The average is the true one.
+- An inspection that's due is skipped exactly when the one that it's part of is due too, and that one is then done. The skipped one finds nothing, so a skip can raise the risk.
+- A schedule's minutes are those of just the inspections that it does between two flights of the run. They aren't reduced by the chance of a loss.
 
 Proved of what's printed:
-- `compare` recommends by number a schedule that passes, and none that passes takes fewer minutes. A tie goes to the lower peak, and then to the first. It says that none is within the limit only if that's so.
-- `search` does the same, and only one schedule can meet that rule, so the two recommend the same one.
-- `search` has rows for the best schedules that pass, or the closest if none does, in order and under their own numbers. It has as many as were asked for, unless there are no more, and no repeats. Apart from repeats, none that it leaves out ranks ahead of one that it shows.
-- The other tables have a row for each schedule, each flight until a loss is certain, or each possible state. The figures and verdicts in every table, and those of the sentences that end `compare`, `search` and `flights`, are the true ones. A rounded chance, read back from its text, is never below the true one, and is at most 0.1% above it. Minutes, the total and `--exact` chances are exact.
-- Every command that's understood is carried out, on the file that it names. Once the study is read, only a schedule or a flight that it doesn't have is refused.
-- The report that's printed is the one that the command asked for. Unless output was lost, the exit code is 1 exactly when no schedule passes `compare` or `search`, or the one given to `flights` fails, and otherwise 0. A study that's refused prints no report, and exits with 2.
+- `compare` recommends, by its number, a schedule that passes, and none that passes takes fewer minutes. A tie goes to the lower peak, and then to the first. It says that none is within the limit only if that's so.
+- `search` recommends the same schedule as `compare`.
+- `search` shows the best schedules that pass, or the closest if none does, in order and under their own numbers. It shows as many as were asked for, unless there are no more, and no repeats. Apart from repeats, none that it leaves out ranks ahead of one that it shows.
+- `compare` has a row for each schedule, `flights` for each flight until a loss is certain, and `states` for each possible state.
+- The figures and verdicts in every table, and in the recommendation or summary below it, are the true ones. A rounded chance is never below the true one, and is at most 0.1% above it. Minutes, the total and `--exact` chances are exact.
+- The report is the one that the command asked for, of the file that it names. Once the study is accepted, only a schedule or a flight that it doesn't have is refused. A refusal prints no report, and exits with 2.
+- After a whole report, the exit code is 1 if no schedule passes `compare` or `search`, or if the one given to `flights` fails. Otherwise it's 0.
 
-Proved of the whole program: no study or command line can make its own code crash, except at the few checks that are listed last below.
+Proved of the whole program: no study or command line can make its own code crash, except at the few checks that end this page.
 
-Where those proofs stop:
-- They follow a table as far as its cells. The library that lines them up isn't covered. Nor are the column titles, the lines above a table (with the limit, and the count of schedules searched), the note that a run ended early, the `then inspected` column of `flights`, or the words that name states, inspections and a schedule's intervals.
-- They don't say that a valid study is accepted, or that the program finishes in the time and memory that it has.
-- They rely on the claims of Stet's own libraries, such as its big integers.
+The proofs rely on the claims of Stet's own libraries, such as its big integers. They don't say that the program finishes in the time and memory that it has.
 
-Only tested:
-- Reading a study's values, refusing an entry in which nothing nests and its other mistakes, the words of each refusal, reading `--top`, the speed of `search`, and all that's listed as outside the proofs above.
+Also only tested:
+- That a valid study is accepted, that the mistakes not listed above are refused (such as a misspelled part, or an entry in which nothing nests), and the words of each refusal.
+- The words that go with the figures. These are the intervals that a recommendation spells out ("pump run every 50 flights"), the `then inspected` column of `flights`, the names of states, the column titles, the lines above a table (with the limit, and the count of schedules searched), and the note that a run ended early.
+- Laying out a table's cells in lines and columns.
+- The speed of `search`, on the example's design alone.
 - That src/rules.stet says what the spec means. The program is compared with a separate exact model on generated designs of up to 4 parts, 12 flights and 3 schedules, and the example's 1,000 flights with an 80-digit calculation. All that the built program prints, apart from its padding, is compared with exact fractions on 550 generated studies of up to 8 parts or 200 flights, whose limits lie within 1e-18 of a peak. Of those, 150 small ones draw ranges, "never" and nesting, and another 150 draw `part_of`. A generated study with an unused part, a wrong `part_of` or too long an interval has to be refused, and is mended before it's compared.
 
 Checked as the program runs: that the losses are at most the whole, that a divisor isn't zero, that a rounded figure's digits and exponent don't overflow, and that an exact figure has a last digit.
