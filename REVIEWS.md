@@ -28,3 +28,27 @@ README.md or NOTES.md names each of these gaps. None is a bug, but each could hu
 - **Reading.** About 130 odd studies and command lines were each read or refused rightly: huge exponents, million-digit numbers, bad ranges, repeated and escaped keys, each wrong `part_of`, control characters in names, and other encodings.
 - **Files.** I tried a study cut short at every byte, doubled, inside a list, behind a link and through a pipe, a report piped back in, and a full or closed output.
 - **Size.** These each took under 30 s: 20 parts for three flights, every command on 10,000 flights, a search of 100,000 schedules with `part_of`, and searches of 20,000 with all minutes or all peaks tied, a limit of 0 or 1, or 18-place chances.
+
+## 2027-01-08, a second review, of 0d37dd5
+I looked where the review above didn't. I found one more bug, also in speed, and no wrong figure, verdict or recommendation. The code hasn't changed since that review, so its bug is still open. Times are of the release build, with a core for each run.
+
+### Bug: ten more noticed parts make the example take 12 minutes, though they add no hidden state
+**Input.** In examples/gearbox.json, set `limit` to `3e-7`. For N from 1 to 10, add the part `"oil line N": {"failure_chance": 1e-6, "noticed": true}` and the loss `["oil line N", "backup pump"]`. Run `compare`. That's 13 of the 20 parts allowed, nine schedules and 1,000 flights.
+
+**The right answer** is the same report, in seconds. Listing each noticed failure that calls on the backup is an ordinary way to describe a design, and this one still has only the example's four hidden states. My exact model, in plain Python, gives all nine rows in 4.5 s. The program itself prints the same report, byte for byte, in 0.4 s if the ten lines are written as one part with a chance of `1e-5`.
+
+**What the program did.** It printed nothing for 748 s, used 384 MB, and then rightly recommended schedule 6. With no oil lines it takes 0.2 s, with five 9 s, and with seven 60 s. With 17, `states` took 76 s and 2.1 GB to reach just flight 25 of schedule 6. README.md does warn that the time doubles with each part, though here it's nearer 2.3 times. I count it as a bug because these parts carry nothing from one flight to the next.
+
+### One more input for the open bug in the speed of `search`
+In examples/ranges.json, set `flights` to 10000 and `limit` to `1e-9`. Here every hidden fault is inspected. `search` took 130 s to show the right five schedules (1, 2, 3, 201 and 4). `compare` on just those five takes 31 s, and a floating-point search finds them in 0.7 s.
+
+### For the owner to decide
+**Should README.md warn that a missed fault gets a fresh chance at every inspection?** The model says so, but a team might enter `0.9` to mean that a pump run can never see one kind of fault in ten. The example's recommended schedule 6 passes with a peak of 2.419e-7. On that other reading it fails, at 4.107e-7. To see this, split the backup pump into a part of `1.8e-5` that a pump run always finds and one of `2e-6` that it never does, each in a loss with the main pump. It isn't a bug, but the mistake makes a design look safer than it is.
+
+### What I tried
+- **Wide studies.** All four commands agreed with an exact model of my own on 200 random studies of 9 to 20 parts, 5 to 70 inspections and 3 to 9 flights, with `part_of`, "never", shuffled keys, and names with commas, accents and Chinese. Besides the figures, I checked words that aren't proved: the names of states, `then inspected`, and the intervals that a recommendation spells out.
+- **Long numbers.** Every row of `flights` and every digit of `states --exact` agreed too, for 3 parts over 10,000 flights, 6 parts over 1,000, and inspections after every flight.
+- **Reading.** About 100 odd values and 20 command lines were each read or refused rightly: lists that look like ranges, `null` and wrong types in place of defaults, missing and misspelled fields, and numbers such as `"1,5"`, `"95%"`, `"1:30"` and `0x10`.
+- **Other searches.** These each took under 15 s: runs of up to 10,000 flights in which some schedule passes, six limits from 1e-8 to 6e-7, `--top 500`, detection as low as 0.2, and an inspection that changes no risk.
+- **Long runs.** One schedule of 40,000 flights takes 31 s, or 170 s if it inspects after every flight.
+- **Surroundings.** A study that's overwritten and deleted during a search, another locale or terminal width, and the development build all left the report unchanged.
