@@ -20,6 +20,8 @@ if hasattr(sys, "set_int_max_str_digits"):
 Flight = namedtuple("Flight", "flying at_takeoff risk lost states")
 Outcome = namedtuple("Outcome", "flights minutes peak worst average")
 
+seen = Counter()
+
 
 def some_chance(rng, most_places):
     if rng.random() < 0.1:
@@ -91,7 +93,16 @@ def done_after(study, schedule, flight):
     return [n for n in names if study["inspections"][n].get("part_of") not in names]
 
 
-def fly(study, schedule):
+def fly_once(study, states):
+    """Returns the states that don't lose lubrication, once noticed failures are repaired."""
+    for name, part in study["parts"].items():
+        states = change(states, part["failure_chance"], lambda s: s | {name})
+    for state in [s for s in states if any(s >= set(loss) for loss in study["losses"])]:
+        del states[state]
+    return change(states, 1, lambda s: s.intersection(hidden_parts(study)))
+
+
+def fly(study, schedule, fly_once=fly_once):
     states, lost, flights, minutes = {frozenset(): Fraction(1)}, 0, [], 0
     hidden = hidden_parts(study)
     for flight in range(1, study["flights"] + 1):
@@ -101,12 +112,9 @@ def fly(study, schedule):
             continue
         flying = sum(states.values())
         at_takeoff = [sum(w for s, w in states.items() if name in s) / flying for name in hidden]
-        for name, part in study["parts"].items():
-            states = change(states, part["failure_chance"], lambda s: s | {name})
-        losing = [s for s in states if any(s >= set(loss) for loss in study["losses"])]
-        newly_lost = sum(states.pop(state) for state in losing)
+        states = fly_once(study, states)
+        newly_lost = flying - sum(states.values())
         lost += newly_lost
-        states = change(states, 1, lambda s: s.intersection(hidden))
         for inspection in inspections:
             for name, chance in inspection["detects"].items():
                 states = change(states, chance, lambda s: s - {name})
@@ -231,7 +239,7 @@ def state_list(study, number, schedule, outcome, n, is_exact):
 
 def check(seed, expected, command, *arguments):
     words = [os.environ["PROGRAM"], command, "study.json", *map(str, arguments)]
-    done = subprocess.run(words, capture_output=True, text=True)
+    done = subprocess.run(words, capture_output=True, text=True, timeout=10)
     lines = [re.sub("  +", "|", line.strip()) for line in done.stdout.splitlines()]
     assert done.stderr == "", (seed, words, done.stderr)
     for got, wanted in zip(lines, expected[1]):
@@ -328,9 +336,9 @@ def note_skips(study, schedule):
         seen["always skipped" if skips == len(stops) else "sometimes skipped"] += skips > 0
 
 
-def check_every_command(seed, rng, study):
+def check_every_command(seed, rng, study, fly_once=fly_once):
     schedules = [each for entry in study["schedules"] for each in entry_schedules(study, entry)]
-    outcomes = [fly(study, schedule) for schedule in schedules]
+    outcomes = [fly(study, schedule, fly_once) for schedule in schedules]
     to_whole = rng.choice([math.floor, math.ceil])
     study["limit"] = Fraction(to_whole(rng.choice(outcomes).peak * 10**18), 10**18)
     save(study)
@@ -351,53 +359,58 @@ def check_every_command(seed, rng, study):
     seen["at the limit"] += any(0 < outcome.peak == study["limit"] < 1 for outcome in outcomes)
 
 
-seen = Counter()
-for seed in range(250):
-    rng = random.Random(seed)
-    study = some_study(rng)
-    mend(seed, study)
-    check_every_command(seed, rng, study)
-
-# Ranges stand for more schedules, so these designs are smaller.
-for seed in range(250, 400):
-    rng = random.Random(seed)
-    study = some_study(rng)
-    while not (2 <= len(study["parts"]) <= 3 and 2 <= len(study["inspections"]) <= 3):
+def main():
+    for seed in range(250):
+        rng = random.Random(seed)
         study = some_study(rng)
-    mend(seed, study)
-    flights = study["flights"] = rng.randint(2, 12)
-    study["nested"] = rng.random() < 0.5
-    for entry in study["schedules"]:
-        for name in entry:
-            entry[name] = [some_item(rng, flights) for _ in range(rng.randint(1, 3))]
+        mend(seed, study)
+        check_every_command(seed, rng, study)
 
-    for index, entry in enumerate(study["schedules"]):
-        if not list(entry_schedules(study, entry)):
-            check_refusal(seed, study, f"schedules[{index}]: has no schedule whose intervals nest")
-            study["nested"] = False
-            seen["nothing nests"] += 1
-    check_every_command(seed, rng, study)
-
-# These have part_of, and short intervals, so that stops are often shared.
-for seed in range(400, 550):
-    rng = random.Random(seed)
-    study = some_study(rng)
-    while len(study["parts"]) > 3 or len(study["inspections"]) < 2:
+    # Ranges stand for more schedules, so these designs are smaller.
+    for seed in range(250, 400):
+        rng = random.Random(seed)
         study = some_study(rng)
-    mend(seed, study)
-    add_parts_of(seed, rng, study)
-    study["flights"] = rng.randint(7, 16)
-    study["schedules"] = [
-        {name: [rng.choice([1, 2, 3, 4, 6, "never"])] for name in study["inspections"]}
-        for _ in range(6)
-    ]
-    check_every_command(seed, rng, study)
+        while not (2 <= len(study["parts"]) <= 3 and 2 <= len(study["inspections"]) <= 3):
+            study = some_study(rng)
+        mend(seed, study)
+        flights = study["flights"] = rng.randint(2, 12)
+        study["nested"] = rng.random() < 0.5
+        for entry in study["schedules"]:
+            for name in entry:
+                entry[name] = [some_item(rng, flights) for _ in range(rng.randint(1, 3))]
 
-# The studies have to be of every kind, or agreement would show little.
-verdicts = "passes", "fails", "fails and passes", "ends early", "at the limit"
-mistakes = "unused part", "long interval", "nothing nests"
-searches = "repeats", "more pass", "more fail", "tie at the cut"
-wrong_parts = "part of nothing", "part of itself", "part of a part"
-skips = "always skipped", "sometimes skipped"
-for kind in verdicts + mistakes + searches + wrong_parts + skips:
-    assert seen[kind] >= 5, seen
+        for index, entry in enumerate(study["schedules"]):
+            if not list(entry_schedules(study, entry)):
+                message = f"schedules[{index}]: has no schedule whose intervals nest"
+                check_refusal(seed, study, message)
+                study["nested"] = False
+                seen["nothing nests"] += 1
+        check_every_command(seed, rng, study)
+
+    # These have part_of, and short intervals, so that stops are often shared.
+    for seed in range(400, 550):
+        rng = random.Random(seed)
+        study = some_study(rng)
+        while len(study["parts"]) > 3 or len(study["inspections"]) < 2:
+            study = some_study(rng)
+        mend(seed, study)
+        add_parts_of(seed, rng, study)
+        study["flights"] = rng.randint(7, 16)
+        study["schedules"] = [
+            {name: [rng.choice([1, 2, 3, 4, 6, "never"])] for name in study["inspections"]}
+            for _ in range(6)
+        ]
+        check_every_command(seed, rng, study)
+
+    # The studies have to be of every kind, or agreement would show little.
+    verdicts = "passes", "fails", "fails and passes", "ends early", "at the limit"
+    mistakes = "unused part", "long interval", "nothing nests"
+    searches = "repeats", "more pass", "more fail", "tie at the cut"
+    wrong_parts = "part of nothing", "part of itself", "part of a part"
+    skips = "always skipped", "sometimes skipped"
+    for kind in verdicts + mistakes + searches + wrong_parts + skips:
+        assert seen[kind] >= 5, seen
+
+
+if __name__ == "__main__":
+    main()
