@@ -161,6 +161,15 @@ type World = Map<State, Fraction>
 
 fn state_of(set: Int) -> State { [set % 2 == 1, set / 2 % 2 == 1, set / 4 % 2 == 1, set >= 8] }
 
+// The program numbers the parts in an order of its own.
+fn id_of(study: Study, n: Int) -> Int {
+  study.parts.find_where(part => part.name == "p{n}") else panic("no such part")
+}
+
+fn Design.set_of(self, study: Study, state: State) -> Int {
+  @parts().sum(n => if state[n] { 1 << id_of(study, n) } else { 0 })
+}
+
 fn chance_of(world: World, test_state: fn(State) -> Bool) -> Fraction {
   var sum = zero
   for state, chance in world {
@@ -220,7 +229,8 @@ fn Design.fly(self, study: Study, number: Int) -> Flown {
     if flying == zero { continue }
     takeoffs = takeoffs.plus(flying)
     for n in @parts() {
-      expect fraction(real.states.failed_chance(n)) == chance_of(world, s => s[n]).over(flying)
+      expect fraction(real.states.failed_chance(id_of(study, n)))
+        == chance_of(world, s => s[n]).over(flying)
     }
 
     world = strike(world, @parts().map(n => @failure_chances[n].units()), true)
@@ -236,7 +246,8 @@ fn Design.fly(self, study: Study, number: Int) -> Flown {
     expect fraction(real.fly()) == newly_lost.over(flying)
     expect fraction(real.states.lost_chance()) == lost
     for set, weight in real.states.weights {
-      expect reduced(weight, real.states.whole) == chance_of(world, state => state == state_of(set))
+      expect reduced(weight, real.states.whole)
+        == chance_of(world, state => @set_of(study, state) == set)
     }
   }
 

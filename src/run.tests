@@ -99,7 +99,7 @@ fn spin_in_strip(flights: Int, spin: Flights, strip: Flights?, covers: [Coverage
 
 test "a skipped inspection finds nothing, even where the larger one is worse at it" {
   expect risks_of(spin_in_strip(6, 2, 2)) == risks_of(two_pumps(6, "1", `{}`, none))
-  expect risks_of(spin_in_strip(6, 2, 2, [Coverage { part: 1, detects: 0.5 }]))
+  expect risks_of(spin_in_strip(6, 2, 2, [Coverage { part: 0, detects: 0.5 }]))
     == risks_of(two_pumps(6, "1", `{"backup": 0.5}`, 2))
 }
 

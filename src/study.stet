@@ -3,7 +3,7 @@ part study_proofs
 
 import big { Nat }
 import ./chance { Chance }
-import ./parts { PartId, PartSet, has_part, max_parts }
+import ./parts { PartCount, PartId, PartSet, has_part, max_parts }
 import ./ratio { Ratio }
 import ./rules { labor, times_due }
 
@@ -19,12 +19,14 @@ pub type Minutes = TwoPlaces where it >= 0
 pub data Study {
   flights: Flights,
   limit: Chance,
-  parts: List<Part>,      // by PartId
-  losses: List<PartSet>,  // the combinations of failed parts that lose lubrication
+  parts: List<Part>,        // by PartId
+  hidden_count: PartCount,  // how many of them fail unnoticed
+  losses: List<PartSet>,    // the combinations of failed parts that lose lubrication
   inspections: List<Inspection>,
   schedules: List<Schedule>,
 }
   where parts.size <= max_parts
+    and are_hidden_first(parts, hidden_count)
     and schedules.size <= max_schedules
     and every id in 0..parts.size { can_cause_loss(id, losses) }
     and every inspection in inspections { inspection.fits(parts.size) }
@@ -34,6 +36,11 @@ pub data Study {
 
 // A failure that's noticed is repaired after its flight. Any other waits for an inspection.
 pub data Part { name: Name, failure_chance: Chance, is_noticed: Bool }
+
+// So the states in which only hidden parts have failed are the numbers below 2^hidden_count.
+pub fn are_hidden_first(parts: [Part], hidden_count: Size) -> Bool {
+  hidden_count <= parts.size and every id, part in parts { part.is_noticed == (id >= hidden_count) }
+}
 
 // A part that's in no combination can't affect any risk, so one was most likely forgotten.
 pub fn can_cause_loss(part: PartId, losses: [PartSet]) -> Bool {

@@ -62,12 +62,22 @@ pub fn read_study(source: [u8]) -> Study {
   if entry.schedules.is_empty() { refuse("schedules", "needs at least one schedule") }
 
   limit = read_chance("limit", entry.limit)
-  all_parts = entry.parts.map((name, part) => read_part(name, part))
-  part_names = entry.parts.keys()
-  losses = read_losses(entry.losses, part_names)
+  written_parts = entry.parts.map((name, part) => read_part(name, part))
+  hidden = written_parts.filter(part => not part.is_noticed)
+  all_parts = hidden + written_parts.filter(part => part.is_noticed)
+  part_names = all_parts.map(part => Text(part.name))
+  losses = read_losses(entry.losses, part_names, entry.parts.keys())
   inspections = read_inspections(entry.inspections.entry_list(), part_names)
   schedules = read_all_schedules(entry.schedules, inspections, entry.flights, entry.nested)
-  Study { flights: entry.flights, limit, parts: all_parts, losses, inspections, schedules }
+  Study {
+    flights: entry.flights,
+    limit,
+    parts: all_parts,
+    hidden_count: hidden.size,
+    losses,
+    inspections,
+    schedules,
+  }
 }
 
 fn read_part(written_name: Str, entry: PartEntry) -> Part {
@@ -76,7 +86,12 @@ fn read_part(written_name: Str, entry: PartEntry) -> Part {
   Part { name, failure_chance, is_noticed: entry.noticed }
 }
 
-fn read_losses(combinations: [List<Text>], part_names: [Text]) -> List<PartSet> {
+// The parts' names are given by PartId, and again in the file's order, which a refusal goes by.
+fn read_losses(
+  combinations: [List<Text>],
+  part_names: [Text],
+  written_names: [Text],
+) -> List<PartSet> {
   require part_names.size <= max_parts
   claim if succeeds {
     every id in 0..part_names.size { can_cause_loss(id, result) }
@@ -87,8 +102,10 @@ fn read_losses(combinations: [List<Text>], part_names: [Text]) -> List<PartSet> 
     losses.push(read_combination("losses[{index}]", names, part_names))
   }
 
-  for id, name in part_names {
-    if not can_cause_loss(id, losses) { refuse("parts.{name}", "is in no loss combination") }
+  unused = List.filled_by(part_names.size, id => id).filter(id => not can_cause_loss(id, losses))
+  first = unused.min_by(id => written_names.find(part_names[id]) else panic("no such part"))
+  if first is some(id) {
+    refuse("parts.{part_names[id]}", "is in no loss combination")
   }
 
   losses

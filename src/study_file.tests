@@ -20,16 +20,17 @@ test "reads every part of a study" {
     flights: 100,
     limit: 0.0000001,
     parts: [
-      Part { name: "main", failure_chance: 0.0001, is_noticed: true },
       Part { name: "backup", failure_chance: 0.00002, is_noticed: false },
+      Part { name: "main", failure_chance: 0.0001, is_noticed: true },
     ],
+    hidden_count: 1,
     losses: [0b11],
     inspections: [
-      Inspection { name: "spin", minutes: 2.5, covers: [Coverage { part: 1, detects: 0.9 }] },
+      Inspection { name: "spin", minutes: 2.5, covers: [Coverage { part: 0, detects: 0.9 }] },
       Inspection {
         name: "strip",
         minutes: 240,
-        covers: [Coverage { part: 1, detects: 1 }, Coverage { part: 0, detects: 1 }],
+        covers: [Coverage { part: 0, detects: 1 }, Coverage { part: 1, detects: 1 }],
       },
     ],
     schedules: [
@@ -40,6 +41,13 @@ test "reads every part of a study" {
       Schedule { intervals: [10, 99] },
     ],
   }
+}
+
+test "hidden parts come first, and otherwise parts keep the file's order" {
+  spares = `"parts": {"z": {"failure_chance": 0}, "a": {"failure_chance": 0, "noticed": true}, `
+  study = read_study(sample.replace(`"parts": {`, spares).replace(`]],`, `], ["a", "z"]],`))
+  expect study.parts.map(part => part.name) == ["z", "backup", "a", "main"]
+  expect study.hidden_count == 2 and study.losses == [0b1010, 0b0101]
 }
 
 // Returns the message for the sample with one piece of it replaced.
@@ -107,7 +115,7 @@ test "a blank name is refused" {
 
 test "a name may have commas and spaces, and is kept as it's written" {
   name = each("pump, oil", " pump ", ",")
-  expect read_study(sample.replace("backup", name)).parts[1].name == name
+  expect read_study(sample.replace("backup", name)).parts[0].name == name
   expect read_study(sample.replace("spin", name)).inspections[0].name == name
 }
 
@@ -124,6 +132,8 @@ test "the first part that's in no loss combination is refused, even if it's noti
   expect refusal(`["main", "backup"]`, `["backup"]`) == "parts.main: is in no loss combination"
   spares = `"parts": {"z": {"failure_chance": 0}, "a": {"failure_chance": 0}, `
   expect refusal(`"parts": {`, spares) == "parts.z: is in no loss combination"
+  expect refusal(`"parts": {`, spares.replace(`0}, "a"`, `0, "noticed": true}, "a"`))
+    == "parts.z: is in no loss combination"
 }
 
 test "one combination is enough for a part, even if it contains another" {
@@ -188,7 +198,7 @@ table Field | written: Str | place: Str                        | places: Int {
 fn Field.units_in(self, study: Study) -> Int {
   match self {
     :limit => study.limit.units
-    :failure => study.parts[1].failure_chance.units
+    :failure => study.parts[0].failure_chance.units
     :detects => study.inspections[0].covers[0].detects.units
     :minutes => study.inspections[0].minutes.units
   }
