@@ -3,6 +3,7 @@ import ./ratio { is_at_most }
 import ./rules { has_lower_peak, is_least_laborious, passes, wins_every_tie }
 import ./run { Outcome, assess }
 import ./study { Schedule, Study }
+import ./survival { Survival }
 
 pub data Comparison {
   outcomes: List<Outcome>,  // of each of the study's schedules
@@ -26,7 +27,8 @@ pub fn compare_schedules(study: Study) -> Comparison {
     every schedule in study.schedules { not passes(study, schedule) }
   }
 
-  outcomes = study.schedules.map(schedule => assess(study, schedule))
+  survival = Survival(study)
+  outcomes = study.schedules.map(schedule => assess(study, survival, schedule))
   chosen = least_laborious(outcomes)
   prove every a in 0..outcomes.size {
     every b in 0..outcomes.size {

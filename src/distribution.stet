@@ -1,13 +1,15 @@
-// The exact chance of each hidden state of one aircraft. A state is the set of parts that have
-// failed. Every chance is a whole number, its weight, over one shared denominator.
+// The exact chance of each hidden state of one aircraft. A state is the set of hidden parts that
+// have failed. Every chance is a whole number, its weight, over one shared denominator.
 import big { Nat }
 import ./chance { Odds }
-import ./parts { PartCount, PartId, PartSet, has_all, has_part, with_part }
+import ./parts { PartCount, PartId, PartSet, has_part, with_part }
 import ./ratio { Ratio }
-import ./rules { World, is_failed_in, is_loss, new_world }
+import ./rules { World, is_failed_in, new_world }
+import ./survival { Survival }
 
 pub type Distribution {
   pub readonly part_count: PartCount,
+  pub readonly hidden_count: PartCount,
   pub readonly weights: List<Nat>,  // by state, for an aircraft that's still flying
   pub readonly lost: Nat,           // for one that has lost lubrication
   pub readonly whole: Nat,          // the denominator
@@ -15,11 +17,13 @@ pub type Distribution {
   // The chances of all states, including past losses, total exactly one.
   claim total(@weights) + @lost.value() == @whole.value()
   claim @whole.value() > 0
-  claim @weights.size == 1 << @part_count
+  // Noticed parts add no states, however many there are.
+  claim @weights.size == 1 << @hidden_count and @hidden_count <= @part_count
 
+// A state in which a noticed part has failed has no chance.
 pub spec fn Distribution.world(self) -> World {
   World {
-    weights: @weights.map(weight => weight.value()),
+    weights: range_list(0, 1 << @part_count).map(state => @weights.get(state)?.value() else 0),
     lost: @lost.value(),
     whole: @whole.value(),
   }
@@ -35,17 +39,18 @@ pub spec fn failed_weight(weights: [Nat], part: PartId) -> Int {
 }
 
 // At first, every part works.
-pub fn Distribution.new(part_count: PartCount) -> Distribution {
+pub fn Distribution.new(part_count: PartCount, hidden_count: PartCount) -> Distribution {
+  require hidden_count <= part_count
   claim result.world() == new_world(part_count)
 
-  var weights = List.filled(1 << part_count, Nat.zero())
+  var weights = List.filled(1 << hidden_count, Nat.zero())
   weights[0] = Nat.from_u64(1)
-  Distribution { part_count, weights, lost: Nat.zero(), whole: Nat.from_u64(1) }
+  Distribution { part_count, hidden_count, weights, lost: Nat.zero(), whole: Nat.from_u64(1) }
 }
 
 // If the part works, it fails with these odds.
 pub fn Distribution.wear(edit self, part: PartId, odds: Odds) {
-  require part < @part_count
+  require part < @hidden_count
   claim @world() == (old self).world().worn(part, odds)
 
   // The denominator grows by `tries`, so a weight that does the same is an unchanged chance.
@@ -86,7 +91,7 @@ pub fn Distribution.repair(edit self, part: PartId, detects: Odds) {
 // With these odds, the part ends up failed or working, as `is_failed` says. Otherwise it stays as
 // it was.
 fn Distribution.set_part(edit self, part: PartId, is_failed: Bool, odds: Odds) {
-  require part < @part_count
+  require part < @hidden_count or not is_failed
   claim @whole.value() == (old @whole).value() * odds.tries
   claim @lost.value() == (old @lost).value() * odds.tries
   claim every each: PartId {
@@ -183,24 +188,26 @@ proof fn gather_one_more(
       })
 }
 
-fn add_weight(edit weights: List<Nat>, state: PartSet, amount: Nat) {
+fn add_weight(edit weights: List<Nat>, state: PartSet, take amount: Nat) {
   require state < weights.size
   claim weights.size == (old weights).size
   claim every each in 0..weights.size {
     weights[each].value()
-      == (old weights)[each].value() + if each == state { amount.value() } else { 0 }
+      == (old weights)[each].value() + if each == state { (old amount).value() } else { 0 }
   }
 
-  claim total(weights) == total(old weights) + amount.value()
+  claim total(weights) == total(old weights) + (old amount).value()
   claim every part: PartId {
     failed_weight(weights, part)
-      == failed_weight(old weights, part) + if has_part(state, part) { amount.value() } else { 0 }
+      == failed_weight(old weights, part)
+        + if has_part(state, part) { (old amount).value() } else { 0 }
   }
 
-  sum = weights[state].add(amount)
+  spec added = amount.value()
+  sum = if weights[state].is_zero() { amount } else { weights[state].add(amount) }
   prove every part: PartId {
     failed_weight(weights.with_item_at(state, sum), part)
-      == failed_weight(weights, part) + if has_part(state, part) { amount.value() } else { 0 }
+      == failed_weight(weights, part) + if has_part(state, part) { added } else { 0 }
   } by {
     failed_weight_after_write(weights, state, sum, part)
   }
@@ -220,32 +227,31 @@ proof fn nothing_has_failed(weights: [Nat], part: PartId) {
   claim failed_weight(weights, part) == 0
 }
 
-// Loses the aircraft in each state that has all the parts of some combination. Returns the chance
-// of that for an aircraft that hadn't been lost before.
-pub fn Distribution.lose(edit self, combinations: [PartSet]) -> Ratio {
-  require not @is_all_lost()
-  claim @world() == (old self).world().landed(combinations)
-  claim result.numerator.value() == (old self).world().losing(combinations)
-  claim result.denominator.value() == total(old @weights)
-  claim @lost.value() == (old @lost).value() + result.numerator.value() and @whole == old @whole
+// Keeps the share of each state that survives the flight, and loses the rest. Returns the chance of
+// that loss for an aircraft that hadn't been lost before.
+pub fn Distribution.land(edit self, survival: Survival) -> Ratio {
+  require not @is_all_lost(), survival.weights.size == @weights.size
 
-  flying = @flying()
-  var newly_lost = Nat.zero()
-  spec before = @world()
+  var took_off = @flying()
+  scale(edit took_off, survival.whole)
+  var landed = Nat.zero()
   for state in 0..@weights.size {
-    // The states so far have been emptied if they're losses, and the rest are as they were.
-    invariant @weights.size == before.weights.size and every each in 0..@weights.size {
-      @weights[each].value()
-        == if each < state and is_loss(each, combinations) { 0 } else { before.weights[each] }
-    }
-
-    if combinations.any(combination => has_all(state, combination)) {
-      newly_lost = newly_lost.add(replace(edit @weights[state], Nat.zero()))
-    }
+    scale(edit @weights[state], survival.weights[state])
+    landed = landed.add(@weights[state])
   }
 
+  newly_lost = took_off.checked_sub(landed) else panic("the losses are part of the whole")
+  scale(edit @lost, survival.whole)
+  scale(edit @whole, survival.whole)
   @lost = @lost.add(newly_lost)
-  Ratio { numerator: newly_lost, denominator: flying }
+  Ratio { numerator: newly_lost, denominator: took_off }
+}
+
+// With no noticed parts, most factors are one, and a product would copy a long number for nothing.
+fn scale(edit weight: Nat, factor: Nat) {
+  claim weight.value() == (old weight).value() * factor.value()
+
+  if factor.to_u64() != 1 { weight = weight.mul(factor) }
 }
 
 pub fn Distribution.is_all_lost(self) -> Bool { @lost.compare(@whole) == 0 }

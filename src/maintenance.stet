@@ -1,5 +1,5 @@
-// The repairs and inspections that follow a flight.
-import ./chance { Odds, as_fraction, odds }
+// The inspections that follow a flight. Noticed failures have been repaired by then.
+import ./chance { as_fraction, odds }
 import ./distribution { Distribution, failed_weight }
 import ./parts { PartId }
 import ./ratio { Fraction }
@@ -8,7 +8,9 @@ import ./study { Coverage, Flights, Inspection, Schedule, Study }
 
 pub fn maintain(edit states: Distribution, study: Study, schedule: Schedule, flight: Flights) {
   require states.part_count == study.parts.size, schedule.intervals.size == study.inspections.size
-  claim states.world() == (old states).world().maintained(study, schedule, flight)
+  proved require states.hidden_count == study.hidden_count
+  claim states.world()
+    == (old states).world().inspected(study.inspections, schedule, flight, study.flights)
 
   // Of each part's faults, exactly the share that all the inspections done miss is left.
   claim every part: PartId {
@@ -22,19 +24,15 @@ pub fn maintain(edit states: Distribution, study: Study, schedule: Schedule, fli
 
   claim is_loss_kept(old states, states)
 
-  // After the last flight, noticed failures are repaired and nothing else is done.
-  claim if flight == study.flights {
-    states.world() == (old states).world().noticed_repaired(study.parts)
-  }
+  // Nothing is done after the last flight.
+  claim if flight == study.flights { states.world() == (old states).world() }
 
-  repair_noticed(edit states, study)
-  spec noticed = states
   for index, inspection in study.inspections {
     invariant states.world()
-      == noticed.world().inspected(study.inspections[..index], schedule, flight, study.flights)
+      == (old states).world().inspected(study.inspections[..index], schedule, flight, study.flights)
     invariant every part: PartId {
       is_share_left(
-        noticed,
+        old states,
         states,
         part,
         missed_by_all(study.inspections[..index], schedule, flight, study.flights, part),
@@ -46,7 +44,7 @@ pub fn maintain(edit states: Distribution, study: Study, schedule: Schedule, fli
     inspect(edit states, inspection.covers)
     prove every part: PartId {
       is_share_left(
-        noticed,
+        old states,
         states,
         part,
         missed_by_all(study.inspections[..index], schedule, flight, study.flights, part)
@@ -54,7 +52,7 @@ pub fn maintain(edit states: Distribution, study: Study, schedule: Schedule, fli
       )
     } by {
       shares_multiply(
-        noticed,
+        old states,
         before,
         states,
         part,
@@ -68,25 +66,6 @@ pub fn maintain(edit states: Distribution, study: Study, schedule: Schedule, fli
     if is_overlooked(study, schedule, flight, part) { is_kept(old states, states, part) }
   } by {
     all_is_missed(study.inspections, schedule, flight, study.flights, part)
-  }
-}
-
-fn repair_noticed(edit states: Distribution, study: Study) {
-  require states.part_count == study.parts.size
-  claim states.world() == (old states).world().noticed_repaired(study.parts)
-  claim states.whole.value() == (old states).whole.value()
-    and states.lost.value() == (old states).lost.value()
-  claim every part: PartId {
-    failed_weight(states.weights, part)
-      == if part < study.parts.size and study.parts[part].is_noticed {
-        0
-      } else {
-        failed_weight((old states).weights, part)
-      }
-  }
-
-  for id, part in study.parts {
-    if part.is_noticed { states.repair(id, Odds { hits: 1, tries: 1 }) }
   }
 }
 

@@ -7,6 +7,7 @@ import ./ratio { Ratio }
 import ./run { Run }
 import ./study { Study }
 import ./study_file { Invalid, read_study }
+import ./survival { Survival }
 
 const certain = 1_000_000_000_000_000_000
 
@@ -212,7 +213,8 @@ data Flown { peak: Fraction, hundredths: Int, passes: Bool }
 
 // Flies the model beside the program, and expects them to agree at each step.
 fn Design.fly(self, study: Study, number: Int) -> Flown {
-  var real = Run(study, study.schedules[number])
+  survival = Survival(study)
+  var real = Run(study, survival, study.schedules[number])
   var world = World.of_pairs([([false; 4], out_of(1, 1))])
   var lost = zero, takeoffs = zero, risks = List<Fraction>(), hundredths = 0
   for flight in 1..=@flights {
@@ -245,14 +247,14 @@ fn Design.fly(self, study: Study, number: Int) -> Flown {
 
     expect fraction(real.fly()) == newly_lost.over(flying)
     expect fraction(real.states.lost_chance()) == lost
-    for set, weight in real.states.weights {
-      expect reduced(weight, real.states.whole)
+    for set in 0..1 << @part_count {
+      expect reduced(real.states.weights.get(set) else Nat.zero(), real.states.whole)
         == chance_of(world, state => @set_of(study, state) == set)
     }
   }
 
   expect real.is_over()
-  outcome = run.assess(study, study.schedules[number])
+  outcome = run.assess(study, survival, study.schedules[number])
   worst =
     risks.find_where(risk => not risks.any(other => other.exceeds(risk))) else panic("no risk")
   passes = not risks.any(risk => risk.exceeds(out_of(@limit.units(), certain)))

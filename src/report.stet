@@ -16,6 +16,7 @@ import ./rules { passes, world_after }
 import ./run { Outcome, Run }
 import ./search { RowCount, best_schedules, indexes }
 import ./study { Flights, Schedule, Study }
+import ./survival { Survival }
 
 pub data Report { text: Text, is_over_limit: Bool = false }
 
@@ -149,7 +150,8 @@ pub fn flight_by_flight(study: Study, index: Size) -> Report {
     ["flight"] + hidden.map(id => study.parts[id].name) + ["risk", "lost so far", "then inspected"],
   ]
 
-  var run = Run(study, schedule)
+  survival = Survival(study)
+  var run = Run(study, survival, schedule)
   while not run.is_over() {
     invariant run.study == study and run.schedule == schedule and rows.size == run.flown + 1
 
@@ -212,7 +214,8 @@ pub fn states_after(study: Study, index: Size, flight: Flights, is_exact: Bool) 
       and result.text.ends_with(grid)
   }
 
-  var run = Run(study, study.schedules[index])
+  survival = Survival(study)
+  var run = Run(study, survival, study.schedules[index])
   while run.flown < flight and not run.is_over() { _ = run.fly() }
   proof rules.loss_is_final(study, study.schedules[index], run.flown, flight)
   introduction = "After flight {flight} of {schedule_text(study, index)}.\n"

@@ -5,9 +5,11 @@ import ./maintenance { maintain }
 import ./ratio { Fraction, Ratio, is_at_most }
 import ./rules { average_risk, is_worst_flight, labor, risk_on, takeoffs_in, world_after }
 import ./study { FlightCount, Flights, Part, Schedule, Study }
+import ./survival { Survival }
 
 pub type Run {
   pub readonly study: read Study,
+  survival: read Survival,
   pub readonly schedule: read Schedule,
   pub readonly states: Distribution,
   pub readonly flown: FlightCount = 0,
@@ -68,13 +70,14 @@ pub spec fn Outcome.is_true_of(self, study: Study, schedule: Schedule) -> Bool {
     and @minutes.value() == labor(study, schedule)
 }
 
-pub fn Run.new(study: Study, schedule: Schedule) -> Run {
+pub fn Run.new(study: Study, survival: Survival, schedule: Schedule) -> Run {
   require schedule.intervals.size == study.inspections.size
 
   Run {
     study,
+    survival,
     schedule,
-    states: Distribution(study.parts.size),
+    states: Distribution(study.parts.size, study.hidden_count),
     takeoffs: Ratio.of(0, 1),
     peak: Ratio.of(0, 1),
   }
@@ -112,9 +115,9 @@ pub fn Run.fly(edit self) -> Ratio {
     (old @takeoffs).value(),
     lost_before.complement(),
   )
-  wear_all(edit @states, @study.parts)
+  wear_all(edit @states, @study.parts[..@study.hidden_count])
   spec airborne = @states.world().lost_chance()
-  risk = @states.lose(@study.losses)
+  risk = @states.land(@survival)
   spec landed = @states.world().lost_chance()
   maintain(edit @states, @study, @schedule, flight)
 
@@ -147,7 +150,7 @@ proof fn losses_add_up(
 }
 
 fn wear_all(edit states: Distribution, parts: [Part]) {
-  require parts.size == states.part_count
+  require parts.size == states.hidden_count
   claim states.world() == (old states).world().all_worn(parts)
   claim states.world().lost_chance().equals((old states).world().lost_chance())
 
@@ -230,7 +233,7 @@ proof fn no_more_takeoffs(
   }
 }
 
-pub fn assess(study: Study, schedule: Schedule) -> Outcome {
+pub fn assess(study: Study, survival: Survival, schedule: Schedule) -> Outcome {
   require schedule.intervals.size == study.inspections.size
   claim result.is_true_of(study, schedule)
   claim result.passes == every risk in result.risks { meets_limit(risk, study.limit) }
@@ -239,7 +242,7 @@ pub fn assess(study: Study, schedule: Schedule) -> Outcome {
   claim result.risks.size == study.flights
     or result.lost.numerator.value() == result.lost.denominator.value()
 
-  var run = Run(study, schedule)
+  var run = Run(study, survival, schedule)
   while not run.is_over() { _ = run.fly() }
   run.outcome()
 }

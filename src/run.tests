@@ -23,12 +23,13 @@ fn two_pumps(flights: Int, limit: Str, detects: Str, interval: Int?) -> Study {
 }
 
 fn risks_of(study: Study) -> List<Text> {
-  var run = Run(study, study.schedules[0]), risks = List<Text>()
+  survival = Survival(study)
+  var run = Run(study, survival, study.schedules[0]), risks = List<Text>()
   while not run.is_over() { risks.push(run.fly().rounded_up_text()) }
   risks
 }
 
-fn outcome_of(study: Study) -> Outcome { assess(study, study.schedules[0]) }
+fn outcome_of(study: Study) -> Outcome { assess(study, Survival(study), study.schedules[0]) }
 
 // By hand: 0.09 / 0.99 = 1/11 of the aircraft begin flight 2 with a failed backup, so its risk is
 // (1/11 + 10/11 * 0.1) * 0.1 = 1/55.

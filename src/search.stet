@@ -12,6 +12,7 @@ import ./ratio { Ratio }
 import ./rules
 import ./run { Outcome, Run, meets_limit }
 import ./study { Flights, Schedule, Study }
+import ./survival { Survival }
 
 pub type RowCount = Int where it >= 1
 
@@ -38,12 +39,13 @@ pub fn best_schedules(study: Study, top: RowCount) -> Shortlist {
   claim every found in result { found.is_true_of(study) }
   claim is_shortlist(indexes(result), study, top)
 
+  survival = Survival(study)
   candidates = shuffled(without_repeats(study.schedules))
   lightest_first = by_labor(study, candidates)
-  passing = best_of(study, lightest_first, :least_labor, top)
+  passing = best_of(study, survival, lightest_first, :least_labor, top)
   proof best_are_shortlist(indexes(passing), lightest_first, study, :least_labor, top)
   if not passing.is_empty() { return passing }
-  closest = best_of(study, candidates, :lowest_peak, top)
+  closest = best_of(study, survival, candidates, :lowest_peak, top)
   proof best_are_shortlist(indexes(closest), candidates, study, :lowest_peak, top)
   closest
 }
@@ -91,7 +93,13 @@ fn by_labor(study: Study, candidates: [Size]) -> List<Size> {
   sorted
 }
 
-fn best_of(study: Study, candidates: [Size], goal: Goal, top: RowCount) -> Shortlist {
+fn best_of(
+  study: Study,
+  survival: Survival,
+  candidates: [Size],
+  goal: Goal,
+  top: RowCount,
+) -> Shortlist {
   proved require every index in candidates { index < study.schedules.size }
   proved require are_distinct(candidates)
   proved require goal is :least_labor or every index in candidates { is_sought(study, index, goal) }
@@ -104,7 +112,7 @@ fn best_of(study: Study, candidates: [Size], goal: Goal, top: RowCount) -> Short
     invariant are_best_of(indexes(best), candidates[..done], study, goal, top)
 
     spec before = indexes(best)
-    if fly_unless_ruled_out(study, index, goal, rival: best.get(top - 1)) is some(found) {
+    if fly_unless_ruled_out(study, survival, index, goal, rival: best.get(top - 1)) is some(found) {
       place = place_of(found, best, study, goal)
       best.insert(place, Frozen.of(found))
       best.truncate(top)
@@ -159,7 +167,13 @@ fn place_of(found: Found, best: [Frozen<Found>], study: Study, goal: Goal) -> Si
 }
 
 // The rival is the last of a full shortlist, which a schedule has to beat.
-fn fly_unless_ruled_out(study: Study, index: Size, goal: Goal, rival: Frozen<Found>?) -> Found? {
+fn fly_unless_ruled_out(
+  study: Study,
+  survival: Survival,
+  index: Size,
+  goal: Goal,
+  rival: Frozen<Found>?,
+) -> Found? {
   require index < study.schedules.size
   proved require goal is :least_labor or is_sought(study, index, goal)
   proved require if rival is some(last) {
@@ -179,7 +193,7 @@ fn fly_unless_ruled_out(study: Study, index: Size, goal: Goal, rival: Frozen<Fou
     return none
   }
 
-  var run = Run(study, schedule)
+  var run = Run(study, survival, schedule)
   while not run.is_over() {
     invariant if goal is :least_labor {
       every earlier in run.risks { meets_limit(earlier, study.limit) }
