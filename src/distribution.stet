@@ -63,6 +63,23 @@ pub fn Distribution.wear(edit self, part: PartId, odds: Odds) {
       + (total(old @weights) - failed_weight(old @weights, part)) * odds.hits
 
   @set_part(part, true, odds)
+  spec before = (old self).world()
+  prove every state in 0..1 << @part_count {
+    @world().weights[state] == before.worn(part, odds).weights[state]
+  } by {
+    failing_stays_hidden(state, part, @hidden_count)
+    prove before.weight(state) == done_weight(old @weights, @weights.size, state)
+    prove before.weight(state - (1 << part))
+      == done_weight(old @weights, @weights.size, state - (1 << part))
+  }
+}
+
+// A hidden part's failure never leads to a state in which a noticed part has failed.
+proof fn failing_stays_hidden(state: PartSet, part: PartId, hidden_count: PartCount) {
+  require part < hidden_count
+  claim if state >= 1 << hidden_count and has_part(state, part) {
+    state - (1 << part) >= 1 << hidden_count
+  } by bits
 }
 
 // If the part has failed, it's found and repaired with these odds.
@@ -231,11 +248,31 @@ proof fn nothing_has_failed(weights: [Nat], part: PartId) {
 // that loss for an aircraft that hadn't been lost before.
 pub fn Distribution.land(edit self, survival: Survival) -> Ratio {
   require not @is_all_lost(), survival.weights.size == @weights.size
+  spec before = (old self).world()
+  claim @world() == survival.applied_to(before)
+  claim result.numerator.value() == survival.losing(before, survival.weights.size)
+  claim result.denominator.value() == total(old @weights) * survival.whole.value()
+  claim @lost.value() == (old @lost).value() * survival.whole.value() + result.numerator.value()
+  claim @whole.value() == (old @whole).value() * survival.whole.value()
 
   var took_off = @flying()
   scale(edit took_off, survival.whole)
   var landed = Nat.zero()
   for state in 0..@weights.size {
+    // The states so far have their shares, and the rest are as they were.
+    invariant @weights.size == (old @weights).size and every each in 0..@weights.size {
+      @weights[each].value()
+        == if each < state {
+          before.weight(each) * survival.weight(each)
+        } else {
+          before.weight(each)
+        }
+    }
+
+    invariant landed.value() == total(@weights[..state])
+    invariant landed.value() + survival.losing(before, state)
+      == total((old @weights)[..state]) * survival.whole.value()
+
     scale(edit @weights[state], survival.weights[state])
     landed = landed.add(@weights[state])
   }
@@ -274,7 +311,25 @@ pub fn Distribution.failed_chance(self, part: PartId) -> Ratio {
     if has_part(state, part) { failed = failed.add(weight) }
   }
 
+  proof failed_weight_in_world(self, part, 1 << @part_count)
   Ratio { numerator: failed, denominator: @flying() }
+}
+
+proof fn failed_weight_in_world(states: Distribution, part: PartId, size: Int) {
+  require 0 <= size <= 1 << states.part_count
+  claim failed_weight(states.weights[..min(size, states.weights.size)], part)
+    == range_list(0, size)
+      .sum(state => if is_failed_in(state, part) { states.world().weight(state) } else { 0 })
+
+  if size > 0 { failed_weight_in_world(states, part, size - 1) }
+}
+
+// A noticed failure never outlasts its flight.
+pub proof fn no_noticed_has_failed(states: Distribution, part: PartId) {
+  require part >= states.hidden_count
+  claim failed_weight(states.weights, part) == 0
+
+  prove every size in 0..=states.weights.size { failed_weight(states.weights[..size], part) == 0 }
 }
 
 fn Distribution.flying(self) -> Nat {

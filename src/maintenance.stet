@@ -63,6 +63,12 @@ pub fn maintain(edit states: Distribution, study: Study, schedule: Schedule, fli
   }
 
   prove every part: PartId {
+    is_share_left(old states, states, part, missed_share(study, schedule, flight, part))
+  } by {
+    if part >= study.hidden_count { distribution.no_noticed_has_failed(states, part) }
+  }
+
+  prove every part: PartId {
     if is_overlooked(study, schedule, flight, part) { is_kept(old states, states, part) }
   } by {
     all_is_missed(study.inspections, schedule, flight, study.flights, part)

@@ -247,9 +247,19 @@ fn state_rows(study: Study, states: Distribution, is_exact: Bool) -> List<List<T
     total = total.add(share)
   }
 
+  proof no_more_state_rows(rows[1..], states, 1 << states.part_count, is_exact)
   rows.push(["lubrication lost", chance_text(states.lost_chance(), is_exact)])
   rows.push(["total", total.exact_text()])
   rows
+}
+
+// The states in which a noticed part has failed have no chance, and so no rows.
+proof fn no_more_state_rows(rows: [List<Text>], states: Distribution, count: Int, is_exact: Bool) {
+  require count >= states.weights.size
+  claim has_state_rows(rows, states.world(), count, is_exact)
+    == has_state_rows(rows, states.world(), states.weights.size, is_exact)
+
+  if count > states.weights.size { no_more_state_rows(rows, states, count - 1, is_exact) }
 }
 
 fn chance_text(share: Ratio, is_exact: Bool) -> Text {

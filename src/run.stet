@@ -19,7 +19,8 @@ pub type Run {
   pub readonly risks: ProofOnly<List<Ratio>> = proof_only([]),  // of each flight so far
 }
   // The states and the schedule are of this study's design.
-  claim @states.part_count == @study.parts.size
+  claim @states.part_count == @study.parts.size and @states.hidden_count == @study.hidden_count
+  claim @survival.is_of(@study)
   claim @schedule.intervals.size == @study.inspections.size
   // The first flight is always begun, so the average is a chance, as the peak is.
   claim @flown > 0 or not @states.is_all_lost()
@@ -72,6 +73,7 @@ pub spec fn Outcome.is_true_of(self, study: Study, schedule: Schedule) -> Bool {
 
 pub fn Run.new(study: Study, survival: Survival, schedule: Schedule) -> Run {
   require schedule.intervals.size == study.inspections.size
+  proved require survival.is_of(study)
 
   Run {
     study,
@@ -116,7 +118,12 @@ pub fn Run.fly(edit self) -> Ratio {
     lost_before.complement(),
   )
   wear_all(edit @states, @study.parts[..@study.hidden_count])
-  spec airborne = @states.world().lost_chance()
+  proof survival.stands_for_noticed_parts(@survival, @study, (old @states).world())
+  spec airborne = Fraction {
+    top: @states.lost.value() * @survival.whole.value(),
+    bottom: @states.whole.value() * @survival.whole.value(),
+  }
+
   risk = @states.land(@survival)
   spec landed = @states.world().lost_chance()
   maintain(edit @states, @study, @schedule, flight)
@@ -124,6 +131,7 @@ pub fn Run.fly(edit self) -> Ratio {
   // Only the middle step changes the losses.
   proof losses_add_up(lost_before, airborne, landed, @states.world().lost_chance(), risk.value())
 
+  proof peak_so_far(@risks, @worst_flight, @peak, risk)
   if flight == 1 or risk.compare(@peak) > 0 {
     @peak = risk
     @worst_flight = flight
@@ -132,6 +140,15 @@ pub fn Run.fly(edit self) -> Ratio {
   @flown = flight
   @risks = proof_only(@risks + [risk])
   risk
+}
+
+proof fn peak_so_far(risks: [Ratio], worst: Int, peak: Ratio, risk: Ratio) {
+  require risks.size == 0 or is_first_worst(risks, worst, peak)
+  claim if risks.size > 0 and is_at_most(risk, peak) {
+    is_first_worst(risks + [risk], worst, peak)
+  } else {
+    is_first_worst(risks + [risk], risks.size + 1, risk)
+  }
 }
 
 proof fn losses_add_up(
@@ -153,6 +170,8 @@ fn wear_all(edit states: Distribution, parts: [Part]) {
   require parts.size == states.hidden_count
   claim states.world() == (old states).world().all_worn(parts)
   claim states.world().lost_chance().equals((old states).world().lost_chance())
+  claim states.part_count == (old states).part_count
+    and states.hidden_count == (old states).hidden_count
 
   for id, part in parts { states.wear(id, odds(part.failure_chance)) }
 }
@@ -235,6 +254,7 @@ proof fn no_more_takeoffs(
 
 pub fn assess(study: Study, survival: Survival, schedule: Schedule) -> Outcome {
   require schedule.intervals.size == study.inspections.size
+  proved require survival.is_of(study)
   claim result.is_true_of(study, schedule)
   claim result.passes == every risk in result.risks { meets_limit(risk, study.limit) }
 

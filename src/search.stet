@@ -101,7 +101,7 @@ fn best_of(
   top: RowCount,
 ) -> Shortlist {
   proved require every index in candidates { index < study.schedules.size }
-  proved require are_distinct(candidates)
+  proved require are_distinct(candidates) and survival.is_of(study)
   proved require goal is :least_labor or every index in candidates { is_sought(study, index, goal) }
   claim every found in result { found.is_true_of(study) }
   claim are_best_of(indexes(result), candidates, study, goal, top)
@@ -175,6 +175,7 @@ fn fly_unless_ruled_out(
   rival: Frozen<Found>?,
 ) -> Found? {
   require index < study.schedules.size
+  proved require survival.is_of(study)
   proved require goal is :least_labor or is_sought(study, index, goal)
   proved require if rival is some(last) {
     last.is_true_of(study) and is_sought(study, last.index, goal)
