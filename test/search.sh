@@ -55,3 +55,20 @@ sed -e '/"minutes": 240/!s/"minutes"/"part_of": "teardown", &/' \
 timeout 20 "$PROGRAM" search part_of.json > out
 grep -q '^It takes 2365 minutes' out
 expect_numbers '3860 4460 4260 4060 3660'
+
+# Where a fault is never inspected, most schedules are ruled out only late in the run. Each of these
+# may take a minute.
+with_valve() {
+  sed -e "s/\"parts\": {/&\"valve\": {\"failure_chance\": $1},/" \
+    -e 's/"losses": \[/&["main pump", "valve"],/' -e "s/2.5e-7/$2/" "$ranges"
+}
+
+with_valve 1e-5 1e-6 > valve.json
+timeout 60 "$PROGRAM" search valve.json > out
+expect_numbers '1019 621 619 816 618'
+
+sed 's/, "noticed": true//' "$ranges" > unnoticed.json
+code=0
+timeout 60 "$PROGRAM" search unnoticed.json > out || code=$?
+[ "$code" = 1 ]
+expect_numbers '1 3 2 401 402'
