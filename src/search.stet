@@ -39,6 +39,9 @@ pub fn best_schedules(study: Study, top: RowCount) -> Shortlist {
   claim every found in result { found.is_true_of(study) }
   claim is_shortlist(indexes(result), study, top)
 
+  // It begins no more exact runs than a comparison does.
+  claim Run.new.calls.size <= study.schedules.size
+
   survival = Survival(study)
   candidates = shuffled(without_repeats(study.schedules))
   lightest_first = by_labor(study, candidates)
