@@ -153,6 +153,14 @@ pub fn Ratio.add(self, other: Ratio) -> Ratio {
   }
 }
 
+// One minus this chance.
+pub fn Ratio.complement(self) -> Ratio {
+  claim result.value() == @value().complement()
+
+  numerator = @denominator.checked_sub(@numerator) else panic("a chance is at most one")
+  Ratio { numerator, denominator: @denominator }
+}
+
 pub fn Ratio.div(self, divisor: Ratio) -> Ratio {
   require not divisor.numerator.is_zero()
   claim result.value() == @value().over(divisor.value())
@@ -283,6 +291,6 @@ proof fn padded_digits_read_back(number: Int, zeros: Int) {
 
 fn power_of_ten(exponent: Size) -> Nat { Nat.from_u64(10).pow(exponent) }
 
-fn divide(dividend: Nat, divisor: Nat) -> big.NatDivision {
+pub fn divide(dividend: Nat, divisor: Nat) -> big.NatDivision {
   dividend.div_rem(divisor) else panic("a denominator is never zero")
 }

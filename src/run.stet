@@ -14,7 +14,7 @@ pub type Run {
   pub readonly states: Distribution,
   pub readonly flown: FlightCount = 0,
   takeoffs: Ratio,  // how many flights the aircraft is expected to have begun
-  peak: Ratio,
+  pub readonly peak: Ratio,
   worst_flight: Flights = 1,
   pub readonly risks: ProofOnly<List<Ratio>> = proof_only([]),  // of each flight so far
 }

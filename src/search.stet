@@ -1,5 +1,5 @@
-// Finds a study's best few schedules. Every figure is exact, as in a comparison. The time is saved
-// by giving up on a schedule at the first flight that rules it out.
+// Finds a study's best few schedules. Every figure and rank is exact, as in a comparison. The time
+// is saved by not flying a schedule exactly if a floor under its peak already rules it out.
 part search_proofs
 
 import random
@@ -11,7 +11,8 @@ import ./ranking {
 import ./ratio { Ratio }
 import ./rules
 import ./run { Outcome, Run, meets_limit }
-import ./study { Flights, Schedule, Study }
+import ./screen { Screen }
+import ./study { FlightCount, Flights, Schedule, Study }
 import ./survival { Survival }
 
 pub type RowCount = Int where it >= 1
@@ -28,11 +29,14 @@ pub spec fn Found.is_true_of(self, study: Study) -> Bool {
 
 pub spec fn indexes(best: [Frozen<Found>]) -> List<Int> { best.map(found => Int(found.index)) }
 
-// The least labor is sought only among the schedules that pass.
+// The lowest peak is sought until a schedule passes, and then the least labor among those that do.
 type Goal = least_labor | lowest_peak
 
 // What a schedule is ranked by.
 data Score { index: Size, minutes: read Ratio, peak: read Ratio }
+
+// A schedule that has only been screened, so that its peak may be too low.
+data Estimate { index: Size, minutes: Ratio, peak: Ratio }
 
 // Returns up to `top` schedules that pass, or those that come closest if none does.
 pub fn best_schedules(study: Study, top: RowCount) -> Shortlist {
@@ -43,14 +47,9 @@ pub fn best_schedules(study: Study, top: RowCount) -> Shortlist {
   claim Run.new.calls.size <= study.schedules.size
 
   survival = Survival(study)
-  candidates = shuffled(without_repeats(study.schedules))
-  lightest_first = by_labor(study, candidates)
-  passing = best_of(study, survival, lightest_first, :least_labor, top)
-  proof best_are_shortlist(indexes(passing), lightest_first, study, :least_labor, top)
-  if not passing.is_empty() { return passing }
-  closest = best_of(study, survival, candidates, :lowest_peak, top)
-  proof best_are_shortlist(indexes(closest), candidates, study, :lowest_peak, top)
-  closest
+  var screen = Screen(study, survival)
+  candidates = likeliest_first(edit screen, shuffled(without_repeats(study.schedules)), top)
+  best_of(edit screen, survival, candidates, top)
 }
 
 // Returns the positions of the schedules that no earlier one equals.
@@ -85,53 +84,46 @@ fn shuffled(take candidates: List<Size>) -> List<Size> {
   candidates
 }
 
-// Puts the least laborious first, so that once enough of those pass, the rest needn't be flown.
-fn by_labor(study: Study, candidates: [Size]) -> List<Size> {
-  proved require every index in candidates { index < study.schedules.size }
-  claim is_reordering(result, candidates)
+// Searches by the floors alone, and puts the winners first. They're nearly always the true ones, so
+// that the screen then rules out all the rest.
+fn likeliest_first(edit screen: Screen, take candidates: List<Size>, top: RowCount) -> List<Size> {
+  var leaders = List<Frozen<Estimate>>(), goal = Goal.lowest_peak
+  for index in candidates {
+    estimate = screened(edit screen, index, goal, leaders.get(top - 1)?.score()) else continue
+    if goal is :lowest_peak and not is_over_limit(screen.study, estimate.peak) {
+      goal = :least_labor
+      leaders.clear()
+    }
 
-  minutes = study.schedules.map(schedule => study.minutes(schedule))
-  var sorted = copy candidates
-  sorted.sort_with((a, b) => minutes[a].compare(minutes[b]) < 0)
-  sorted
+    place = leaders.partition_point(leader => leader.score().is_ahead_of(estimate.score(), goal))
+    leaders.insert(place, Frozen.of(estimate))
+    leaders.truncate(top)
+  }
+
+  var places = List.filled(screen.study.schedules.size, leaders.size)
+  for place, leader in leaders { places[leader.index] = place }
+  candidates.sort_by_int(index => places[index])
+  candidates
 }
 
 fn best_of(
-  study: Study,
+  edit screen: Screen,
   survival: Survival,
   candidates: [Size],
-  goal: Goal,
   top: RowCount,
 ) -> Shortlist {
-  proved require every index in candidates { index < study.schedules.size }
-  proved require are_distinct(candidates) and survival.is_of(study)
-  proved require goal is :least_labor or every index in candidates { is_sought(study, index, goal) }
-  claim every found in result { found.is_true_of(study) }
-  claim are_best_of(indexes(result), candidates, study, goal, top)
-
-  var best = Shortlist()
+  var best = Shortlist(), goal = Goal.lowest_peak
   for done, index in candidates {
-    invariant every found in best { found.is_true_of(study) }
-    invariant are_best_of(indexes(best), candidates[..done], study, goal, top)
-
-    spec before = indexes(best)
-    if fly_unless_ruled_out(study, survival, index, goal, rival: best.get(top - 1)) is some(found) {
-      place = place_of(found, best, study, goal)
-      best.insert(place, Frozen.of(found))
-      best.truncate(top)
-      proof inserting_keeps_best(
-        before,
-        indexes(best),
-        candidates[..done],
-        index,
-        place,
-        study,
-        goal,
-        top,
-      )
-    } else {
-      proof skipping_keeps_best(before, candidates[..done], index, study, goal, top)
+    found = fly_unless_ruled_out(edit screen, survival, index, goal, rival: best.get(top - 1))
+      else continue
+    if goal is :lowest_peak and found.outcome.passes {
+      goal = :least_labor
+      best.clear()
     }
+
+    place = place_of(found, best, screen.study, goal)
+    best.insert(place, Frozen.of(found))
+    best.truncate(top)
   }
 
   best
@@ -171,59 +163,62 @@ fn place_of(found: Found, best: [Frozen<Found>], study: Study, goal: Goal) -> Si
 
 // The rival is the last of a full shortlist, which a schedule has to beat.
 fn fly_unless_ruled_out(
-  study: Study,
+  edit screen: Screen,
   survival: Survival,
   index: Size,
   goal: Goal,
   rival: Frozen<Found>?,
 ) -> Found? {
-  require index < study.schedules.size
-  proved require survival.is_of(study)
-  proved require goal is :least_labor or is_sought(study, index, goal)
-  proved require if rival is some(last) {
-    last.is_true_of(study) and is_sought(study, last.index, goal)
+  require index < screen.study.schedules.size
+
+  minutes = (try screened(edit screen, index, goal, rival?.score())).minutes
+  study = screen.study
+  var run = Run(study, survival, study.schedules[index]), last_check: FlightCount = 0
+  while not run.is_over() {
+    _ = run.fly()
+
+    // A near tie is slow to compare, so wait until the run is a sixteenth longer than last time.
+    if run.flown - last_check <= last_check / 16 { continue }
+    last_check = run.flown
+    at_best = Score { index, minutes, peak: run.peak }
+    if is_ruled_out(study, at_best, goal, rival?.score()) { return none }
   }
 
-  claim if result is some(found) {
-    found.index == index and found.is_true_of(study) and is_sought(study, index, goal)
-  }
+  outcome = run.outcome()
+  if goal is :least_labor and not outcome.passes { return none }
+  Found { index, outcome }
+}
 
-  claim if result is none { is_beaten(study, index, goal, rival) }
+// Returns none if the schedule's minutes, or a floor under its peak, rule it out.
+fn screened(edit screen: Screen, index: Size, goal: Goal, rival: Score?) -> Estimate? {
+  require index < screen.study.schedules.size
 
-  proof peak_is_worst(study, index)
-  schedule = study.schedules[index]
-  minutes = study.minutes(schedule)
-  if goal is :least_labor and rival is some(last) and last.outcome.minutes.compare(minutes) < 0 {
+  minutes = screen.study.minutes(screen.study.schedules[index])
+  no_risk = Ratio.of(0, 1)
+  if is_ruled_out(screen.study, Score { index, minutes, peak: no_risk }, goal, rival) {
     return none
   }
 
-  var run = Run(study, survival, schedule)
-  while not run.is_over() {
-    invariant if goal is :least_labor {
-      every earlier in run.risks { meets_limit(earlier, study.limit) }
-    }
-
-    risk = run.fly()
-    if is_ruled_out(study, Score { index, minutes, peak: risk }, goal, rival) { return none }
+  limit = as_ratio(if goal is :least_labor { screen.study.limit } else { 1 })
+  peak = match rival {
+    some(last) if goal is :lowest_peak or last.minutes.compare(minutes) == 0 =>
+      screen.peak_floor(index, cutoff: last.peak)
+    else => screen.peak_floor(index, cutoff: limit)
   }
 
-  Found { index, outcome: run.outcome() }
+  if is_ruled_out(screen.study, Score { index, minutes, peak }, goal, rival) { return none }
+  Estimate { index, minutes, peak }
 }
 
 // The schedule's true peak may be higher than the one in `at_best`, but not lower.
-fn is_ruled_out(study: Study, at_best: Score, goal: Goal, rival: Frozen<Found>?) -> Bool {
-  proved require is_optimistic(at_best, study)
-  proved require if rival is some(last) {
-    last.is_true_of(study) and is_sought(study, last.index, goal)
-  }
-
-  claim if result { is_beaten(study, at_best.index, goal, rival) }
-  claim if goal is :least_labor and not result { meets_limit(at_best.peak, study.limit) }
-
-  proof optimism_is_safe(at_best, study, goal, rival)
-  if goal is :least_labor and at_best.peak.compare(as_ratio(study.limit)) > 0 { return true }
-  rival is some(last) and last.score().is_ahead_of(at_best, goal)
+fn is_ruled_out(study: Study, at_best: Score, goal: Goal, rival: Score?) -> Bool {
+  if goal is :least_labor and is_over_limit(study, at_best.peak) { return true }
+  rival is some(last) and last.is_ahead_of(at_best, goal)
 }
+
+fn is_over_limit(study: Study, risk: Ratio) -> Bool { risk.compare(as_ratio(study.limit)) > 0 }
+
+fn Estimate.score(self) -> Score { Score { index: @index, minutes: @minutes, peak: @peak } }
 
 fn Found.score(self) -> Score {
   Score { index: @index, minutes: @outcome.minutes, peak: @outcome.peak }
