@@ -1,6 +1,8 @@
 // Numbers of 64 significant bits, which are always rounded down. So one that's worked out from
 // floors of exact numbers is never above the exact answer, and is close to it however small that
 // is.
+part floor_proofs
+
 import big { Nat }
 import ./ratio { Fraction, Ratio, divide }
 
@@ -18,52 +20,100 @@ pub spec fn Floor.is_under(self, exact: Fraction) -> Bool {
 
 pub fn Floor.zero() -> Floor { Floor { digits: 0, shift: max_shift } }
 
-pub fn Floor.whole(number: u64) -> Floor { normalized(number, 0) }
+spec fn Floor.value(self) -> Fraction { shifted(@digits, @shift) }
+
+spec fn shifted(digits: Int, shift: Int) -> Fraction {
+  Fraction { top: digits, bottom: big.power(2, shift) }
+}
+
+pub fn Floor.whole(number: u64) -> Floor {
+  claim result.is_under(Fraction { top: number, bottom: 1 })
+
+  normalized(number, 0)
+}
 
 pub fn Floor.of(chance: Ratio) -> Floor {
+  claim result.is_under(chance.value())
+
   shift = max(63 + chance.denominator.bit_length() - chance.numerator.bit_length(), 0)
-  digits = divide(chance.numerator.shl(shift), chance.denominator).quotient
-  normalized(digits.to_u64() else panic("a chance's digits fit in 64 bits"), shift)
+  quotient = divide(chance.numerator.shl(shift), chance.denominator).quotient
+  digits = quotient.to_u64() else panic("a chance's digits fit in 64 bits")
+  floor = normalized(digits, shift)
+  proof stays_under(floor, shifted(digits, shift), chance.value())
+  floor
 }
 
 pub fn Floor.as_ratio(self) -> Ratio {
+  claim every exact: Fraction {
+    if @is_under(exact) { result.value().is_at_most(exact) }
+  }
+
   if @digits == 0 { return Ratio.of(0, 1) }
   Ratio { numerator: Nat.from_u64(@digits), denominator: Nat.from_u64(1).shl(@shift) }
 }
 
-// The shift is negative only for a number that's too large to be a count, and zero is under that
-// too.
+// No count is so large that its shift is negative, and zero would be under that too.
 fn normalized(digits: u64, shift: Int) -> Floor {
+  claim result.is_under(shifted(digits, shift))
+  claim shift >= 0 or result.is_zero()
+
   if digits == 0 or not 0 <= shift <= max_shift - 64 { return Floor.zero() }
   zeros = digits.leading_zeros()
+  proof shift_is_exact(digits, zeros)
+  proof big.exponents_add(2, shift, zeros)
   Floor { digits: digits << zeros, shift: shift + zeros }
 }
 
 pub fn Floor.times(self, other: Floor) -> Floor {
-  normalized(@digits.mul_high(other.digits), @shift + other.shift - 64)
+  claim result.is_under(@value().times(other.value()))
+
+  digits = @digits.mul_high(other.digits)
+  shift = @shift + other.shift - 64
+  product = normalized(digits, shift)
+  proof high_half_is_under(product, self, other, digits)
+  product
 }
 
 pub fn Floor.plus(self, other: Floor) -> Floor {
+  claim result.is_under(@value().plus(other.value()))
+
   // One bit is given up, to leave room for a carry.
   shift = min(@shift, other.shift) - 1
-  normalized(@digits_at(shift) + other.digits_at(shift), shift)
+  (own, others) = (@digits_at(shift), other.digits_at(shift))
+  sum = normalized(own + others, shift)
+  proof aligned_sum_is_under(sum, self, other, own, others, shift)
+  sum
 }
 
 pub fn Floor.over(self, divisor: u64) -> Floor {
   require divisor > 0
+  claim result.is_under(@value().over(Fraction { top: divisor, bottom: 1 }))
 
   zeros = divisor.leading_zeros()
+  proof shift_is_exact(divisor, zeros)
   (digits, _) = (@digits >> 1).div_wide(0, divisor << zeros)
-  normalized(digits, @shift + 63 - zeros)
+  quotient = normalized(digits, @shift + 63 - zeros)
+  proof wide_quotient_is_under(quotient, self, divisor, zeros, digits)
+  quotient
 }
 
-pub fn Floor.whole_part(self) -> u64 { @digits_at(0) }
+pub fn Floor.whole_part(self) -> u64 {
+  claim shifted(result, 0).is_at_most(@value()) and not shifted(result + 1, 0).is_at_most(@value())
+
+  @digits_at(0)
+}
 
 // The digits that it has with a smaller shift.
 fn Floor.digits_at(self, shift: Int) -> u64 {
   require -1 <= shift <= @shift
+  spec unit = big.power(2, @shift - shift)
+  claim result * unit <= @digits < (result + 1) * unit
+  claim shift == @shift or result < 1 << 63
 
-  if @shift - shift < 64 { @digits >> (@shift - shift) } else { 0 }
+  dropped = @shift - shift
+  proof big.power_of_two_is_shift(min(dropped, 64))
+  proof big.power_of_two_is_monotonic(min(dropped, 64), dropped)
+  if dropped < 64 { @digits >> dropped } else { 0 }
 }
 
 pub fn Floor.is_zero(self) -> Bool { @digits == 0 }
