@@ -1,61 +1,149 @@
 // A quick stand-in for a Distribution. It counts a large fleet's aircraft in each hidden state, and
 // rounds so that the risks it gives are never too high.
-import ./floor { Floor }
-import ./parts { PartCount, PartId, has_part, with_part }
-import ./ratio { Ratio }
+part fleet_proofs
+
+import ./chance { Odds }
+import ./floor { Floor, product_is_under, stays_under, sum_is_under }
+import ./parts { PartCount, PartId, PartSet, has_part, with_part }
+import ./ratio { Fraction, Ratio }
+import ./rules { World, new_world }
+import ./survival { Survival }
 
 const fleet_size = 1 << 60
 
 // Floors of a chance, and of one minus that chance.
 pub data Split { hit: Floor, miss: Floor }
 
+pub spec fn Split.is_of(self, hits: Int, tries: Int) -> Bool {
+  @hit.is_under(Fraction { top: hits, bottom: tries })
+    and @miss.is_under(Fraction { top: tries - hits, bottom: tries })
+}
+
 pub fn Split.of(chance: Ratio) -> Split {
+  claim result.is_of(chance.numerator.value(), chance.denominator.value())
+
   Split { hit: Floor.of(chance), miss: Floor.of(chance.complement()) }
 }
 
 pub type Fleet {
-  hidden_count: PartCount,
-  counts: List<Floor>,  // by state, and never too high
-  flying: u64,          // never too low
+  pub readonly hidden_count: PartCount,
+  pub readonly counts: List<Floor>,  // by state
+  flying: u64,
+  pub readonly world: ProofOnly<World>,  // the exact chances that it stands in for
+}
+  claim @counts.size == 1 << @hidden_count and has_states(@world, @hidden_count)
+  // No state's count is too high, and the count of all that are still flying isn't too low.
+  claim every state, count in @counts { count.is_under(exact_count(@world, state)) }
+  claim (@world.whole - @world.lost) * fleet_size <= @flying * @world.whole
+
+// Only the hidden parts can have failed.
+spec fn has_states(world: World, hidden_count: PartCount) -> Bool {
+  world.whole > 0
+    and 1 << hidden_count <= world.weights.size <= 1 << 20
+    and every state in 1 << hidden_count..world.weights.size { world.weight(state) == 0 }
 }
 
-pub fn Fleet.new(hidden_count: PartCount) -> Fleet {
+spec fn exact_count(world: World, state: Int) -> Fraction {
+  Fraction { top: world.weight(state) * fleet_size, bottom: world.whole }
+}
+
+pub fn Fleet.new(part_count: PartCount, hidden_count: PartCount) -> Fleet {
+  proved require hidden_count <= part_count
+  claim result.world == new_world(part_count) and result.hidden_count == hidden_count
+
   var counts = List.filled(1 << hidden_count, Floor.zero())
   counts[0] = Floor.whole(fleet_size)
-  Fleet { hidden_count, counts, flying: fleet_size }
+  Fleet { hidden_count, counts, flying: fleet_size, world: proof_only(new_world(part_count)) }
 }
 
-pub fn Fleet.wear(edit self, part: PartId, failure: Split) {
-  require part < @hidden_count
+// If the part works, it fails with these odds.
+pub fn Fleet.wear(edit self, part: PartId, failure: Split, odds: ProofOnly<Odds>) {
+  proved require part < @hidden_count and failure.is_of(odds.hits, odds.tries)
+  claim @world == (old @world).worn(part, odds) and @hidden_count == old @hidden_count
 
+  proof wear_keeps_floors(self, part, failure, odds)
   @counts = with_part_set(@counts, part, true, failure)
+  @world = proof_only(@world.worn(part, odds))
 }
 
-pub fn Fleet.repair(edit self, part: PartId, detects: Split) {
+// If the part has failed, it's found and repaired with these odds.
+pub fn Fleet.repair(edit self, part: PartId, detects: Split, odds: ProofOnly<Odds>) {
+  proved require detects.is_of(odds.hits, odds.tries)
+  claim @world == (old @world).repaired(part, odds) and @hidden_count == old @hidden_count
+
+  proof repair_keeps_floors(self, part, detects, odds)
   if part < @hidden_count { @counts = with_part_set(@counts, part, false, detects) }
+  @world = proof_only(@world.repaired(part, odds))
 }
 
 // With this chance, the part ends up failed or working, as `is_failed` says.
 fn with_part_set(counts: [Floor], part: PartId, is_failed: Bool, chance: Split) -> List<Floor> {
-  List.filled_by(counts.size, state => {
-    if has_part(state, part) != is_failed { return counts[state].times(chance.miss) }
-    counts[state].plus(counts[with_part(state, part, not is_failed)].times(chance.hit))
-  })
+  proved require has_both_ways(counts, part)
+  claim result.size == counts.size and every state, count in result {
+    count == count_after(counts, state, part, is_failed, chance)
+  }
+
+  List.filled_by(counts.size, state => count_after(counts, state, part, is_failed, chance))
+}
+
+fn count_after(
+  counts: [Floor],
+  state: PartSet,
+  part: PartId,
+  is_failed: Bool,
+  chance: Split,
+) -> Floor {
+  require state < counts.size, with_part(state, part, true) < counts.size
+
+  if has_part(state, part) != is_failed { return counts[state].times(chance.miss) }
+  counts[state].plus(counts[with_part(state, part, not is_failed)].times(chance.hit))
 }
 
 // Each state survives with its own chance. Returns a floor of the flight's risk, or none if no
 // aircraft is left to count.
-pub fn Fleet.land(edit self, survival: [Split]) -> Floor? {
-  require survival.size == @counts.size
+pub fn Fleet.land(edit self, chances: [Split], survival: ProofOnly<Survival>) -> Floor? {
+  require chances.size == @counts.size
+  proved require are_splits_of(chances, survival)
+  spec before = old @world
+  claim @world == survival.applied_to(before) and @hidden_count == old @hidden_count
+  claim if result is some(risk) { risk.is_under(Fraction { top: 1, bottom: 1 }) }
+  claim if result is some(risk) and before.lost < before.whole {
+    risk.is_under(Fraction {
+      top: survival.losing(before, chances.size),
+      bottom: (before.whole - before.lost) * survival.whole.value(),
+    })
+  }
 
   var lost = Floor.zero()
-  for state, chance in survival {
+  for state, chance in chances {
+    invariant lost.is_under(exact_losses(before, survival, state))
+    invariant @counts.size == chances.size and every each in 0..@counts.size {
+      @counts[each]
+        == if each < state {
+          (old @counts)[each].times(chances[each].hit)
+        } else {
+          (old @counts)[each]
+        }
+    }
+
+    proof one_more_loss(lost, @counts[state], chance, before, survival, state)
     lost = lost.plus(@counts[state].times(chance.miss))
     @counts[state] = @counts[state].times(chance.hit)
   }
 
+  proof landing_keeps_floors(old self, chances, survival)
+  proof flying_stays_high(old self, lost, survival)
+  @world = proof_only(survival.applied_to(before))
   if lost.whole_part() >= @flying or @counts.all(count => count.is_zero()) { return none }
+  proof floor.quotient_is_under_one(lost, @flying)
+  proof risk_is_under(old self, lost, survival)
   risk = lost.over(@flying)
   @flying -= lost.whole_part()
   risk
+}
+
+pub spec fn are_splits_of(chances: [Split], survival: Survival) -> Bool {
+  chances.size == survival.weights.size and every state, chance in chances {
+    chance.is_of(survival.weight(state), survival.whole.value())
+  }
 }

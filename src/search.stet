@@ -11,7 +11,7 @@ import ./ranking {
 import ./ratio { Ratio }
 import ./rules
 import ./run { Outcome, Run, meets_limit }
-import ./screen { Screen }
+import ./screen { Screen, peak_is_not_negative }
 import ./study { FlightCount, Flights, Schedule, Study }
 import ./survival { Survival }
 
@@ -49,14 +49,14 @@ pub fn best_schedules(study: Study, top: RowCount) -> Shortlist {
   survival = Survival(study)
   var screen = Screen(study, survival)
   candidates = likeliest_first(edit screen, shuffled(without_repeats(study.schedules)), top)
-  best_of(edit screen, survival, candidates, top)
+  best_of(edit screen, candidates, top)
 }
 
 // Returns the positions of the schedules that no earlier one equals.
 fn without_repeats(schedules: [Schedule]) -> List<Size> {
   claim every index in result { index < schedules.size and not is_repeat(schedules, index) }
   claim every index in 0..schedules.size { is_repeat(schedules, index) or result.has(index) }
-  claim are_distinct(result)
+  claim are_distinct(result) and result.size <= schedules.size
 
   var seen = Set<List<Flights?>>(), firsts = List<Size>()
   for index, schedule in schedules {
@@ -77,7 +77,7 @@ fn without_repeats(schedules: [Schedule]) -> List<Size> {
 // The order changes only the time. In a study's own order, each schedule may beat all before it,
 // and so be flown to the end. In a random one, few do.
 fn shuffled(take candidates: List<Size>) -> List<Size> {
-  claim is_reordering(result, old candidates)
+  claim is_reordering(result, old candidates) and result.size == (old candidates).size
 
   var generator = random.new(0)
   generator.shuffle(edit candidates)
@@ -87,8 +87,15 @@ fn shuffled(take candidates: List<Size>) -> List<Size> {
 // Searches by the floors alone, and puts the winners first. They're nearly always the true ones, so
 // that the screen then rules out all the rest.
 fn likeliest_first(edit screen: Screen, take candidates: List<Size>, top: RowCount) -> List<Size> {
+  proved require every index in candidates { index < screen.study.schedules.size }
+  claim is_reordering(result, old candidates) and result.size == (old candidates).size
+  claim screen.study == (old screen).study
+
   var leaders = List<Frozen<Estimate>>(), goal = Goal.lowest_peak
   for index in candidates {
+    invariant screen.study == (old screen).study
+    invariant every leader in leaders { is_optimistic(leader.score(), screen.study) }
+
     estimate = screened(edit screen, index, goal, leaders.get(top - 1)?.score()) else continue
     if goal is :lowest_peak and not is_over_limit(screen.study, estimate.peak) {
       goal = :least_labor
@@ -106,26 +113,47 @@ fn likeliest_first(edit screen: Screen, take candidates: List<Size>, top: RowCou
   candidates
 }
 
-fn best_of(
-  edit screen: Screen,
-  survival: Survival,
-  candidates: [Size],
-  top: RowCount,
-) -> Shortlist {
+fn best_of(edit screen: Screen, candidates: [Size], top: RowCount) -> Shortlist {
+  spec study = (old screen).study
+  proved require are_candidates(candidates, screen.study)
+  claim every found in result { found.is_true_of(study) }
+  claim is_shortlist(indexes(result), study, top)
+  claim Run.new.calls.size <= candidates.size
+
   var best = Shortlist(), goal = Goal.lowest_peak
   for done, index in candidates {
-    found = fly_unless_ruled_out(edit screen, survival, index, goal, rival: best.get(top - 1))
-      else continue
-    if goal is :lowest_peak and found.outcome.passes {
-      goal = :least_labor
-      best.clear()
-    }
+    invariant screen.study == study and Run.new.calls.size <= done
+    invariant every found in best { found.is_true_of(study) }
+    invariant are_best_of(indexes(best), candidates[..done], study, goal, top)
+    invariant if goal is :least_labor { best.size > 0 } else { all_fail(candidates[..done], study) }
 
-    place = place_of(found, best, screen.study, goal)
-    best.insert(place, Frozen.of(found))
-    best.truncate(top)
+    if fly_unless_ruled_out(edit screen, index, goal, rival: best.get(top - 1)) is some(found) {
+      if goal is :lowest_peak and found.outcome.passes {
+        goal = :least_labor
+        best.clear()
+      }
+
+      spec before = indexes(best)
+      prove are_best_of(before, candidates[..done], study, goal, top)
+      place = place_of(found, best, screen.study, goal)
+      best.insert(place, Frozen.of(found))
+      best.truncate(top)
+      proof inserting_keeps_best(
+        before,
+        indexes(best),
+        candidates[..done],
+        index,
+        place,
+        study,
+        goal,
+        top,
+      )
+    } else {
+      proof skipping_keeps_best(indexes(best), candidates[..done], index, study, goal, top)
+    }
   }
 
+  proof best_are_shortlist(indexes(best), candidates, study, goal, top)
   best
 }
 
@@ -164,16 +192,29 @@ fn place_of(found: Found, best: [Frozen<Found>], study: Study, goal: Goal) -> Si
 // The rival is the last of a full shortlist, which a schedule has to beat.
 fn fly_unless_ruled_out(
   edit screen: Screen,
-  survival: Survival,
   index: Size,
   goal: Goal,
   rival: Frozen<Found>?,
 ) -> Found? {
   require index < screen.study.schedules.size
+  proved require if rival is some(last) {
+    last.is_true_of(screen.study) and is_sought(screen.study, last.index, goal)
+  }
 
-  minutes = (try screened(edit screen, index, goal, rival?.score())).minutes
+  claim screen.study == (old screen).study and Run.new.calls.size <= 1
+  claim if result is some(found) {
+    found.index == index
+      and found.is_true_of(screen.study)
+      and (goal is :lowest_peak or found.outcome.passes)
+  }
+
+  claim if result is none { is_beaten(screen.study, index, goal, rival) }
+
+  proof outscored_is_beaten(screen.study, index, goal, rival)
+  Estimate { minutes, .. } = try screened(edit screen, index, goal, rival?.score())
   study = screen.study
-  var run = Run(study, survival, study.schedules[index]), last_check: FlightCount = 0
+  proof peak_is_worst(study, index)
+  var run = Run(study, screen.survival, study.schedules[index]), last_check: FlightCount = 0
   while not run.is_over() {
     _ = run.fly()
 
@@ -192,7 +233,14 @@ fn fly_unless_ruled_out(
 // Returns none if the schedule's minutes, or a floor under its peak, rule it out.
 fn screened(edit screen: Screen, index: Size, goal: Goal, rival: Score?) -> Estimate? {
   require index < screen.study.schedules.size
+  proved require if rival is some(last) { last.minutes.value().bottom == 100 }
+  claim screen.study == (old screen).study
+  claim if result is none { is_outscored(screen.study, index, goal, rival) }
+  claim if result is some(estimate) {
+    estimate.index == index and is_optimistic(estimate.score(), screen.study)
+  }
 
+  proof peak_is_not_negative(screen.study, index)
   minutes = screen.study.minutes(screen.study.schedules[index])
   no_risk = Ratio.of(0, 1)
   if is_ruled_out(screen.study, Score { index, minutes, peak: no_risk }, goal, rival) {
@@ -212,6 +260,11 @@ fn screened(edit screen: Screen, index: Size, goal: Goal, rival: Score?) -> Esti
 
 // The schedule's true peak may be higher than the one in `at_best`, but not lower.
 fn is_ruled_out(study: Study, at_best: Score, goal: Goal, rival: Score?) -> Bool {
+  proved require is_optimistic(at_best, study)
+  proved require if rival is some(last) { last.minutes.value().bottom == 100 }
+  claim if result { is_outscored(study, at_best.index, goal, rival) }
+
+  proof optimism_is_safe(at_best, study, goal, rival)
   if goal is :least_labor and is_over_limit(study, at_best.peak) { return true }
   rival is some(last) and last.is_ahead_of(at_best, goal)
 }

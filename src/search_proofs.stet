@@ -1,14 +1,60 @@
 // Why giving up on a schedule early never changes a search's answer.
 part of search
 
-// The lowest peak is sought only once every schedule is known to fail.
+// The lowest peak is sought only while every schedule so far has failed.
 spec fn is_sought(study: Study, index: Int, goal: Goal) -> Bool {
   standing(study, index).passes == (goal is :least_labor)
 }
 
+spec fn all_fail(candidates: [Size], study: Study) -> Bool {
+  every index in candidates { not standing(study, index).passes }
+}
+
+// It fails where another has passed, or it's of the rival's kind and ranks behind it.
 spec fn is_beaten(study: Study, index: Int, goal: Goal, rival: Frozen<Found>?) -> Bool {
-  not is_sought(study, index, goal)
-    or (rival is some(last) and ranks_ahead(study, last.index, index))
+  if not is_sought(study, index, goal) { return goal is :least_labor }
+  rival is some(last) and ranks_ahead(study, last.index, index)
+}
+
+// The same, for a rival's score that needn't be true.
+spec fn is_outscored(study: Study, index: Int, goal: Goal, rival: Score?) -> Bool {
+  own = standing(study, index)
+  (goal is :least_labor and not own.passes)
+    or (rival is some(last)
+      and last.standing(goal).is_ahead_of(Standing { ..own, passes: goal is :least_labor }))
+}
+
+proof fn outscored_is_beaten(study: Study, index: Size, goal: Goal, rival: Frozen<Found>?) {
+  require index < study.schedules.size
+  require if rival is some(last) {
+    last.is_true_of(study) and is_sought(study, last.index, goal)
+  }
+
+  claim if is_outscored(study, index, goal, rival?.score()) { is_beaten(study, index, goal, rival) }
+
+  last = rival else return
+  score_is_true(last, study, goal)
+
+  // A peak that's no lower than a failing rival's is over the limit too.
+  if standing(study, index).passes
+      and last.outcome.peak.value().is_at_most(standing(study, index).peak) {
+    peak_decides_verdict(study, index)
+    peak_decides_verdict(study, last.index)
+    ratio.at_most_is_transitive(
+      last.outcome.peak.value(),
+      standing(study, index).peak,
+      chance.as_fraction(study.limit),
+    )
+  }
+}
+
+proof fn peak_decides_verdict(study: Study, index: Size) {
+  require index < study.schedules.size
+
+  spec own = standing(study, index)
+  claim own.passes == own.peak.is_at_most(chance.as_fraction(study.limit))
+
+  peak_is_worst(study, index)
 }
 
 spec fn Score.standing(self, goal: Goal) -> Standing {
@@ -36,29 +82,25 @@ spec fn is_optimistic(score: Score, study: Study) -> Bool {
     and score.peak.value().is_at_most(standing(study, score.index).peak)
 }
 
-proof fn optimism_is_safe(score: Score, study: Study, goal: Goal, rival: Frozen<Found>?) {
+proof fn optimism_is_safe(score: Score, study: Study, goal: Goal, rival: Score?) {
   require is_optimistic(score, study)
-  require if rival is some(last) {
-    last.is_true_of(study) and is_sought(study, last.index, goal)
-  }
-
+  require if rival is some(last) { last.minutes.value().bottom == 100 }
   claim if standing(study, score.index).passes { meets_limit(score.peak, study.limit) }
   claim if rival is some(last) and last.standing(goal).is_ahead_of(score.standing(goal)) {
-    is_beaten(study, score.index, goal, rival)
+    is_outscored(study, score.index, goal, rival)
   }
 
-  peak = standing(study, score.index).peak
-  if standing(study, score.index).passes {
-    ratio.at_most_is_transitive(score.peak.value(), peak, chance.as_fraction(study.limit))
+  own = standing(study, score.index)
+  peak_decides_verdict(study, score.index)
+  if own.passes {
+    ratio.at_most_is_transitive(score.peak.value(), own.peak, chance.as_fraction(study.limit))
   }
 
   if rival is some(last) {
-    score_is_true(last, study, goal)
-    higher_peak_stays_behind(
-      last.standing(goal),
-      score.standing(goal),
-      standing(study, score.index),
-    )
+    higher_peak_stays_behind(last.standing(goal), score.standing(goal), Standing {
+      ..own,
+      passes: goal is :least_labor,
+    })
   }
 }
 
@@ -163,6 +205,17 @@ spec fn is_reordering(after: [Size], before: [Size]) -> Bool {
     and (are_distinct(after) or not are_distinct(before))
 }
 
+// These are all the study's schedules that aren't repeats, once each.
+spec fn are_candidates(candidates: [Size], study: Study) -> Bool {
+  are_distinct(candidates)
+    and every index in candidates {
+      index < study.schedules.size and not is_repeat(study.schedules, index)
+    }
+    and every index in 0..study.schedules.size {
+      is_repeat(study.schedules, index) or candidates.has(index)
+    }
+}
+
 proof fn best_are_shortlist(
   best: [Int],
   candidates: [Size],
@@ -170,25 +223,15 @@ proof fn best_are_shortlist(
   goal: Goal,
   top: RowCount,
 ) {
-  require are_best_of(best, candidates, study, goal, top)
-  require every index in candidates {
-    index < study.schedules.size and not is_repeat(study.schedules, index)
-  }
-
-  require every index in 0..study.schedules.size {
-    is_repeat(study.schedules, index) or candidates.has(index)
-  }
-
-  spec all_fail = every schedule in study.schedules { not rules.passes(study, schedule) }
-  claim if goal is :least_labor and best.is_empty() { all_fail }
-  claim if goal is :least_labor and not best.is_empty() { is_shortlist(best, study, top) }
-  claim if goal is :lowest_peak and all_fail { is_shortlist(best, study, top) }
+  require are_candidates(candidates, study), are_best_of(best, candidates, study, goal, top)
+  require if goal is :least_labor { best.size > 0 } else { all_fail(candidates, study) }
+  claim is_shortlist(best, study, top)
 
   prove every index, schedule in study.schedules {
     standing(study, index).passes == rules.passes(study, schedule)
   }
 
-  if goal is :least_labor and best.is_empty() {
+  if goal is :lowest_peak {
     prove every index, schedule in study.schedules { not rules.passes(study, schedule) } by {
       repeats_fail_too(study, index)
     }

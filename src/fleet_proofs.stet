@@ -1,0 +1,224 @@
+// Why each step of a flight leaves a fleet's counts under the exact ones.
+part of fleet
+
+// For each of its states, the list has the one with this part failed too.
+spec fn has_both_ways(counts: [Floor], part: PartId) -> Bool {
+  counts.size <= 1 << 20
+    and every state in 0..counts.size { with_part(state, part, true) < counts.size }
+}
+
+proof fn hidden_part_stays_hidden(state: PartSet, part: PartId, hidden_count: PartCount) {
+  claim if part < hidden_count {
+    (with_part(state, part, true) < 1 << hidden_count) == (state < 1 << hidden_count)
+      and (with_part(state, part, false) < 1 << hidden_count) == (state < 1 << hidden_count)
+  } by bits
+
+  claim if part >= hidden_count and state < 1 << hidden_count { not has_part(state, part) } by bits
+}
+
+proof fn same_share_is_under(count: Floor, exact: Fraction, tries: Int) {
+  require count.is_under(exact), tries > 0
+  claim count.is_under(Fraction { top: exact.top * tries, bottom: exact.bottom * tries })
+
+  stays_under(count, exact, Fraction { top: exact.top * tries, bottom: exact.bottom * tries })
+}
+
+// `weight` is what World.worn or World.repaired gives the state.
+proof fn count_stays_under(
+  fleet: Fleet,
+  state: PartSet,
+  part: PartId,
+  is_failed: Bool,
+  chance: Split,
+  odds: Odds,
+  weight: Int,
+) {
+  require state < fleet.counts.size, with_part(state, part, true) < fleet.counts.size
+  require chance.is_of(odds.hits, odds.tries)
+
+  spec source = with_part(state, part, not is_failed)
+
+  require weight
+    == if has_part(state, part) != is_failed {
+      fleet.world.weight(state) * (odds.tries - odds.hits)
+    } else {
+      fleet.world.weight(state) * odds.tries + fleet.world.weight(source) * odds.hits
+    }
+
+  claim count_after(fleet.counts, state, part, is_failed, chance)
+    .is_under(Fraction { top: weight * fleet_size, bottom: fleet.world.whole * odds.tries })
+
+  own = exact_count(fleet.world, state)
+  if has_part(state, part) != is_failed {
+    product_is_under(fleet.counts[state], chance.miss, own, Fraction {
+      top: odds.tries - odds.hits,
+      bottom: odds.tries,
+    })
+
+    return
+  }
+
+  hit = Fraction { top: odds.hits, bottom: odds.tries }
+  product_is_under(fleet.counts[source], chance.hit, exact_count(fleet.world, source), hit)
+  same_share_is_under(fleet.counts[state], own, odds.tries)
+  sum_is_under(
+    fleet.counts[state],
+    fleet.counts[source].times(chance.hit),
+    Fraction { top: own.top * odds.tries, bottom: own.bottom * odds.tries },
+    exact_count(fleet.world, source).times(hit),
+  )
+}
+
+proof fn flying_scales(fleet: Fleet, tries: Int) {
+  require tries > 0
+  claim (fleet.world.whole * tries - fleet.world.lost * tries) * fleet_size
+    <= fleet.flying * (fleet.world.whole * tries)
+
+  prove ((fleet.world.whole - fleet.world.lost) * fleet_size) * tries
+    <= (fleet.flying * fleet.world.whole) * tries
+}
+
+proof fn wear_keeps_floors(fleet: Fleet, part: PartId, failure: Split, odds: Odds) {
+  require part < fleet.hidden_count, failure.is_of(odds.hits, odds.tries)
+
+  spec after = fleet.world.worn(part, odds)
+  claim has_both_ways(fleet.counts, part) and has_states(after, fleet.hidden_count)
+  claim (after.whole - after.lost) * fleet_size <= fleet.flying * after.whole
+  claim every state in 0..fleet.counts.size {
+    count_after(fleet.counts, state, part, true, failure).is_under(exact_count(after, state))
+  } by {
+    hidden_part_stays_hidden(state, part, fleet.hidden_count)
+    count_stays_under(fleet, state, part, true, failure, odds, after.weight(state))
+  }
+
+  flying_scales(fleet, odds.tries)
+  prove every state in 0..fleet.counts.size {
+    with_part(state, part, true) < fleet.counts.size
+  } by {
+    hidden_part_stays_hidden(state, part, fleet.hidden_count)
+  }
+
+  prove every state in fleet.counts.size..after.weights.size { after.weight(state) == 0 } by {
+    hidden_part_stays_hidden(state, part, fleet.hidden_count)
+    prove fleet.world.weight(with_part(state, part, false)) == 0
+  }
+}
+
+proof fn repair_keeps_floors(fleet: Fleet, part: PartId, detects: Split, odds: Odds) {
+  require detects.is_of(odds.hits, odds.tries)
+
+  spec after = fleet.world.repaired(part, odds)
+  claim has_states(after, fleet.hidden_count)
+  claim (after.whole - after.lost) * fleet_size <= fleet.flying * after.whole
+  claim if part < fleet.hidden_count { has_both_ways(fleet.counts, part) }
+  claim every state in 0..fleet.counts.size {
+    if part < fleet.hidden_count {
+      count_after(fleet.counts, state, part, false, detects).is_under(exact_count(after, state))
+    } else {
+      fleet.counts[state].is_under(exact_count(after, state))
+    }
+  } by {
+    hidden_part_stays_hidden(state, part, fleet.hidden_count)
+    if part < fleet.hidden_count {
+      count_stays_under(fleet, state, part, false, detects, odds, after.weight(state))
+    } else {
+      prove fleet.world.weight(state + (1 << part)) == 0
+      prove after.weight(state) == fleet.world.weight(state) * odds.tries
+      same_share_is_under(fleet.counts[state], exact_count(fleet.world, state), odds.tries)
+    }
+  }
+
+  flying_scales(fleet, odds.tries)
+  prove every state in 0..fleet.counts.size {
+    if part < fleet.hidden_count { with_part(state, part, true) < fleet.counts.size }
+  } by {
+    hidden_part_stays_hidden(state, part, fleet.hidden_count)
+  }
+
+  prove every state in fleet.counts.size..after.weights.size { after.weight(state) == 0 } by {
+    prove fleet.world.weight(state) == 0 and fleet.world.weight(state + (1 << part)) == 0
+  }
+}
+
+// How many of the fleet are lost from the first `size` states.
+spec fn exact_losses(world: World, survival: Survival, size: Int) -> Fraction {
+  Fraction {
+    top: survival.losing(world, size) * fleet_size,
+    bottom: world.whole * survival.whole.value(),
+  }
+}
+
+proof fn one_more_loss(
+  lost: Floor,
+  count: Floor,
+  chance: Split,
+  world: World,
+  survival: Survival,
+  state: Size,
+) {
+  require lost.is_under(exact_losses(world, survival, state)),
+    count.is_under(exact_count(world, state))
+  require chance.is_of(survival.weight(state), survival.whole.value())
+  claim lost.plus(count.times(chance.miss)).is_under(exact_losses(world, survival, state + 1))
+
+  miss = Fraction {
+    top: survival.whole.value() - survival.weight(state),
+    bottom: survival.whole.value(),
+  }
+
+  product_is_under(count, chance.miss, exact_count(world, state), miss)
+  sum_is_under(
+    lost,
+    count.times(chance.miss),
+    exact_losses(world, survival, state),
+    exact_count(world, state).times(miss),
+  )
+  prove exact_losses(world, survival, state + 1).top
+    == exact_losses(world, survival, state).top + exact_count(world, state).times(miss).top
+}
+
+proof fn landing_keeps_floors(fleet: Fleet, chances: [Split], survival: Survival) {
+  require chances.size == fleet.counts.size, are_splits_of(chances, survival)
+
+  spec after = survival.applied_to(fleet.world)
+  claim has_states(after, fleet.hidden_count)
+  claim every state in 0..chances.size {
+    fleet.counts[state].times(chances[state].hit).is_under(exact_count(after, state))
+  } by {
+    hit = Fraction { top: survival.weight(state), bottom: survival.whole.value() }
+    product_is_under(fleet.counts[state], chances[state].hit, exact_count(fleet.world, state), hit)
+    prove exact_count(after, state) == exact_count(fleet.world, state).times(hit)
+  }
+}
+
+proof fn flying_stays_high(fleet: Fleet, lost: Floor, survival: Survival) {
+  require lost.is_under(exact_losses(fleet.world, survival, survival.weights.size))
+
+  spec after = survival.applied_to(fleet.world)
+  claim (after.whole - after.lost) * fleet_size <= (fleet.flying - lost.whole_part()) * after.whole
+  claim (after.whole - after.lost) * fleet_size <= fleet.flying * after.whole
+
+  flying_scales(fleet, survival.whole.value())
+  floor.whole_part_is_under(lost, exact_losses(fleet.world, survival, survival.weights.size))
+}
+
+proof fn risk_is_under(fleet: Fleet, lost: Floor, survival: Survival) {
+  spec losses = exact_losses(fleet.world, survival, survival.weights.size)
+
+  require lost.is_under(losses), fleet.flying > 0
+
+  spec risk = Fraction {
+    top: survival.losing(fleet.world, survival.weights.size),
+    bottom: (fleet.world.whole - fleet.world.lost) * survival.whole.value(),
+  }
+
+  claim if fleet.world.lost < fleet.world.whole { lost.over(fleet.flying).is_under(risk) }
+
+  if fleet.world.lost >= fleet.world.whole { return }
+  flying_scales(fleet, survival.whole.value())
+  floor.quotient_is_under(lost, fleet.flying, losses)
+  floor.whole_part_is_under(lost, losses)
+  prove risk.top >= 0
+  prove risk.top * (risk.bottom * fleet_size) <= risk.top * (fleet.flying * losses.bottom)
+  stays_under(lost.over(fleet.flying), losses.over(Fraction { top: fleet.flying, bottom: 1 }), risk)
+}
