@@ -205,6 +205,39 @@ test "a study that stands for too many schedules is refused" with scenarios {
   })
 }
 
+// Of these intervals, 1 nests with all 40, and 7 with only six.
+fn many_schedules(spins: Str, more: Str = "") -> Text {
+  entry = "\{\"check 1\": [{spins}], \"check 2\": [\{\"from\": 1, \"to\": 40}]}"
+  design(41, checks(2, half_check), entry + more)
+}
+
+fn repeated(item: Str, count: Size) -> Text { List.filled(count, "{item}").join(", ") }
+
+test "compare points to search if there are more than 1,000 schedules, repeats included"
+    with scenarios {
+  with_tool(() => {
+    write_file("study", many_schedules(repeated("1", 25), ", \{}"))
+    result = run_command("compare study")
+    expect result.stderr
+      == "Comparing 1,001 schedules. The search command finds the best ones sooner.\n"
+    expect result.exit_code == 0 and result.stdout.starts_with("41 flights, with a limit")
+    expect result.stdout.count("passes\n") == 1000
+  })
+}
+
+test "nothing points to search for 1,000 schedules, after nesting, or in another command"
+    with scenarios {
+  with_tool(() => {
+    write_file("thousand", many_schedules(repeated("1", 25)))
+    write_file("nested", nested(many_schedules(repeated("7", 50))))
+    write_file("more", many_schedules(repeated("1", 26)))
+    result = run_command(
+      each("compare thousand", "compare nested", "search more", "flights more 1", "states more 1 1")
+    )
+    expect result.exit_code == 0 and result.stderr == ""
+  })
+}
+
 const teardown = `"teardown": {"minutes": 240, "detects": {"backup pump": 1}}`
 
 test "a study with a part that's in no loss combination is refused" with scenarios {
