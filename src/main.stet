@@ -69,6 +69,13 @@ fn run(command: Command) -> Report {
     }
   }
 
+  // A comparison of more than 1,000 schedules is announced before it begins, and nothing else is.
+  claim before report.comparison(study) {
+    io.print_error.calls.size == if study.schedules.size > 1000 { 1 } else { 0 }
+  }
+
+  claim after io.print_error(_) returned _ { report.comparison called }
+
   match command {
     :compare(file) => report.comparison(load(file))
     :search(file, rows) => report.shortlist(load(file), rows.top)
