@@ -35,4 +35,5 @@
 - Schedules are numbered in the order of their entries. Within an entry, the inspection that's named last changes fastest. `compare` shows a schedule that's listed twice both times. For `search`, an inspection that's `"never"` done is the same as one that's left out.
 - A study with no loss combinations or no schedules is refused. So is an empty combination, one that names a part twice, an empty list of intervals, and an unknown or repeated field.
 - A chance or a number of minutes may be in quotes, as in `"0.9"` or `"2e-5"`, and is then read as that number.
+- `compare` writes its line about `search` with no prefix, and goes on even if standard error can't be written.
 - `states` leaves out the states whose chance is zero.

@@ -33,6 +33,8 @@ table Exit    | code: u8 {
   output_lost | 3
 }
 
+const most_compared_quietly = 1000
+
 fn load(file: cli.File) -> Study {
   claim if succeeds {
     any io.read(path, _) returned source {
@@ -77,7 +79,17 @@ fn run(command: Command) -> Report {
   claim after io.print_error(_) returned _ { report.comparison called }
 
   match command {
-    :compare(file) => report.comparison(load(file))
+    :compare(file) => {
+      study = load(file)
+      if study.schedules.size > most_compared_quietly {
+        count = study.schedules.size.with_commas()
+        io.print_error(
+          "Comparing {count} schedules. The search command finds the best ones sooner."
+        )
+      }
+
+      report.comparison(study)
+    }
     :search(file, rows) => report.shortlist(load(file), rows.top)
     :flights(file, number) => {
       study = load(file)
