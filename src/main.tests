@@ -645,3 +645,229 @@ test "a wrong part_of is refused, and the message gives its inspection" with sce
     )
   })
 }
+
+// Adds a part to the gearbox, and a combination of that part and another.
+fn with_part(source: Str, name: Str, fields: Str, other: Str) -> Text {
+  source
+    .replace("5e-5}", "5e-5}, \"{name}\": {fields}")
+    .replace(`"losses": [`, "\"losses\": [[\"{name}\", \"{other}\"], ")
+}
+
+const short_ranges = `{"sensor test": [{"from": 1, "to": 40}], "pump run": [{"from": 1, "to": 50}]}`
+
+test "search ranks schedules that an uninspected valve rules out late" with scenarios {
+  source = with_part(gearbox(300, short_ranges), "valve", `{"failure_chance": 1e-5}`, "main pump")
+    .replace("2.5e-7", "3.3e-7")
+  stdout = """
+    300 flights, with a limit of 3.300e-7 on each. Chances are rounded up.
+    Searched 2,000 schedules. The least laborious that pass are shown.
+
+    schedule  sensor test  pump run  teardown  minutes  peak risk  on flight  average risk  verdict
+         158            4         8         -     1480   3.300e-7        296      1.731e-7  passes
+         109            3         9         -     1485   3.279e-7        297      1.715e-7  passes
+          61            2        11         -     1555   3.242e-7        296      1.712e-7  passes
+         108            3         8         -     1605   3.207e-7        300      1.703e-7  passes
+          60            2        10         -     1615   3.278e-7        300      1.700e-7  passes
+
+    Least laborious within the limit: schedule 158 (sensor test every 4 flights, pump run every 8 flights).
+    It takes 1480 minutes, and its peak risk is 3.300e-7.
+
+    """
+  with_tool(() => {
+    write_file("study", source)
+    expect run_command("search study") == CommandResult { stdout }
+  })
+}
+
+test "search finds the lowest peaks when the main pump fails unnoticed" with scenarios {
+  source = gearbox(300, short_ranges).replace(`, "noticed": true`, "")
+  stdout = """
+    300 flights, with a limit of 2.500e-7 on each. Chances are rounded up.
+    Searched 2,000 schedules. Those with the lowest peaks are shown.
+
+    schedule  sensor test  pump run  teardown  minutes  peak risk  on flight  average risk  verdict
+           1            1         1         -    10465   2.049e-6        300      1.037e-6  fails
+           2            1         2         -     5965   2.051e-6        300      1.038e-6  fails
+           3            1         3         -     4465   2.053e-6        300      1.039e-6  fails
+
+    No schedule is within the limit.
+
+    """
+  with_tool(() => {
+    write_file("study", source)
+    expect run_command("search study --top 3") == CommandResult { exit_code: 1, stdout }
+  })
+}
+
+test "search fails a peak that's over the limit by a hair" with scenarios {
+  source = `
+    {
+      "flights": 20,
+      "limit": 2e-6,
+      "parts": {
+        "main pump": {"failure_chance": 0.001, "noticed": true},
+        "backup pump": {"failure_chance": 0.002}
+      },
+      "losses": [["main pump", "backup pump"]],
+      "inspections": {
+        "quick": {"minutes": 1, "detects": {"backup pump": 0.999999999999999999}},
+        "full": {"minutes": 9, "detects": {"backup pump": 1}}
+      },
+      "schedules": [{"quick": [1, 2]}, {"full": [2, 1]}]
+    }
+    `
+  stdout = """
+    20 flights, with a limit of 2.000e-6 on each. Chances are rounded up.
+    Searched 4 schedules. The least laborious that pass are shown.
+
+    schedule  quick  full  minutes  peak risk  on flight  average risk  verdict
+           4      -     1      171   2.000e-6          1      2.000e-6  passes
+
+    Least laborious within the limit: schedule 4 (full every flight).
+    It takes 171 minutes, and its peak risk is 2.000e-6.
+
+    """
+  with_tool(() => {
+    write_file("study", source)
+    expect run_command("search study") == CommandResult { stdout }
+  })
+}
+
+test "search ranks peaks that differ by a hair" with scenarios {
+  source = `
+    {
+      "flights": 20,
+      "limit": 1e-6,
+      "parts": {
+        "main pump": {"failure_chance": 0.001, "noticed": true},
+        "backup pump": {"failure_chance": 0.002}
+      },
+      "losses": [["main pump", "backup pump"]],
+      "inspections": {
+        "quick": {"minutes": 1, "detects": {"backup pump": 0.5}},
+        "full": {"minutes": 9, "detects": {"backup pump": 0.500000000000000001}}
+      },
+      "schedules": [{"quick": [2, 3]}, {"full": [3, 2]}]
+    }
+    `
+  stdout = """
+    20 flights, with a limit of 1.000e-6 on each. Chances are rounded up.
+    Searched 4 schedules. Those with the lowest peaks are shown.
+
+    schedule  quick  full  minutes  peak risk  on flight  average risk  verdict
+           4      -     2       81   7.934e-6         20      6.165e-6  fails
+
+    No schedule is within the limit.
+
+    """
+  with_tool(() => {
+    write_file("study", source)
+    expect run_command("search study --top 1") == CommandResult { exit_code: 1, stdout }
+  })
+}
+
+test "search ranks peaks however small they are" with scenarios {
+  source = `
+    {
+      "flights": 12,
+      "limit": 0,
+      "parts": {
+        "pump a": {"failure_chance": 1e-18},
+        "pump b": {"failure_chance": 1e-18},
+        "pump c": {"failure_chance": 1e-18}
+      },
+      "losses": [["pump a", "pump b", "pump c"]],
+      "inspections": {"check": {"minutes": 5, "detects": {"pump a": 1, "pump b": 0.5}}},
+      "schedules": [{"check": ["never", 6, 4, 3, 2]}]
+    }
+    `
+  stdout = """
+    12 flights, with a limit of 0 on each. Chances are rounded up.
+    Searched 5 schedules. Those with the lowest peaks are shown.
+
+    schedule  check  minutes  peak risk  on flight  average risk  verdict
+           5      2       25  6.219e-53         12     2.550e-53  fails
+           4      3       15  1.008e-52         12     3.769e-53  fails
+
+    No schedule is within the limit.
+
+    """
+  with_tool(() => {
+    write_file("study", source)
+    expect run_command("search study --top 2") == CommandResult { exit_code: 1, stdout }
+  })
+}
+
+test "compare counts ten noticed oil lines against the backup pump" with scenarios {
+  schedules = `{}, {"sensor test": [10, 25], "pump run": [25, 50, 100]}, {"teardown": [25, 50]}`
+  var source = gearbox(200, schedules).replace("2.5e-7", "3e-7")
+  for n in 1..=10 {
+    source =
+      with_part(source, "oil line {n}", `{"failure_chance": 1e-6, "noticed": true}`, "backup pump")
+  }
+
+  stdout = """
+    200 flights, with a limit of 3.000e-7 on each. Chances are rounded up.
+
+    schedule  sensor test  pump run  teardown  minutes  peak risk  on flight  average risk  verdict
+           1            -         -         -        0   1.416e-6        200      7.155e-7  fails
+           2           10        25         -      305   1.136e-7        200      6.379e-8  passes
+           3           10        50         -      185   1.743e-7        200      9.471e-8  passes
+           4           10       100         -      125   2.927e-7        200      1.515e-7  passes
+           5           25        25         -      245   1.923e-7        200      1.044e-7  passes
+           6           25        50         -      125   2.530e-7        200      1.354e-7  passes
+           7           25       100         -       65   3.712e-7        200      1.921e-7  fails
+           8            -         -        25     1680   1.797e-7         25      9.348e-8  passes
+           9            -         -        50      720   3.585e-7         50      1.831e-7  fails
+
+    Least laborious within the limit: schedule 6 (sensor test every 25 flights, pump run every 50 flights).
+    It takes 125 minutes, and its peak risk is 2.530e-7.
+
+    """
+  with_tool(() => {
+    write_file("study", source)
+    expect run_command("compare study") == CommandResult { stdout }
+  })
+}
+
+test "states is exact when noticed parts are combined with each other, and inspected"
+    with scenarios {
+  source = `
+    {
+      "flights": 4,
+      "limit": 0.1,
+      "parts": {
+        "main pump": {"failure_chance": 0.1, "noticed": true},
+        "backup pump": {"failure_chance": 0.2},
+        "oil line": {"failure_chance": 0.3, "noticed": true},
+        "sensor": {"failure_chance": 0.1},
+        "cooler": {"failure_chance": 0.5, "noticed": true}
+      },
+      "losses": [
+        ["main pump", "backup pump"],
+        ["main pump", "sensor"],
+        ["oil line", "cooler"],
+        ["oil line", "backup pump", "sensor"]
+      ],
+      "inspections": {"check": {"minutes": 10, "detects": {"backup pump": 0.5, "oil line": 0.5}}},
+      "schedules": [{"check": [2]}]
+    }
+    `
+  stdout = """
+    After flight 2 of schedule 1 (check every 2 flights).
+    Chances are exact.
+
+    state                        chance
+    all working                  0.464083425
+    failed: backup pump          0.089539425
+    failed: sensor               0.09092655
+    failed: backup pump, sensor  0.01601775
+    lubrication lost             0.33943285
+    total                        1
+
+    """
+  with_tool(() => {
+    write_file("study", source)
+    expect run_command("states study 1 2 --exact") == CommandResult { stdout }
+  })
+}
