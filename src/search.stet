@@ -91,26 +91,45 @@ fn likeliest_first(edit screen: Screen, take candidates: List<Size>, top: RowCou
   claim is_reordering(result, old candidates) and result.size == (old candidates).size
   claim screen.study == (old screen).study
 
-  var leaders = List<Frozen<Estimate>>(), goal = Goal.lowest_peak
+  var leaders = leaders_of(edit screen, by_labor(screen.study, candidates), :least_labor, top)
+  if leaders.is_empty() {
+    leaders = leaders_of(edit screen, candidates, :lowest_peak, top)
+  }
+
+  var places = List.filled(screen.study.schedules.size, leaders.size)
+  for place, index in leaders { places[index] = place }
+  candidates.sort_by_int(index => places[index])
+  candidates
+}
+
+// Puts the least laborious first, so that once enough of those pass, the rest needn't be flown.
+fn by_labor(study: Study, candidates: [Size]) -> List<Size> {
+  proved require every index in candidates { index < study.schedules.size }
+  claim is_reordering(result, candidates)
+
+  minutes = study.schedules.map(schedule => study.minutes(schedule))
+  var sorted = copy candidates
+  sorted.sort_with((a, b) => minutes[a].compare(minutes[b]) < 0)
+  sorted
+}
+
+fn leaders_of(edit screen: Screen, candidates: [Size], goal: Goal, top: RowCount) -> List<Size> {
+  proved require every index in candidates { index < screen.study.schedules.size }
+  claim screen.study == (old screen).study
+  claim every index in result { index < screen.study.schedules.size }
+
+  var leaders = List<Frozen<Estimate>>()
   for index in candidates {
     invariant screen.study == (old screen).study
     invariant every leader in leaders { is_optimistic(leader.score(), screen.study) }
 
     estimate = screened(edit screen, index, goal, leaders.get(top - 1)?.score()) else continue
-    if goal is :lowest_peak and not is_over_limit(screen.study, estimate.peak) {
-      goal = :least_labor
-      leaders.clear()
-    }
-
     place = leaders.partition_point(leader => leader.score().is_ahead_of(estimate.score(), goal))
     leaders.insert(place, Frozen.of(estimate))
     leaders.truncate(top)
   }
 
-  var places = List.filled(screen.study.schedules.size, leaders.size)
-  for place, leader in leaders { places[leader.index] = place }
-  candidates.sort_by_int(index => places[index])
-  candidates
+  leaders.map(leader => leader.index)
 }
 
 fn best_of(edit screen: Screen, candidates: [Size], top: RowCount) -> Shortlist {
@@ -265,11 +284,9 @@ fn is_ruled_out(study: Study, at_best: Score, goal: Goal, rival: Score?) -> Bool
   claim if result { is_outscored(study, at_best.index, goal, rival) }
 
   proof optimism_is_safe(at_best, study, goal, rival)
-  if goal is :least_labor and is_over_limit(study, at_best.peak) { return true }
+  if goal is :least_labor and at_best.peak.compare(as_ratio(study.limit)) > 0 { return true }
   rival is some(last) and last.is_ahead_of(at_best, goal)
 }
-
-fn is_over_limit(study: Study, risk: Ratio) -> Bool { risk.compare(as_ratio(study.limit)) > 0 }
 
 fn Estimate.score(self) -> Score { Score { index: @index, minutes: @minutes, peak: @peak } }
 
