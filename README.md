@@ -76,9 +76,30 @@ A study is a JSON file such as [examples/gearbox.json](examples/gearbox.json), w
 | `limit` | The greatest risk that any one flight may have. A risk equal to it passes. |
 | `parts` | Up to 20 parts, by name, each with its `failure_chance` per flight. A failure stays hidden unless the part has `"noticed": true`. |
 | `losses` | The combinations of parts that lose lubrication once all of them have failed. Every part must be in at least one. |
-| `inspections` | By name, each with the `minutes` that it takes (to two places), and for each part that it covers, the chance that it `detects` a fault. It may be `part_of` a larger one, as below. |
+| `inspections` | By name, each with the `minutes` that it takes (to two places), and for each part that it covers, the chance that it `detects` a fault. A fault that's missed gets a fresh chance every time, so see the warning below. It may be `part_of` a larger one, as below. |
 | `schedules` | The candidates. An entry lists intervals for some inspections, and stands for every way to pick one interval for each. An interval must be shorter than the run. An inspection that it leaves out is never done, so `{}` is no inspections at all. The entries together may stand for at most 100,000 schedules, with repeats included, and before nesting drops any. |
 | `nested` | If it's `true`, a schedule is kept only if, of every two of its intervals, one is a whole multiple of the other. Those kept are numbered with no gaps, and an entry that keeps none is refused. It's `false` if it's left out. |
+
+**`detects` is not the share of faults that an inspection can see.** A missed fault gets a fresh chance at every inspection, so with `0.9`, only one fault in a hundred outlasts two. If you mean that a pump run can never see one kind of fault in ten, `0.9` makes the design look safer than it is. Enter that kind as a part of its own, with its share of the failure chance. Put it in the same combinations, and list it only under the inspections that can see it:
+
+    "parts": {
+      "main pump": {"failure_chance": 1e-4, "noticed": true},
+      "backup pump": {"failure_chance": 1.8e-5},
+      "sensor": {"failure_chance": 5e-5},
+      "backup pump, unseen fault": {"failure_chance": 2e-6}
+    },
+    "losses": [
+      ["main pump", "backup pump"],
+      ["main pump", "sensor"],
+      ["main pump", "backup pump, unseen fault"]
+    ],
+    "inspections": {
+      "sensor test": {"minutes": 5, "detects": {"sensor": 0.95}},
+      "pump run": {"minutes": 30, "detects": {"backup pump": 1}},
+      "teardown": {"minutes": 240, "detects": {"backup pump": 1, "sensor": 1, "backup pump, unseen fault": 1}}
+    }
+
+The example's schedule 6 passes with `0.9`, at 2.419e-7. Entered this way it fails, at 4.107e-7.
 
 An item in a list of intervals is one of these:
 - A whole number of flights.

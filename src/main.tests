@@ -871,3 +871,31 @@ test "states is exact when noticed parts are combined with each other, and inspe
     expect run_command("states study 1 2 --exact") == CommandResult { stdout }
   })
 }
+
+test "a fault that a pump run can never see makes the example's schedule fail" with scenarios {
+  schedules = `{"sensor test": [25], "pump run": [50]}, {"teardown": [25]}`
+  source = with_part(
+    gearbox(1000, schedules),
+    "unseen fault",
+    `{"failure_chance": 2e-6}`,
+    "main pump",
+  )
+    .replace("2e-5", "1.8e-5")
+    .replace(`"backup pump": 0.9`, `"backup pump": 1`)
+    .replace(`"sensor": 1}`, `"sensor": 1, "unseen fault": 1}`)
+  stdout = """
+    1,000 flights, with a limit of 2.500e-7 on each. Chances are rounded up.
+
+    schedule  sensor test  pump run  teardown  minutes  peak risk  on flight  average risk  verdict
+           1           25        50         -      765   4.107e-7       1000      2.138e-7  fails
+           2            -         -        25     9360   1.747e-7         25      9.088e-8  passes
+
+    Least laborious within the limit: schedule 2 (teardown every 25 flights).
+    It takes 9360 minutes, and its peak risk is 1.747e-7.
+
+    """
+  with_tool(() => {
+    write_file("study", source)
+    expect run_command("compare study") == CommandResult { stdout }
+  })
+}
