@@ -72,7 +72,7 @@ A study is a JSON file such as [examples/gearbox.json](examples/gearbox.json), w
 
 | Field | What it holds |
 |-|-|
-| `flights` | The length of the run. |
+| `flights` | The length of the run. **Make it as long as the design's life, in every study,** since a pass says nothing about later flights, even if every fault is covered. The schedule that `search` recommends above, a sensor test every 22 flights and a pump run every 65, covers both faults and passes for 1,000 flights. In a longer run, it breaks the limit on flight 1,166. |
 | `limit` | The greatest risk that any one flight may have. A risk equal to it passes. |
 | `parts` | Up to 20 parts, by name, each with its `failure_chance` per flight. A failure stays hidden unless the part has `"noticed": true`. |
 | `losses` | The combinations of parts that lose lubrication once all of them have failed. Every part must be in at least one. |
@@ -127,7 +127,7 @@ Every part works at the start. Then, for each flight:
 
 A flight's **risk** is the chance of a loss on it, for an aircraft that takes off. The **average** is the chance of a loss in the whole run, divided by the expected number of flights begun. A schedule's **minutes** are those of the inspections that it does between two flights of the run. Of schedules that pass with equal minutes, the one with the lower peak is recommended, and then the first.
 
-The results say nothing about flights after the run, or about failures with a common cause. If a schedule never covers some fault, its risk goes on rising, so make the run as long as the design's life.
+The results say nothing about flights after the run, or about failures with a common cause.
 
 Exact numbers grow with each flight, so the time grows with the square of the run's length, and doubles with each part. One of the example's schedules takes about 0.03 s for 1,000 flights, and 3.5 s for 10,000. With every state possible, 10 parts take 1.4 s for 200 flights, and 20 parts take 6 s and 250 MB for just three. `compare` keeps every schedule's exact figures until it prints. With two parts and 20 flights, 100,000 schedules take 4 s and 110 MB. With the example's design, 2,000 take a minute and 80 MB, so 100,000 would take about 50 minutes and 4 GB.
 

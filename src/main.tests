@@ -899,3 +899,11 @@ test "a fault that a pump run can never see makes the example's schedule fail" w
     expect run_command("compare study") == CommandResult { stdout }
   })
 }
+
+test "a schedule that covers every fault can break the limit in a longer run" with scenarios {
+  (flights, exit_code) = each((1165, 0), (1166, 1))
+  with_tool(() => {
+    write_file("study", gearbox(flights, `{"sensor test": [22], "pump run": [65]}`))
+    expect run_command("compare study").exit_code == exit_code
+  })
+}
