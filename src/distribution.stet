@@ -68,7 +68,6 @@ pub fn Distribution.wear(edit self, part: PartId, odds: Odds) {
     @world().weights[state] == before.worn(part, odds).weights[state]
   } by {
     failing_stays_hidden(state, part, @hidden_count)
-    prove before.weight(state) == done_weight(old @weights, @weights.size, state)
     prove before.weight(state - (1 << part))
       == done_weight(old @weights, @weights.size, state - (1 << part))
   }

@@ -116,6 +116,7 @@ pub fn Fleet.land(edit self, chances: [Split], survival: ProofOnly<Survival>) ->
 
   var lost = Floor.zero()
   for state, chance in chances {
+    // The losses so far aren't too high, so taking them off leaves `flying` high enough.
     invariant lost.is_under(exact_losses(before, survival, state))
     invariant @counts.size == chances.size and every each in 0..@counts.size {
       @counts[each]

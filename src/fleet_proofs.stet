@@ -19,8 +19,6 @@ proof fn hidden_part_stays_hidden(state: PartSet, part: PartId, hidden_count: Pa
 proof fn same_share_is_under(count: Floor, exact: Fraction, tries: Int) {
   require count.is_under(exact), tries > 0
   claim count.is_under(Fraction { top: exact.top * tries, bottom: exact.bottom * tries })
-
-  stays_under(count, exact, Fraction { top: exact.top * tries, bottom: exact.bottom * tries })
 }
 
 // `weight` is what World.worn or World.repaired gives the state.
@@ -59,8 +57,6 @@ proof fn count_stays_under(
   }
 
   hit = Fraction { top: odds.hits, bottom: odds.tries }
-  product_is_under(fleet.counts[source], chance.hit, exact_count(fleet.world, source), hit)
-  same_share_is_under(fleet.counts[state], own, odds.tries)
   sum_is_under(
     fleet.counts[state],
     fleet.counts[source].times(chance.hit),
@@ -73,9 +69,6 @@ proof fn flying_scales(fleet: Fleet, tries: Int) {
   require tries > 0
   claim (fleet.world.whole * tries - fleet.world.lost * tries) * fleet_size
     <= fleet.flying * (fleet.world.whole * tries)
-
-  prove ((fleet.world.whole - fleet.world.lost) * fleet_size) * tries
-    <= (fleet.flying * fleet.world.whole) * tries
 }
 
 proof fn wear_keeps_floors(fleet: Fleet, part: PartId, failure: Split, odds: Odds) {
@@ -91,16 +84,10 @@ proof fn wear_keeps_floors(fleet: Fleet, part: PartId, failure: Split, odds: Odd
     count_stays_under(fleet, state, part, true, failure, odds, after.weight(state))
   }
 
-  flying_scales(fleet, odds.tries)
-  prove every state in 0..fleet.counts.size {
-    with_part(state, part, true) < fleet.counts.size
-  } by {
-    hidden_part_stays_hidden(state, part, fleet.hidden_count)
-  }
+  prove every state in 0..fleet.counts.size { with_part(state, part, true) < fleet.counts.size }
 
   prove every state in fleet.counts.size..after.weights.size { after.weight(state) == 0 } by {
     hidden_part_stays_hidden(state, part, fleet.hidden_count)
-    prove fleet.world.weight(with_part(state, part, false)) == 0
   }
 }
 
@@ -173,8 +160,6 @@ proof fn one_more_loss(
     exact_losses(world, survival, state),
     exact_count(world, state).times(miss),
   )
-  prove exact_losses(world, survival, state + 1).top
-    == exact_losses(world, survival, state).top + exact_count(world, state).times(miss).top
 }
 
 proof fn landing_keeps_floors(fleet: Fleet, chances: [Split], survival: Survival) {
@@ -198,7 +183,6 @@ proof fn flying_stays_high(fleet: Fleet, lost: Floor, survival: Survival) {
   claim (after.whole - after.lost) * fleet_size <= (fleet.flying - lost.whole_part()) * after.whole
   claim (after.whole - after.lost) * fleet_size <= fleet.flying * after.whole
 
-  flying_scales(fleet, survival.whole.value())
   floor.whole_part_is_under(lost, exact_losses(fleet.world, survival, survival.weights.size))
 }
 
@@ -217,8 +201,5 @@ proof fn risk_is_under(fleet: Fleet, lost: Floor, survival: Survival) {
   if fleet.world.lost >= fleet.world.whole { return }
   flying_scales(fleet, survival.whole.value())
   floor.quotient_is_under(lost, fleet.flying, losses)
-  floor.whole_part_is_under(lost, losses)
-  prove risk.top >= 0
-  prove risk.top * (risk.bottom * fleet_size) <= risk.top * (fleet.flying * losses.bottom)
   stays_under(lost.over(fleet.flying), losses.over(Fraction { top: fleet.flying, bottom: 1 }), risk)
 }

@@ -39,7 +39,6 @@ pub fn Floor.of(chance: Ratio) -> Floor {
   quotient = divide(chance.numerator.shl(shift), chance.denominator).quotient
   digits = quotient.to_u64() else panic("a chance's digits fit in 64 bits")
   floor = normalized(digits, shift)
-  proof stays_under(floor, shifted(digits, shift), chance.value())
   floor
 }
 
@@ -112,7 +111,6 @@ fn Floor.digits_at(self, shift: Int) -> u64 {
 
   dropped = @shift - shift
   proof big.power_of_two_is_shift(min(dropped, 64))
-  proof big.power_of_two_is_monotonic(min(dropped, 64), dropped)
   if dropped < 64 { @digits >> dropped } else { 0 }
 }
 

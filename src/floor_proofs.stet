@@ -4,8 +4,6 @@ part of floor
 pub proof fn stays_under(floor: Floor, low: Fraction, high: Fraction) {
   require floor.is_under(low), low.is_at_most(high), high.bottom > 0
   claim floor.is_under(high)
-
-  ratio.at_most_is_transitive(floor.value(), low, high)
 }
 
 pub proof fn product_is_under(a: Floor, b: Floor, x: Fraction, y: Fraction) {
@@ -13,14 +11,11 @@ pub proof fn product_is_under(a: Floor, b: Floor, x: Fraction, y: Fraction) {
   claim a.times(b).is_under(x.times(y))
 
   products_keep_order(a.value(), b.value(), x, y)
-  stays_under(a.times(b), a.value().times(b.value()), x.times(y))
 }
 
 proof fn products_keep_order(a: Fraction, b: Fraction, x: Fraction, y: Fraction) {
   require a.top >= 0, b.top >= 0, x.bottom > 0, y.bottom > 0, a.is_at_most(x), b.is_at_most(y)
   claim a.times(b).is_at_most(x.times(y))
-
-  prove (a.top * x.bottom) * (b.top * y.bottom) <= (x.top * a.bottom) * (y.top * b.bottom)
 }
 
 // The exact numbers have one denominator, which their sum keeps.
@@ -29,18 +24,11 @@ pub proof fn sum_is_under(a: Floor, b: Floor, x: Fraction, y: Fraction) {
   claim a.plus(b).is_under(Fraction { top: x.top + y.top, bottom: x.bottom })
 
   sums_keep_order(a.value(), b.value(), x, y)
-  stays_under(a.plus(b), a.value().plus(b.value()), Fraction {
-    top: x.top + y.top,
-    bottom: x.bottom,
-  })
 }
 
 proof fn sums_keep_order(a: Fraction, b: Fraction, x: Fraction, y: Fraction) {
   require a.bottom > 0, b.bottom > 0, x.bottom == y.bottom, a.is_at_most(x), b.is_at_most(y)
   claim a.plus(b).is_at_most(Fraction { top: x.top + y.top, bottom: x.bottom })
-
-  prove (a.top * x.bottom) * b.bottom <= (x.top * a.bottom) * b.bottom
-  prove (b.top * y.bottom) * a.bottom <= (y.top * b.bottom) * a.bottom
 }
 
 pub proof fn quotient_is_under(a: Floor, divisor: u64, x: Fraction) {
@@ -50,7 +38,6 @@ pub proof fn quotient_is_under(a: Floor, divisor: u64, x: Fraction) {
   claim a.over(divisor).is_under(x.over(whole))
 
   prove (a.digits * x.bottom) * divisor <= (x.top * a.value().bottom) * divisor
-  stays_under(a.over(divisor), a.value().over(whole), x.over(whole))
 }
 
 pub proof fn whole_part_is_under(a: Floor, x: Fraction) {
@@ -64,17 +51,13 @@ pub proof fn quotient_is_under_one(a: Floor, divisor: u64) {
   require a.whole_part() < divisor
   claim a.over(divisor).is_under(Fraction { top: 1, bottom: 1 })
 
-  whole = Fraction { top: divisor, bottom: 1 }
   prove a.digits <= divisor * a.value().bottom
-  stays_under(a.over(divisor), a.value().over(whole), Fraction { top: 1, bottom: 1 })
 }
 
 proof fn shift_is_exact(digits: u64, zeros: Int) {
   require digits > 0, zeros == digits.leading_zeros()
   claim zeros < 64 and 1 << 63 <= digits << zeros < 1 << 64
   claim digits << zeros == digits * big.power(2, zeros)
-
-  big.power_of_two_is_shift(zeros)
 }
 
 proof fn high_half_is_under(product: Floor, a: Floor, b: Floor, digits: u64) {
@@ -88,7 +71,6 @@ proof fn high_half_is_under(product: Floor, a: Floor, b: Floor, digits: u64) {
   if shift < 0 { return }
   big.exponents_add(2, a.shift, b.shift)
   big.exponents_add(2, shift, 64)
-  big.power_of_two_is_shift(64)
   prove (digits * (1 << 64)) * big.power(2, shift) <= (a.digits * b.digits) * big.power(2, shift)
   stays_under(product, shifted(digits, shift), a.value().times(b.value()))
 }
@@ -102,8 +84,6 @@ proof fn aligned_sum_is_under(sum: Floor, a: Floor, b: Floor, own: u64, others: 
   if shift < 0 { return }
   big.exponents_add(2, shift, a.shift - shift)
   big.exponents_add(2, shift, b.shift - shift)
-  prove shifted(own, shift).is_at_most(a.value())
-  prove shifted(others, shift).is_at_most(b.value())
   prove (own * a.value().bottom) * b.value().bottom
     <= (a.digits * big.power(2, shift)) * b.value().bottom
   prove (others * b.value().bottom) * a.value().bottom
@@ -121,10 +101,7 @@ proof fn wide_quotient_is_under(quotient: Floor, a: Floor, divisor: u64, zeros: 
   claim quotient.is_under(exact)
 
   big.exponents_add(2, a.shift, 63 - zeros)
-  big.exponents_add(2, zeros, 63 - zeros)
-  big.power_of_two_is_shift(63)
   prove digits * divisor <= a.digits * big.power(2, 63 - zeros)
   prove (digits * divisor) * big.power(2, a.shift)
     <= (a.digits * big.power(2, 63 - zeros)) * big.power(2, a.shift)
-  stays_under(quotient, shifted(digits, shift), exact)
 }

@@ -94,10 +94,9 @@ fn Screen.fly(self, index: Size, cutoff: Floor) -> Floor {
   nearly = cutoff.a_little_less()
   var fleet = Fleet(@study.parts.size, @study.hidden_count), peak = Floor.zero()
   var flown: FlightCount = 0, last_clearly_under: FlightCount = 0
-  proof peak_is_not_negative(@study, index)
   while flown < @study.flights {
-    invariant peak.is_under(true_peak) and is_of_study(fleet, @study)
-    invariant keeps_up(fleet.world, @study, index, flown)
+    // The fleet follows the true run, so each flight's floor is under the true peak.
+    invariant peak.is_under(true_peak) and keeps_up(fleet.world, @study, index, flown)
 
     spec before = fleet.world
     risk = @fly_once(edit fleet, schedule, flown + 1) else break
@@ -134,10 +133,8 @@ fn Screen.fly_once(self, edit fleet: Fleet, schedule: Schedule, flight: Flights)
 
   proof stands_for_noticed_parts(@survival, @study, before)
   risk = try fleet.land(@landings, proof_only(@survival))
-  prove is_under_risk(risk, before, @study)
   spec landed = fleet.world
   for index, inspection in @study.inspections {
-    invariant is_of_study(fleet, @study)
     invariant fleet.world
       == landed.inspected(@study.inspections[..index], schedule, flight, @study.flights)
 
@@ -156,8 +153,6 @@ fn inspect(edit fleet: Fleet, covers: [Coverage], detections: [Split]) {
     and fleet.world.weights.size == (old fleet).world.weights.size
 
   for at, coverage in covers {
-    invariant fleet.world == (old fleet).world.covered(covers[..at])
-
     fleet.repair(coverage.part, detections[at], proof_only(odds(coverage.detects)))
   }
 }

@@ -120,7 +120,6 @@ fn leaders_of(edit screen: Screen, candidates: [Size], goal: Goal, top: RowCount
 
   var leaders = List<Frozen<Estimate>>()
   for index in candidates {
-    invariant screen.study == (old screen).study
     invariant every leader in leaders { is_optimistic(leader.score(), screen.study) }
 
     estimate = screened(edit screen, index, goal, leaders.get(top - 1)?.score()) else continue
@@ -190,8 +189,6 @@ fn place_of(found: Found, best: [Frozen<Found>], study: Study, goal: Goal) -> Si
   proof score_is_true(found, study, goal)
   var low = 0, high = best.size
   while low < high {
-    invariant 0 <= low <= high <= best.size
-
     // The place lies after one that's ahead, and before one that isn't.
     invariant (low == 0 or ranks_ahead(study, best[low - 1].index, found.index))
       and (high == best.size or not ranks_ahead(study, best[high].index, found.index))
@@ -259,7 +256,6 @@ fn screened(edit screen: Screen, index: Size, goal: Goal, rival: Score?) -> Esti
     estimate.index == index and is_optimistic(estimate.score(), screen.study)
   }
 
-  proof peak_is_not_negative(screen.study, index)
   minutes = screen.study.minutes(screen.study.schedules[index])
   no_risk = Ratio.of(0, 1)
   if is_ruled_out(screen.study, Score { index, minutes, peak: no_risk }, goal, rival) {

@@ -91,23 +91,9 @@ proof fn optimism_is_safe(score: Score, study: Study, goal: Goal, rival: Score?)
   }
 
   own = standing(study, score.index)
-  peak_decides_verdict(study, score.index)
   if own.passes {
     ratio.at_most_is_transitive(score.peak.value(), own.peak, chance.as_fraction(study.limit))
   }
-
-  if rival is some(last) {
-    higher_peak_stays_behind(last.standing(goal), score.standing(goal), Standing {
-      ..own,
-      passes: goal is :least_labor,
-    })
-  }
-}
-
-proof fn higher_peak_stays_behind(rival: Standing, low: Standing, high: Standing) {
-  require rival.is_valid(), low.is_valid(), high.is_valid()
-  require low.minutes == high.minutes, low.index == high.index, low.peak.is_at_most(high.peak)
-  claim if low.passes == high.passes and rival.is_ahead_of(low) { rival.is_ahead_of(high) }
 }
 
 // These are the best `top` of the candidates that are sought, in order.

@@ -50,13 +50,10 @@ pub proof fn stands_for_noticed_parts(survival: Survival, study: Study, before: 
   claim airborne.whole - airborne.lost == (world.whole - world.lost) * survival.whole.value()
 
   all = study.parts.size
-  prove study.parts[..all] == study.parts
   wear_in_two_steps(before, study, all)
   wear_spreads(world, study, all)
-  prove is_copy(airborne, 0, 1, world, study, all)
   copy_loses(airborne, 0, 1, world, study, all)
   whole_copy_loses(world, study, survival, survival.weights.size)
-  prove airborne.losing(study.losses) == losing_below(airborne, study.losses, 1 << all)
   landed = airborne.landed(study.losses)
   repairs_clear(landed, study, all)
   after = landed.noticed_repaired(study.parts)
@@ -66,15 +63,8 @@ pub proof fn stands_for_noticed_parts(survival: Survival, study: Study, before: 
     if state < 1 << study.hidden_count {
       repairs_gather(airborne, 0, 1, world, study, all, state)
     } else {
-      prove state % (1 << all) == state
       no_noticed_is_left(landed, study, all, state)
     }
-  }
-
-  prove every state in 0..1 << all {
-    after.weights[state] == survival.applied_to(world).weights[state]
-  } by {
-    prove after.weight(state) == world.weight(state) * survival.weight(state)
   }
 }
 

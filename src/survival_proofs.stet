@@ -47,14 +47,12 @@ spec fn is_aligned(state: Int, count: Int, all: Int) -> Bool {
 
 proof fn halves_are_aligned(state: Int, part: PartId, all: Int) {
   require is_aligned(state, part + 1, all)
-  claim is_aligned(state, part, all) and is_aligned(state + (1 << part), part, all) by {
-    cases part
-  }
+  claim is_aligned(state, part, all) and is_aligned(state + (1 << part), part, all)
 }
 
 proof fn lower_half_works(state: Int, part: PartId, all: Int, low: Int) {
   require is_aligned(state, part + 1, all), 0 <= low < 1 << part
-  claim not is_failed_in(state + low, part) by { cases part }
+  claim not is_failed_in(state + low, part)
 }
 
 proof fn can_add_part(study: Study, failed: PartSet, part: PartId) {
@@ -63,18 +61,13 @@ proof fn can_add_part(study: Study, failed: PartSet, part: PartId) {
   require study.hidden_count <= part, is_aligned(failed - hidden, part + 1, study.parts.size)
 
   claim not has_part(failed, part)
-  claim (failed + (1 << part)) % (1 << study.hidden_count) == hidden by { cases study.hidden_count }
+  claim (failed + (1 << part)) % (1 << study.hidden_count) == hidden
   claim is_aligned(failed - hidden, part, study.parts.size)
   claim is_aligned(failed + (1 << part) - hidden, part, study.parts.size)
   claim failed + (1 << part) - (1 << study.hidden_count) < 1 << 20
   claim every low in 0..=(1 << part) - (1 << study.hidden_count) {
     not is_failed_in(failed + low, part)
-  } by {
-    lower_half_works(failed - hidden, part, study.parts.size, hidden + low)
   }
-
-  halves_are_aligned(failed - hidden, part, study.parts.size)
-  lower_half_works(failed - hidden, part, study.parts.size, hidden)
 }
 
 proof fn working_part_rules_out(
@@ -121,10 +114,7 @@ proof fn wear_spreads(world: World, study: Study, count: Int) {
   claim worn.lost == world.lost * all_tries(study, count)
   claim every state in 1 << count..worn.weights.size { worn.weight(state) == 0 }
 
-  if count > study.hidden_count {
-    wear_spreads(world, study, count - 1)
-    one_part_splits(noticed_worn(world, study, count - 1), count - 1, last_odds(study, count))
-  }
+  if count > study.hidden_count { wear_spreads(world, study, count - 1) }
 }
 
 // A part that's sure to be working makes two copies of the states below it.
@@ -135,22 +125,13 @@ proof fn one_part_splits(world: World, part: PartId, failure: Odds) {
   spec worn = world.worn(part, failure)
   claim every state in 0..1 << part {
     worn.weight(state) == world.weight(state) * (failure.tries - failure.hits)
-  } by {
-    top_bit(state, part)
   }
 
   claim every state in 0..1 << part {
     worn.weight((1 << part) + state) == world.weight(state) * failure.hits
-  } by {
-    top_bit(state, part)
   }
 
   claim every state in 1 << (part + 1)..worn.weights.size { worn.weight(state) == 0 }
-}
-
-proof fn top_bit(state: Int, part: PartId) {
-  require 0 <= state < 1 << part
-  claim not is_failed_in(state, part) and is_failed_in((1 << part) + state, part) by { cases part }
 }
 
 // The states from `start` on are a copy of `world` with the first `count` parts worn, times
@@ -192,19 +173,6 @@ proof fn copy_splits(
   one_part_splits(before, part, failure)
   after = noticed_worn(world, study, part + 1)
   prove after == before.worn(part, failure)
-  prove every low in 0..1 << part {
-    airborne.weight(start + low) == scale * (failure.tries - failure.hits) * before.weight(low)
-  } by {
-    prove airborne.weight(start + low) == scale * after.weight(low)
-    prove after.weight(low) == before.weight(low) * (failure.tries - failure.hits)
-  }
-
-  prove every low in 0..1 << part {
-    airborne.weight(start + (1 << part) + low) == scale * failure.hits * before.weight(low)
-  } by {
-    prove airborne.weight(start + ((1 << part) + low)) == scale * after.weight((1 << part) + low)
-    prove after.weight((1 << part) + low) == before.weight(low) * failure.hits
-  }
 }
 
 // Repairs change no total, and leave no state with a noticed part failed.
@@ -224,21 +192,12 @@ proof fn no_noticed_is_left(world: World, study: Study, count: Int, state: Int) 
   require state >= 0, state % (1 << count) >= 1 << study.hidden_count
   claim world.noticed_repaired(study.parts[..count]).weight(state) == 0
 
-  prove count > study.hidden_count
-
   part = count - 1
   repairs_clear(world, study, part)
   if state < 1 << 20 and not is_failed_in(state, part) {
-    low_bits_stay(state, part)
     no_noticed_is_left(world, study, part, state)
     no_noticed_is_left(world, study, part, state + (1 << part))
   }
-}
-
-proof fn low_bits_stay(state: PartSet, part: PartId) {
-  require not is_failed_in(state, part)
-  claim state % (1 << part) == state % (1 << (part + 1)) by { cases part }
-  claim (state + (1 << part)) % (1 << part) == state % (1 << part) by { cases part }
 }
 
 // Repairs gather what survives of a copy into its first states.
@@ -347,7 +306,6 @@ proof fn copy_loses(
   copy_loses(airborne, start, scale * (failure.tries - failure.hits), world, study, part)
   copy_loses(airborne, start + (1 << part), scale * failure.hits, world, study, part)
   losing_splits(world, study, part, start, 1 << study.hidden_count)
-  prove start + (1 << part) + (1 << part) == start + (1 << count)
 }
 
 proof fn whole_copy_loses(world: World, study: Study, survival: Survival, size: Int) {
