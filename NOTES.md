@@ -1,7 +1,7 @@
 # Notes
 
 ## Open questions about the spec
-- Should a study be refused if an inspection is `part_of` one that doesn't cover all of its parts, or detects them less often? The ticket supposes that the larger one "finds those faults anyway", but doesn't list this among the refusals. So it's accepted, and by rule 2 the larger one finds only what its own `detects` says. The risks can then be higher than without `part_of`.
+None.
 
 ## Rules that must always hold
 1. The chances of all states, including past losses, total exactly one after every flight.
@@ -9,7 +9,7 @@
 3. A schedule passes only if its worst flight meets the limit, however good its average is.
 4. The schedule that's recommended passes, and none that passes takes less labor. If any passes, one is recommended.
 5. A lost aircraft stays lost: no inspection brings it back.
-6. Rounding never decides a verdict, and a printed risk is never lower than the true one.
+6. Rounding never decides a verdict or a rank, however close two risks are, or however small. A printed risk is never lower than the true one.
 7. A mistake in a study, such as a misspelled part, is refused and never ignored. Every command refuses it, so it never gets a verdict.
 8. A schedule's minutes are those of just the inspections that it does between two flights of the run, and none that it skips. `compare` and `search` recommend by those minutes.
 9. No risk or verdict depends on what's done, or left undone, after the last flight.
@@ -29,11 +29,13 @@
 - A part that's in no loss combination is refused, even if it's noticed, and the message names the first such part. One combination is enough, even if it contains another.
 - A part or an inspection with a blank name is refused. Blank means empty or only spaces, and tabs, line breaks and Unicode's other spaces count as spaces. A name may have commas.
 - Inspections that are done at the same stop each take their full time, and each has its own chance to find a fault. One that's skipped finds nothing. Repairs take no time.
+- A `part_of` whose larger inspection finds less is accepted, with no warning, though the risk may rise.
 - A `part_of` of `null` is refused, like any other that isn't an inspection's name, even if no schedule uses its inspection. If several name the wrong inspection, the message gives the first in the file.
 - Minutes are as planned, and aren't reduced by the chance that the aircraft has been lost by then.
 - Once a loss is certain, the run ends, and its peak risk is 1.
 - Schedules are numbered in the order of their entries. Within an entry, the inspection that's named last changes fastest. `compare` shows a schedule that's listed twice both times. For `search`, an inspection that's `"never"` done is the same as one that's left out.
 - A study with no loss combinations or no schedules is refused. So is an empty combination, one that names a part twice, an empty list of intervals, and an unknown or repeated field.
 - A chance or a number of minutes may be in quotes, as in `"0.9"` or `"2e-5"`, and is then read as that number.
-- `compare` writes its line about `search` with no prefix, and goes on even if standard error can't be written.
+- `search` never takes much longer than `compare`.
+- `compare`'s line about `search` counts repeats, but not the schedules that nesting drops. It goes on even if standard error can't be written.
 - `states` leaves out the states whose chance is zero.

@@ -24,6 +24,10 @@ Build it with `stet release -o out/hidden-backup`.
     Least laborious within the limit: schedule 6 (sensor test every 25 flights, pump run every 50 flights).
     It takes 765 minutes, and its peak risk is 2.419e-7.
 
+If a study has more than 1,000 schedules, counted as `search` counts them, `compare` first writes a line to standard error, and then goes on:
+
+    Comparing 2,000 schedules. The search command finds the best ones sooner.
+
 `search` recommends the same schedule, but shows only the five best that pass: fewest minutes first, then lowest peak, then lowest number. If none passes, it shows those that come closest: lowest peak first, then fewest minutes, then lowest number. `--top N` shows up to N. Each keeps its number from `compare`, and one with the same intervals as an earlier one is left out. [examples/ranges.json](examples/ranges.json) has the same design, with every sensor test from 1 to 100 and every pump run from 1 to 200.
 
     $ out/hidden-backup search examples/ranges.json
@@ -129,23 +133,41 @@ A flight's **risk** is the chance of a loss on it, for an aircraft that takes of
 
 The results say nothing about flights after the run, or about failures with a common cause.
 
-Exact numbers grow with each flight, so the time grows with the square of the run's length, and doubles with each part. One of the example's schedules takes about 0.03 s for 1,000 flights, and 3.5 s for 10,000. With every state possible, 10 parts take 1.4 s for 200 flights, and 20 parts take 6 s and 250 MB for just three. `compare` keeps every schedule's exact figures until it prints. With two parts and 20 flights, 100,000 schedules take 4 s and 110 MB. With the example's design, 2,000 take a minute and 80 MB, so 100,000 would take about 50 minutes and 4 GB.
+## How long it takes
+These times are on one core. Exact numbers grow with each flight, so the time grows with the square of the run's length. It doubles with each hidden part. A noticed part adds no state, however it's combined, and only makes the numbers longer.
 
-`search` is just as exact, but gives up on a schedule at the first flight that rules it out, and keeps only the best so far. These were measured on the example's design, and use one core:
+| `compare`, on | Schedules | Flights | Time | Memory |
+|-|-:|-:|-:|-:|
+| The example's design | 1 | 1,000 | 0.03 s | under 20 MB |
+| The same | 1 | 10,000 | 2 s | under 20 MB |
+| The same | 2,000 | 1,000 | 37 s | 85 MB |
+| The example, with 10 noticed oil lines | 9 | 1,000 | 1.3 s | under 20 MB |
+| The example, with 17 | 9 | 1,000 | 3 s | under 20 MB |
+| Two parts | 100,000 | 20 | 3 s | 110 MB |
+| 10 hidden parts | 1 | 200 | 0.9 s | under 20 MB |
+| 20 hidden parts | 1 | 3 | 6 s | 240 MB |
 
-| Sensor test | Pump run | Schedules | Limit | Time | Memory |
-|-|-|-:|-|-:|-:|
-| 1 to 100 | 1 to 200 | 20,000 | 2.5e-7 | 4 s | 13 MB |
-| 1 to 100 | 1 to 200 | 20,000 | 1e-9, which none meets | 3 s | 13 MB |
-| 1 to 250 | 1 to 400 | 100,000 | 2.5e-7 | 12 s | 19 MB |
-| 101 to 200 | 201 to 400 | 20,000 | 2.5e-7, which none meets | 30 s | 13 MB |
+`search` is just as exact. It first works out a floor under each schedule's peak, in short numbers that are always rounded down. A floor can only rule a schedule out. Those that are left are flown exactly, and usually they're just the ones that it shows. Each of these takes under 25 MB:
 
-It saves less when schedules are ruled out only late in the run, as in the last row, and nothing if `--top` asks for them all.
+| `search`, on examples/ranges.json | Schedules | Time |
+|-|-:|-:|
+| As it is | 20,000 | 0.4 s |
+| With a limit of 1e-9, which none meets | 20,000 | 0.6 s |
+| With sensor tests to 250 and pump runs to 400 | 100,000 | 1.3 s |
+| With a valve that's never inspected, and a limit of 1e-6 | 20,000 | 3 s |
+| With the main pump unnoticed, so that none passes | 20,000 | 7 s |
+
+These studies are still slow:
+- **Many schedules in `compare`,** which keeps every schedule's exact figures until it prints. 100,000 of the example's would take about half an hour and 4 GB.
+- **Long runs with frequent inspections.** Inspecting both of the example's faults after each of 10,000 flights takes 22 s for that one schedule. With a limit of 1e-9, `search` shows five like it, and takes 70 s, about as long as `compare` does on those five.
+- **Many hidden parts.** With three more uninspected parts beside the valve, its search takes 40 s.
+- **Many long chances.** If the 17 oil lines' chances have 18 decimal places, the example takes 15 s.
+- **Ties.** `search` has to fly a schedule exactly if its peak is within about a trillionth of the limit, or of the last one shown, as when an inspection changes no risk. The same goes if its peak comes when almost no aircraft is left. If that's so of them all, or if `--top` asks for them all, it takes about as long as `compare`.
 
 ## How far it's checked
 "True" here means by the model above, which is written out in [src/rules.stet](src/rules.stet). The order that `search` goes by is in [src/ranking.stet](src/ranking.stet).
 
-The proofs start from the study and the command line as the program has read them. Reading them is only tested: that covers every name, number and loss combination, `noticed`, `part_of`, `--top` and the defaults.
+The proofs start from the study and the command line as the program has read them. Reading them is only tested: that covers every name, number and loss combination, numbering the parts with the hidden ones first, `noticed`, `part_of`, `--top` and the defaults.
 
 Proved of a study that any command accepts:
 - Each part is in a loss combination, each interval is shorter than the run, and no name is blank.
@@ -163,6 +185,8 @@ Proved of the calculation:
 - The peak is the greatest risk of any flight, and its flight is the first to have it. The average is the true one.
 - An inspection that's due is skipped exactly when the one that it's part of is due too, and that one is then done. The skipped one finds nothing, so a skip can raise the risk.
 - A schedule's minutes are those of just the inspections that it does between two flights of the run. They aren't reduced by the chance of a loss.
+- Noticed parts add no states to those that are followed.
+- A floor in `search` is never above the schedule's true peak, so rounding never rules one out wrongly. `search` begins no more exact runs than `compare` does.
 
 Proved of what's printed:
 - `compare` recommends, by its number, a schedule that passes, and none that passes takes fewer minutes. A tie goes to the lower peak, and then to the first. It says that none is within the limit only if that's so.
@@ -171,6 +195,7 @@ Proved of what's printed:
 - `compare` has a row for each schedule, `flights` for each flight until a loss is certain, and `states` for each possible state.
 - The figures and verdicts in every table, and in the recommendation or summary below it, are the true ones. A rounded chance is never below the true one, and is at most 0.1% above it. Minutes, the total and `--exact` chances are exact.
 - The report is the one that the command asked for, of the file that it names. Once the study is accepted, only a schedule or a flight that it doesn't have is refused. A refusal prints no report, and exits with 2.
+- `compare` writes one message to standard error before it begins, exactly when the study has more than 1,000 schedules.
 - After a whole report, the exit code is 1 if no schedule passes `compare` or `search`, or if the one given to `flights` fails. Otherwise it's 0.
 
 Proved of the whole program: no study or command line can make its own code crash, except at the few checks that end this page.
@@ -179,9 +204,9 @@ The proofs rely on the claims of Stet's own libraries, such as its big integers.
 
 Also only tested:
 - That a valid study is accepted, that the mistakes not listed above are refused (such as a misspelled part, or an entry in which nothing nests), and the words of each refusal.
-- The words that go with the figures. These are the intervals that a recommendation spells out ("pump run every 50 flights"), the `then inspected` column of `flights`, the names of states, the column titles, the lines above a table (with the limit, and the count of schedules searched), and the note that a run ended early.
+- The words that go with the figures. These are the intervals that a recommendation spells out ("pump run every 50 flights"), the `then inspected` column of `flights`, the names of states, the column titles, the lines above a table (with the limit, and the count of schedules searched), the note that a run ended early, and `compare`'s line about `search`.
 - Laying out a table's cells in lines and columns.
-- The speed of `search`, on the example's design alone.
+- Speed, and that a floor is close enough to the peak to be of use. `search` is timed on the example's design, and against `compare` on seven generated ones. Every command is timed on 16 generated studies of 14 to 20 parts, mostly noticed, and what it prints is compared with exact fractions. The gate leaves out slow/search_against_compare.sh, which takes a few minutes.
 - That src/rules.stet says what the spec means. The program is compared with a separate exact model on generated designs of up to 4 parts, 12 flights and 3 schedules, and the example's 1,000 flights with an 80-digit calculation. All that the built program prints, apart from its padding, is compared with exact fractions on 550 generated studies of up to 8 parts or 200 flights, whose limits lie within 1e-18 of a peak. Of those, 150 small ones draw ranges, "never" and nesting, and another 150 draw `part_of`. A generated study with an unused part, a wrong `part_of` or too long an interval has to be refused, and is mended before it's compared.
 
-Checked as the program runs: that the losses are at most the whole, that a divisor isn't zero, that a rounded figure's digits and exponent don't overflow, and that an exact figure has a last digit.
+Checked as the program runs: that a part that's refused is one in the file, that the losses are at most the whole, that a chance is at most one, that a divisor isn't zero, that a floor's digits fit, that a rounded figure's digits and exponent don't overflow, and that an exact figure has a last digit.
