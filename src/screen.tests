@@ -1,30 +1,27 @@
+import ./drafts { Draft, InspectionDraft, backup_check, hidden, noticed }
 import ./run { assess }
-import ./study_file { read_study }
 
-// The main pump is noticed, and the valve is never inspected. The spin is part of the strip.
-fn design(flights: Int, chance: Str) -> Study {
-  text = `
-    {
-      "flights": FLIGHTS,
-      "limit": 1,
-      "parts": {
-        "main": {"failure_chance": CHANCE, "noticed": true},
-        "backup": {"failure_chance": CHANCE},
-        "valve": {"failure_chance": CHANCE}
+// The valve is never inspected.
+fn design(flights: Int, chance: Chance) -> Study {
+  Draft {
+    flights,
+    limit: 1,
+    parts: [noticed("main pump", chance), hidden("backup pump", chance), hidden("valve", chance)],
+    losses: [["main pump", "backup pump"], ["main pump", "valve"], ["backup pump", "valve"]],
+    inspections: [
+      InspectionDraft { ..backup_check("spin", 1, 0.9), part_of: "strip" },
+      InspectionDraft {
+        name: "strip",
+        minutes: 9,
+        detects: [("backup pump", 0.5), ("main pump", 0.5)],
       },
-      "losses": [["main", "backup"], ["main", "valve"], ["backup", "valve"]],
-      "inspections": {
-        "spin": {"minutes": 1, "detects": {"backup": 0.9}, "part_of": "strip"},
-        "strip": {"minutes": 9, "detects": {"backup": 0.5, "main": 0.5}}
-      },
-      "schedules": [{}, {"spin": [3], "strip": ["never", 5]}]
-    }
-    `
-  read_study(text.replace("FLIGHTS", "{flights}").replace("CHANCE", chance))
+    ],
+    schedules: `{}, {"spin": [3], "strip": ["never", 5]}`,
+  }.study()
 }
 
 test "a floor is within a trillionth of the peak, however small that is" {
-  study = design(100, each("0.03", "1e-5", "7e-18"))
+  study = design(100, each(0.03, 1e-5, 7e-18))
   survival = Survival(study)
   var screen = Screen(study, survival)
   for index, schedule in study.schedules {
@@ -37,12 +34,12 @@ test "a floor is within a trillionth of the peak, however small that is" {
 
 test "the longest run is left once it passes the cutoff, ties with it, or is all lost" {
   for (chance, cutoff) in [
-    ("1e-5", Ratio.of(1, 1_000_000)),
-    ("0", Ratio.of(0, 1)),
-    ("1", Ratio.of(1, 1)),
+    (Chance(1e-5), Ratio.of(1, 1_000_000)),
+    (Chance(0), Ratio.of(0, 1)),
+    (Chance(1), Ratio.of(1, 1)),
   ] {
     study = design(Int.max_value(), chance)
     var screen = Screen(study, Survival(study))
-    expect (screen.peak_floor(0, cutoff).compare(cutoff) > 0) == (chance == "1e-5")
+    expect (screen.peak_floor(0, cutoff).compare(cutoff) > 0) == (chance == 1e-5)
   }
 }

@@ -1,28 +1,16 @@
+import ./chance { Chance }
 import ./choice { compare_schedules }
-import ./study_file { read_study }
+import ./drafts { backup_check, two_pumps }
+import ./study { Minutes }
 
 // The limit is in ten-thousandths. The peaks lie between 10 and 71 of those.
-fn two_pumps(limit: Int, spin_minutes: Int, strip_minutes: Int, schedules: Str) -> Study {
-  text = `
-    {
-      "flights": 12,
-      "limit": LIMITe-4,
-      "parts": {"main": {"failure_chance": 0.1, "noticed": true}, "backup": {"failure_chance": 0.01}},
-      "losses": [["main", "backup"]],
-      "inspections": {
-        "spin": {"minutes": SPIN, "detects": {"backup": 0.9}},
-        "strip": {"minutes": STRIP, "detects": {"backup": 1}}
-      },
-      "schedules": [SCHEDULES]
-    }
-    `
-  read_study(
-    text
-      .replace("LIMIT", "{limit}")
-      .replace("SPIN", "{spin_minutes}")
-      .replace("STRIP", "{strip_minutes}")
-      .replace("SCHEDULES", schedules)
-  )
+fn spin_or_strip(limit: Int, spin_minutes: Int, strip_minutes: Int, schedules: Str) -> Study {
+  inspections = [
+    backup_check("spin", Minutes(spin_minutes), 0.9),
+    backup_check("strip", Minutes(strip_minutes), 1),
+  ]
+
+  two_pumps(12, inspections, schedules, limit: Chance(0.0001) * limit).study()
 }
 
 fn best_indexes(study: Study, top: RowCount) -> List<Int> {
@@ -30,7 +18,7 @@ fn best_indexes(study: Study, top: RowCount) -> List<Int> {
 }
 
 test "a longer interval is found where a shorter one fails" {
-  expect best_indexes(two_pumps(35, 30, 240, `{"spin": [4], "strip": [6, 7, 8]}`), 5) == [1]
+  expect best_indexes(spin_or_strip(35, 30, 240, `{"spin": [4], "strip": [6, 7, 8]}`), 5) == [1]
 }
 
 test "a repeat is left out however it's written, and takes no other schedule's place" {
@@ -38,14 +26,14 @@ test "a repeat is left out however it's written, and takes no other schedule's p
     {"spin": [3, 3]}, {"strip": ["never"], "spin": [3]},
     {"spin": [3], "strip": [6]}, {"strip": [6], "spin": [3]}
     `
-  expect best_indexes(two_pumps(35, 30, 240, schedules), each(2, Int.max_value())) == [0, 3]
-  expect best_indexes(two_pumps(0, 30, 240, schedules), each(2, Int.max_value())) == [3, 0]
+  expect best_indexes(spin_or_strip(35, 30, 240, schedules), each(2, Int.max_value())) == [0, 3]
+  expect best_indexes(spin_or_strip(0, 30, 240, schedules), each(2, Int.max_value())) == [3, 0]
 }
 
 test "a peak that equals the limit passes, and a full tie goes to the lower number" {
   schedules = `{"strip": [2, 1], "spin": [{"from": 1, "to": 10}]}`
-  expect best_indexes(two_pumps(each(9, 10), 0, 0, schedules), 3) == [10, 11, 12]
-  expect best_indexes(two_pumps(10, 0, 0, schedules), 20).size == 10
+  expect best_indexes(spin_or_strip(each(9, 10), 0, 0, schedules), 3) == [10, 11, 12]
+  expect best_indexes(spin_or_strip(10, 0, 0, schedules), 20).size == 10
 }
 
 // Flies every schedule to the end, and sorts them all. The sorts are stable, so the last decides.
@@ -79,6 +67,6 @@ test "a search gives the top of the full ranking" (
   top: FewRows,
 ) {
   schedules = "\{\"spin\": [{listed(spins)}], \"strip\": [{listed(strips)}]}"
-  study = two_pumps(limit, costs[0], costs[1], schedules)
+  study = spin_or_strip(limit, costs[0], costs[1], schedules)
   expect best_indexes(study, top) == full_ranking(study).first_items(top)
 }
