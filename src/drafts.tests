@@ -63,6 +63,33 @@ pub const teardown = backup_check("teardown", 240, 1)
 // Each pump fails on one flight in ten, so the figures can be worked out by hand.
 pub const small_study = two_pumps(4, [spin], `{}, {"spin": [1, 2]}`, limit: 0.02, backup: 0.1)
 
+// Both pumps fail on the first flight.
+pub const doomed_study = Draft {
+  ..small_study,
+  parts: [noticed("main pump", 1), hidden("backup pump", 1)],
+}
+
+// The example's design, except that the sensor test and the pump run are part of the teardown.
+pub fn gearbox(flights: Int, schedules: Str, limit: Chance = 2.5e-7) -> Draft {
+  Draft {
+    flights,
+    limit,
+    parts: [noticed("main pump", 1e-4), hidden("backup pump", 2e-5), hidden("sensor", 5e-5)],
+    losses: [["main pump", "backup pump"], ["main pump", "sensor"]],
+    inspections: [
+      InspectionDraft {
+        name: "sensor test",
+        minutes: 5,
+        detects: [("sensor", 0.95)],
+        part_of: "teardown",
+      },
+      InspectionDraft { ..pump_run, part_of: "teardown" },
+      InspectionDraft { ..teardown, detects: [("backup pump", 1), ("sensor", 1)] },
+    ],
+    schedules,
+  }
+}
+
 pub fn Draft.json(self) -> Text {
   parts = @parts.map(part => field(part.name, part.json()))
   inspections = @inspections.map(inspection => field(inspection.name, inspection.json()))

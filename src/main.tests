@@ -1,5 +1,17 @@
 // These tests run the real main on a simulated machine.
 import server/scenarios { CommandResult, run_command, start_command, write_file }
+import ./drafts { Draft }
+
+// Runs a command line on a machine whose only file, `study`, holds the draft.
+pub fn run_on(draft: Draft, arguments: Str) -> CommandResult {
+  var result = CommandResult {}
+  with_study(draft, () => { result = run_command(arguments) })
+  result
+}
+
+fn with_study(draft: Draft, scene: fn()) {
+  scenarios.run(main, autostart: false, files: [("study", draft.json())], scene)
+}
 
 // It's small enough to work out by hand, as run.tests does.
 const pumps = `
@@ -44,80 +56,6 @@ test "compare exits with 1 if no schedule passes" with scenarios {
     result = run_command("compare strict")
     expect result.exit_code == 1 and not result.stdout.contains("passes")
     expect result.stdout.ends_with("\nNo schedule is within the limit.\n")
-  })
-}
-
-test "flights shows the hidden faults building up between inspections" with scenarios {
-  stdout = """
-    4 flights, with a limit of 2.000e-2 on each. Chances are rounded up.
-    This is schedule 3 (spin every 2 flights).
-    Under a part is the chance that it has already failed, unnoticed, at takeoff.
-
-    flight    backup      risk  lost so far  then inspected
-         1         0  1.000e-2     1.000e-2
-         2  9.091e-2  1.819e-2     2.800e-2  spin
-         3         0  1.000e-2     3.772e-2
-         4  9.091e-2  1.819e-2     5.522e-2
-
-    The peak risk is 1.819e-2, on flight 2, and the average is 1.408e-2.
-    The schedule passes, and takes 7.5 minutes.
-
-    """
-  with_tool(() => {
-    expect run_command("flights pumps 3") == CommandResult { stdout }
-    expect run_command("flights pumps 1").exit_code == 1
-  })
-}
-
-test "flights says why it stops early" with scenarios {
-  with_tool(() => {
-    write_file("doomed", pumps.replace("0.1", "1"))
-    result = run_command("flights doomed 1")
-    expect result.exit_code == 1 and result.stdout.contains("No aircraft is left after flight 1.")
-  })
-}
-
-test "states lists the distribution, whose total is exactly one" with scenarios {
-  exact = """
-    After flight 3 of schedule 3 (spin every 2 flights).
-    Chances are exact.
-
-    state             chance
-    all working       0.8748
-    failed: backup    0.08748
-    lubrication lost  0.03772
-    total             1
-
-    """
-  with_tool(() => {
-    expect run_command("states pumps 3 3 --exact") == CommandResult { stdout: exact }
-    expect run_command("states pumps 1 4").stdout
-      .ends_with("failed: backup    2.625e-1\nlubrication lost  8.146e-2\ntotal             1\n")
-  })
-}
-
-test "states has only the losses once they're certain" with scenarios {
-  with_tool(() => {
-    write_file("doomed", pumps.replace("0.1", "1"))
-    expect run_command("states doomed 1 4 --exact").stdout
-      .ends_with("chance\nlubrication lost  1\ntotal             1\n")
-  })
-}
-
-test "states answers for the last flight of the longest run" with scenarios {
-  with_tool(() => {
-    last = Int.max_value()
-    write_file("doomed", pumps.replace("0.1", "1").replace(": 4,", ": {last},"))
-    stdout = """
-      After flight {last} of schedule 1 (no inspections).
-      Chances are exact.
-
-      state             chance
-      lubrication lost  1
-      total             1
-
-      """
-    expect run_command("states doomed 1 {last} --exact") == CommandResult { stdout }
   })
 }
 
@@ -263,49 +201,6 @@ test "no inspection is charged after the last flight, so the riskier interval is
   with_tool(() => {
     write_file("study", design(6, teardown, `{"teardown": [4, 3, 5]}`))
     expect run_command("compare study") == CommandResult { stdout }
-  })
-}
-
-test "the last flight's row lists no inspection" with scenarios {
-  stdout = """
-    6 flights, with a limit of 6.000e-3 on each. Chances are rounded up.
-    This is schedule 1 (teardown every 3 flights).
-    Under a part is the chance that it has already failed, unnoticed, at takeoff.
-
-    flight  backup pump      risk  lost so far  then inspected
-         1            0  1.000e-3     1.000e-3
-         2     9.010e-3  1.892e-3     2.890e-3
-         3     1.706e-2  2.689e-3     5.572e-3  teardown
-         4            0  1.000e-3     6.566e-3
-         5     9.010e-3  1.892e-3     8.445e-3
-         6     1.706e-2  2.689e-3     1.112e-2
-
-    The peak risk is 2.689e-3, on flight 3, and the average is 1.860e-3.
-    The schedule passes, and takes 240 minutes.
-
-    """
-  with_tool(() => {
-    write_file("study", design(6, teardown, `{"teardown": [3]}`))
-    expect run_command("flights study 1") == CommandResult { stdout }
-  })
-}
-
-test "after the last flight, hidden faults are still there and noticed ones are repaired"
-    with scenarios {
-  stdout = """
-    After flight 2 of schedule 1 (teardown every flight).
-    Chances are exact.
-
-    state                chance
-    all working          0.98901
-    failed: backup pump  0.008991
-    lubrication lost     0.001999
-    total                1
-
-    """
-  with_tool(() => {
-    write_file("study", design(2, teardown, `{"teardown": [1]}`))
-    expect run_command("states study 1 2 --exact") == CommandResult { stdout }
   })
 }
 
@@ -518,36 +413,6 @@ test "compare doesn't charge for a small inspection at a teardown" with scenario
   with_tool(() => {
     write_file("study", gearbox(1000, schedules))
     expect run_command("compare study") == CommandResult { stdout }
-  })
-}
-
-test "flights doesn't list a skipped inspection, whose later stops don't move" with scenarios {
-  stdout = """
-    12 flights, with a limit of 2.500e-7 on each. Chances are rounded up.
-    This is schedule 1 (sensor test every 2 flights, pump run every 4 flights, teardown every 6 flights).
-    Under a part is the chance that it has already failed, unnoticed, at takeoff.
-
-    flight  backup pump    sensor      risk  lost so far  then inspected
-         1            0         0  7.000e-9     7.000e-9
-         2     2.000e-5  5.000e-5  1.400e-8     2.100e-8  sensor test
-         3     4.000e-5  5.000e-6  1.150e-8     3.250e-8
-         4     5.999e-5  5.500e-5  1.850e-8     5.100e-8  sensor test, pump run
-         5     7.998e-6  5.250e-6  8.325e-9     5.932e-8
-         6     2.800e-5  5.525e-5  1.533e-8     7.465e-8  teardown
-         7            0         0  7.000e-9     8.165e-8
-         8     2.000e-5  5.000e-5  1.400e-8     9.565e-8  sensor test, pump run
-         9     4.000e-6  5.000e-6  7.900e-9     1.036e-7
-        10     2.400e-5  5.500e-5  1.490e-8     1.185e-7  sensor test
-        11     4.400e-5  5.250e-6  1.193e-8     1.304e-7
-        12     6.399e-5  5.525e-5  1.893e-8     1.493e-7
-
-    The peak risk is 1.893e-8, on flight 12, and the average is 1.245e-8.
-    The schedule passes, and takes 320 minutes.
-
-    """
-  with_tool(() => {
-    write_file("study", gearbox(12, `{"sensor test": [2], "pump run": [4], "teardown": [6]}`))
-    expect run_command("flights study 1") == CommandResult { stdout }
   })
 }
 
@@ -827,48 +692,6 @@ test "compare counts ten noticed oil lines against the backup pump" with scenari
   with_tool(() => {
     write_file("study", source)
     expect run_command("compare study") == CommandResult { stdout }
-  })
-}
-
-test "states is exact when noticed parts are combined with each other, and inspected"
-    with scenarios {
-  source = `
-    {
-      "flights": 4,
-      "limit": 0.1,
-      "parts": {
-        "main pump": {"failure_chance": 0.1, "noticed": true},
-        "backup pump": {"failure_chance": 0.2},
-        "oil line": {"failure_chance": 0.3, "noticed": true},
-        "sensor": {"failure_chance": 0.1},
-        "cooler": {"failure_chance": 0.5, "noticed": true}
-      },
-      "losses": [
-        ["main pump", "backup pump"],
-        ["main pump", "sensor"],
-        ["oil line", "cooler"],
-        ["oil line", "backup pump", "sensor"]
-      ],
-      "inspections": {"check": {"minutes": 10, "detects": {"backup pump": 0.5, "oil line": 0.5}}},
-      "schedules": [{"check": [2]}]
-    }
-    `
-  stdout = """
-    After flight 2 of schedule 1 (check every 2 flights).
-    Chances are exact.
-
-    state                        chance
-    all working                  0.464083425
-    failed: backup pump          0.089539425
-    failed: sensor               0.09092655
-    failed: backup pump, sensor  0.01601775
-    lubrication lost             0.33943285
-    total                        1
-
-    """
-  with_tool(() => {
-    write_file("study", source)
-    expect run_command("states study 1 2 --exact") == CommandResult { stdout }
   })
 }
 
