@@ -90,6 +90,28 @@ pub fn gearbox(flights: Int, schedules: Str, limit: Chance = 2.5e-7) -> Draft {
   }
 }
 
+// Only the teardown covers the valve, so a schedule needs the teardown to pass.
+pub fn gearbox_with_valve(schedules: Str) -> Draft {
+  var draft = gearbox(61, schedules, limit: 1.15e-7)
+  draft.add_part(hidden("valve", 3e-5), lost_with: "main pump")
+  draft.inspection("teardown").detects.push(("valve", 1))
+  draft
+}
+
+// Adds the part, and a loss combination of it and one other.
+pub fn Draft.add_part(edit self, take part: PartDraft, lost_with: Str) {
+  @losses.push([part.name, lost_with])
+  @parts.push(part)
+}
+
+pub fn Draft.part(self, name: Str) -> edit PartDraft {
+  @parts.first_where(part => part.name == name) else panic("no such part")
+}
+
+pub fn Draft.inspection(self, name: Str) -> edit InspectionDraft {
+  @inspections.first_where(inspection => inspection.name == name) else panic("no such inspection")
+}
+
 pub fn Draft.json(self) -> Text {
   parts = @parts.map(part => field(part.name, part.json()))
   inspections = @inspections.map(inspection => field(inspection.name, inspection.json()))

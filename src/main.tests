@@ -305,74 +305,6 @@ test "an entry in which nothing nests is refused" with scenarios {
   with_tool(() => expect_every_command_refuses(nested(twelve_flights(schedules)), message))
 }
 
-test "search shows the least laborious that pass, without repeats" with scenarios {
-  schedules = `
-    {"pump run": [4, 5], "teardown": [{"from": 5, "to": 9}]},
-    {"pump run": [3, 4], "teardown": [9, 7]}
-    `
-  stdout = """
-    12 flights, with a limit of 3.500e-3 on each. Chances are rounded up.
-    Searched 14 schedules. The least laborious that pass are shown.
-
-    schedule  pump run  teardown  minutes  peak risk  on flight  average risk  verdict
-           3         4         7      300   3.467e-3         12      2.138e-3  passes
-          12         3         7      330   2.881e-3          6      1.833e-3  passes
-          11         3         9      330   2.895e-3          9      1.972e-3  passes
-           1         4         5      540   3.403e-3          4      1.844e-3  passes
-
-    Least laborious within the limit: schedule 3 (pump run every 4 flights, teardown every 7 flights).
-    It takes 300 minutes, and its peak risk is 3.467e-3.
-
-    """
-  with_tool(() => {
-    write_file("study", twelve_flights(schedules))
-    expect run_command("search study") == CommandResult { stdout }
-  })
-}
-
-test "search shows the lowest peaks, and exits with 1, if no schedule passes" with scenarios {
-  schedules = `{"pump run": [{"from": 4, "to": 6}, "never"], "teardown": [4, "never"]}`
-  stdout = """
-    12 flights, with a limit of 2.000e-3 on each. Chances are rounded up.
-    Searched 8 schedules. Those with the lowest peaks are shown.
-
-    schedule  pump run  teardown  minutes  peak risk  on flight  average risk  verdict
-           7         -         4      480   3.403e-3          4      2.244e-3  fails
-           5         6         4      510   3.403e-3          4      2.005e-3  fails
-           1         4         4      540   3.403e-3          4      2.244e-3  fails
-           3         5         4      540   3.403e-3          4      1.827e-3  fails
-
-    No schedule is within the limit.
-
-    """
-  with_tool(() => {
-    write_file("study", twelve_flights(schedules, limit: "0.002"))
-    expect run_command("search study --top 4") == CommandResult { exit_code: 1, stdout }
-  })
-}
-
-test "search shows five rows, unless --top asks for another number" with scenarios {
-  with_tool(() => {
-    write_file("study", twelve_flights(`{"pump run": [{"from": 1, "to": 11}]}`, limit: "1"))
-    for (option, rows) in [("", 5), (" --top 1", 1), (" --top {Int.max_value()}", 11)] {
-      expect run_command("search study{option}").stdout.count("passes\n") == rows
-    }
-
-    result = run_command("search study --top {each("0", "-1", "1.5", "all")}")
-    expect result.exit_code == 2 and result.stdout == "" and result.stderr.contains("--top")
-  })
-}
-
-test "search counts one schedule in the singular, and copes with a certain loss" with scenarios {
-  with_tool(() => {
-    write_file("doomed", pumps.replace("0.1", "1").replace(`, {"spin": [1, 2]}`, ""))
-    result = run_command("search doomed")
-    expect result.exit_code == 1
-    expect result.stdout == run_command("compare doomed").stdout
-      .replace("up.\n", "up.\nSearched 1 schedule. Those with the lowest peaks are shown.\n")
-  })
-}
-
 // The example's design, in which the sensor test and the pump run are part of the teardown.
 fn gearbox(flights: Int, schedules: Str) -> Text {
   text = `
@@ -444,55 +376,6 @@ test "compare recommends a shorter interval that shares the teardown's stops" wi
   })
 }
 
-test "search ranks by the minutes of the inspections that are done" with scenarios {
-  schedules = `
-    {
-      "sensor test": [{"from": 4, "to": 7}],
-      "pump run": [{"from": 9, "to": 14}],
-      "teardown": [20, 30]
-    }
-    `
-  stdout = """
-    61 flights, with a limit of 1.150e-7 on each. Chances are rounded up.
-    Searched 48 schedules. The least laborious that pass are shown.
-
-    schedule  sensor test  pump run  teardown  minutes  peak risk  on flight  average risk  verdict
-          39            7        10        20      850   1.137e-7         20      6.192e-8  passes
-          15            5        10        20      855   1.082e-7         20      5.862e-8  passes
-          27            6        10        20      855   1.135e-7         60      5.987e-8  passes
-           3            4        10        20      870   1.030e-7         20      5.603e-8  passes
-
-    Least laborious within the limit: schedule 39 (sensor test every 7 flights, pump run every 10 flights, teardown every 20 flights).
-    It takes 850 minutes, and its peak risk is 1.137e-7.
-
-    """
-  with_tool(() => {
-    write_file("study", gearbox_with_valve(schedules))
-    expect run_command("search study --top 4") == CommandResult { stdout }
-  })
-}
-
-test "an inspection that's always skipped keeps its interval, and makes no repeat" with scenarios {
-  source = gearbox(13, `{"sensor test": [8, "never"], "pump run": [4], "teardown": [4]}`)
-    .replace(`0.9}, "part_of": "teardown"`, "0.9}")
-  stdout = """
-    13 flights, with a limit of 2.500e-7 on each. Chances are rounded up.
-    Searched 2 schedules. The least laborious that pass are shown.
-
-    schedule  sensor test  pump run  teardown  minutes  peak risk  on flight  average risk  verdict
-           1            8         4         4      810   2.800e-8          4      1.669e-8  passes
-           2            -         4         4      810   2.800e-8          4      1.669e-8  passes
-
-    Least laborious within the limit: schedule 1 (sensor test every 8 flights, pump run every 4 flights, teardown every 4 flights).
-    It takes 810 minutes, and its peak risk is 2.800e-8.
-
-    """
-  with_tool(() => {
-    write_file("study", source)
-    expect run_command("search study") == CommandResult { stdout }
-  })
-}
-
 test "a wrong part_of is refused, and the message gives its inspection" with scenarios {
   source = gearbox(1000, each(`{"teardown": [100]}`, `{"sensor test": [25]}`))
   with_tool(() => {
@@ -516,151 +399,6 @@ fn with_part(source: Str, name: Str, fields: Str, other: Str) -> Text {
   source
     .replace("5e-5}", "5e-5}, \"{name}\": {fields}")
     .replace(`"losses": [`, "\"losses\": [[\"{name}\", \"{other}\"], ")
-}
-
-const short_ranges = `{"sensor test": [{"from": 1, "to": 40}], "pump run": [{"from": 1, "to": 50}]}`
-
-test "search ranks schedules that an uninspected valve rules out late" with scenarios {
-  source = with_part(gearbox(300, short_ranges), "valve", `{"failure_chance": 1e-5}`, "main pump")
-    .replace("2.5e-7", "3.3e-7")
-  stdout = """
-    300 flights, with a limit of 3.300e-7 on each. Chances are rounded up.
-    Searched 2,000 schedules. The least laborious that pass are shown.
-
-    schedule  sensor test  pump run  teardown  minutes  peak risk  on flight  average risk  verdict
-         158            4         8         -     1480   3.300e-7        296      1.731e-7  passes
-         109            3         9         -     1485   3.279e-7        297      1.715e-7  passes
-          61            2        11         -     1555   3.242e-7        296      1.712e-7  passes
-         108            3         8         -     1605   3.207e-7        300      1.703e-7  passes
-          60            2        10         -     1615   3.278e-7        300      1.700e-7  passes
-
-    Least laborious within the limit: schedule 158 (sensor test every 4 flights, pump run every 8 flights).
-    It takes 1480 minutes, and its peak risk is 3.300e-7.
-
-    """
-  with_tool(() => {
-    write_file("study", source)
-    expect run_command("search study") == CommandResult { stdout }
-  })
-}
-
-test "search finds the lowest peaks when the main pump fails unnoticed" with scenarios {
-  source = gearbox(300, short_ranges).replace(`, "noticed": true`, "")
-  stdout = """
-    300 flights, with a limit of 2.500e-7 on each. Chances are rounded up.
-    Searched 2,000 schedules. Those with the lowest peaks are shown.
-
-    schedule  sensor test  pump run  teardown  minutes  peak risk  on flight  average risk  verdict
-           1            1         1         -    10465   2.049e-6        300      1.037e-6  fails
-           2            1         2         -     5965   2.051e-6        300      1.038e-6  fails
-           3            1         3         -     4465   2.053e-6        300      1.039e-6  fails
-
-    No schedule is within the limit.
-
-    """
-  with_tool(() => {
-    write_file("study", source)
-    expect run_command("search study --top 3") == CommandResult { exit_code: 1, stdout }
-  })
-}
-
-test "search fails a peak that's over the limit by a hair" with scenarios {
-  source = `
-    {
-      "flights": 20,
-      "limit": 2e-6,
-      "parts": {
-        "main pump": {"failure_chance": 0.001, "noticed": true},
-        "backup pump": {"failure_chance": 0.002}
-      },
-      "losses": [["main pump", "backup pump"]],
-      "inspections": {
-        "quick": {"minutes": 1, "detects": {"backup pump": 0.999999999999999999}},
-        "full": {"minutes": 9, "detects": {"backup pump": 1}}
-      },
-      "schedules": [{"quick": [1, 2]}, {"full": [2, 1]}]
-    }
-    `
-  stdout = """
-    20 flights, with a limit of 2.000e-6 on each. Chances are rounded up.
-    Searched 4 schedules. The least laborious that pass are shown.
-
-    schedule  quick  full  minutes  peak risk  on flight  average risk  verdict
-           4      -     1      171   2.000e-6          1      2.000e-6  passes
-
-    Least laborious within the limit: schedule 4 (full every flight).
-    It takes 171 minutes, and its peak risk is 2.000e-6.
-
-    """
-  with_tool(() => {
-    write_file("study", source)
-    expect run_command("search study") == CommandResult { stdout }
-  })
-}
-
-test "search ranks peaks that differ by a hair" with scenarios {
-  source = `
-    {
-      "flights": 20,
-      "limit": 1e-6,
-      "parts": {
-        "main pump": {"failure_chance": 0.001, "noticed": true},
-        "backup pump": {"failure_chance": 0.002}
-      },
-      "losses": [["main pump", "backup pump"]],
-      "inspections": {
-        "quick": {"minutes": 1, "detects": {"backup pump": 0.5}},
-        "full": {"minutes": 9, "detects": {"backup pump": 0.500000000000000001}}
-      },
-      "schedules": [{"quick": [2, 3]}, {"full": [3, 2]}]
-    }
-    `
-  stdout = """
-    20 flights, with a limit of 1.000e-6 on each. Chances are rounded up.
-    Searched 4 schedules. Those with the lowest peaks are shown.
-
-    schedule  quick  full  minutes  peak risk  on flight  average risk  verdict
-           4      -     2       81   7.934e-6         20      6.165e-6  fails
-
-    No schedule is within the limit.
-
-    """
-  with_tool(() => {
-    write_file("study", source)
-    expect run_command("search study --top 1") == CommandResult { exit_code: 1, stdout }
-  })
-}
-
-test "search ranks peaks however small they are" with scenarios {
-  source = `
-    {
-      "flights": 12,
-      "limit": 0,
-      "parts": {
-        "pump a": {"failure_chance": 1e-18},
-        "pump b": {"failure_chance": 1e-18},
-        "pump c": {"failure_chance": 1e-18}
-      },
-      "losses": [["pump a", "pump b", "pump c"]],
-      "inspections": {"check": {"minutes": 5, "detects": {"pump a": 1, "pump b": 0.5}}},
-      "schedules": [{"check": ["never", 6, 4, 3, 2]}]
-    }
-    `
-  stdout = """
-    12 flights, with a limit of 0 on each. Chances are rounded up.
-    Searched 5 schedules. Those with the lowest peaks are shown.
-
-    schedule  check  minutes  peak risk  on flight  average risk  verdict
-           5      2       25  6.219e-53         12     2.550e-53  fails
-           4      3       15  1.008e-52         12     3.769e-53  fails
-
-    No schedule is within the limit.
-
-    """
-  with_tool(() => {
-    write_file("study", source)
-    expect run_command("search study --top 2") == CommandResult { exit_code: 1, stdout }
-  })
 }
 
 test "compare counts ten noticed oil lines against the backup pump" with scenarios {
