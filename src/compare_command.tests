@@ -216,3 +216,23 @@ test "nothing points to search for 1,000 schedules, after nesting, or in another
   result = run_on(draft, command)
   expect result.exit_code == 0 and result.stderr == ""
 }
+
+test "compare shows a repeat twice, and gives equal minutes to the lower peak" {
+  inspections = [backup_check("look", 12.25, 0.8), backup_check("pump run", 12.25, 0.9)]
+  schedules = `{"look": [3]}, {"pump run": [3, 3]}, {"look": [2]}`
+  draft = two_pumps(9, inspections, schedules, limit: 0.004)
+  stdout = """
+    9 flights, with a limit of 4.000e-3 on each. Chances are rounded up.
+
+    schedule  look  pump run  minutes  peak risk  on flight  average risk  verdict
+           1     3         -     24.5   3.128e-3          9      2.167e-3  passes
+           2     -         3     24.5   2.895e-3          9      2.008e-3  passes
+           3     -         3     24.5   2.895e-3          9      2.008e-3  passes
+           4     2         -       49   2.250e-3          8      1.679e-3  passes
+
+    Least laborious within the limit: schedule 2 (pump run every 3 flights).
+    It takes 24.5 minutes, and its peak risk is 2.895e-3.
+
+    """
+  expect run_on(draft, "compare study") == CommandResult { stdout }
+}

@@ -1,6 +1,6 @@
 // What `flights` prints, and how it exits.
 import server/scenarios { CommandResult }
-import ./drafts { doomed_study, gearbox, small_study, teardown, two_pumps }
+import ./drafts { backup_check, doomed_study, gearbox, small_study, teardown, two_pumps }
 import ./main { run_on }
 
 with scenarios
@@ -78,4 +78,41 @@ test "flights doesn't list a skipped inspection, whose later stops don't move" {
 
     """
   expect run_on(draft, "flights study 1") == CommandResult { stdout }
+}
+
+test "flights charges for the whole run, even if the loss is certain sooner" {
+  inspections = [backup_check("pump run", 7.25, 1)]
+  draft = two_pumps(5, inspections, `{"pump run": [1]}`, limit: 0.5, main: 1, backup: 1)
+  stdout = """
+    5 flights, with a limit of 5.000e-1 on each. Chances are rounded up.
+    This is schedule 1 (pump run every flight).
+    Under a part is the chance that it has already failed, unnoticed, at takeoff.
+
+    flight  backup pump     risk  lost so far  then inspected
+         1            0  1.000e0      1.000e0  pump run
+
+    No aircraft is left after flight 1.
+    The peak risk is 1.000e0, on flight 1, and the average is 1.000e0.
+    The schedule fails, and takes 29 minutes.
+
+    """
+  expect run_on(draft, "flights study 1") == CommandResult { exit_code: 1, stdout }
+}
+
+test "flights has no column for a part if they're all noticed" {
+  var draft = two_pumps(1, [], `{}`, limit: 0.019999999999999, backup: 0.2)
+  draft.part("backup pump").is_noticed = true
+  stdout = """
+    1 flight, with a limit of 1.9999999999999e-2 on each. Chances are rounded up.
+    This is schedule 1 (no inspections).
+    Under a part is the chance that it has already failed, unnoticed, at takeoff.
+
+    flight      risk  lost so far  then inspected
+         1  2.000e-2     2.000e-2
+
+    The peak risk is 2.000e-2, on flight 1, and the average is 2.000e-2.
+    The schedule fails, and takes 0 minutes.
+
+    """
+  expect run_on(draft, "flights study 1") == CommandResult { exit_code: 1, stdout }
 }

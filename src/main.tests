@@ -4,8 +4,8 @@
 import json
 import server/scenarios { CommandResult, run_command, start_command }
 import ./drafts {
-  Draft, InspectionDraft, backup_check, gearbox, hidden, pump_run, small_study, spin, teardown,
-  two_pumps,
+  Draft, InspectionDraft, backup_check, gearbox, hidden, noticed, pump_run, small_study, spin,
+  teardown, two_pumps,
 }
 
 with scenarios
@@ -23,7 +23,7 @@ fn with_study(draft: Draft, scene: fn()) {
 
 const every_command = ["compare study", "search study", "flights study 1", "states study 1 1"]
 
-fn refused(message: Str) -> CommandResult {
+pub fn refused(message: Str) -> CommandResult {
   CommandResult { exit_code: 2, stderr: "hidden-backup: {message}\n" }
 }
 
@@ -76,6 +76,13 @@ test "a study with a part that's in no loss combination is refused" {
   var draft = two_pumps(6, [teardown], `{"teardown": [4, 3, 5]}`)
   draft.parts.push(hidden("sensor", 0.02))
   expect_every_command_refuses(draft, "parts.sensor: is in no loss combination")
+}
+
+test "of the parts that are in no loss combination, the message names the first in the file" {
+  var draft = two_pumps(6, [], `{}`, limit: 0.05, backup: 0.1)
+  draft.parts.insert(1, noticed("cooler", 0.2))
+  draft.parts.insert(2, hidden("valve", 0.05))
+  expect_every_command_refuses(draft, "parts.cooler: is in no loss combination")
 }
 
 test "a study with a blank name is refused, even if no schedule uses it" {

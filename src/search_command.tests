@@ -212,3 +212,53 @@ test "search ranks peaks however small they are" {
     """
   expect run_on(draft, "search study --top 2") == CommandResult { exit_code: 1, stdout }
 }
+
+test "search ranks an inspection that's part of one that finds nothing" {
+  inspections = [
+    InspectionDraft { ..pump_run, part_of: "teardown" },
+    InspectionDraft { name: "teardown", minutes: 1, detects: [] },
+  ]
+
+  schedules = `{"pump run": [3, 4], "teardown": ["never", 4, 5, 6]}`
+  draft = two_pumps(13, inspections, schedules, limit: 0.004)
+  stdout = """
+    13 flights, with a limit of 4.000e-3 on each. Chances are rounded up.
+    Searched 8 schedules. The least laborious that pass are shown.
+
+    schedule  pump run  teardown  minutes  peak risk  on flight  average risk  verdict
+           5         4         -       90   3.634e-3         12      2.339e-3  passes
+           7         4         5       92   3.634e-3         12      2.339e-3  passes
+           2         3         4       93   3.588e-3         13      2.147e-3  passes
+           1         3         -      120   2.896e-3         12      1.971e-3  passes
+           3         3         5      122   2.896e-3         12      1.971e-3  passes
+
+    Least laborious within the limit: schedule 5 (pump run every 4 flights).
+    It takes 90 minutes, and its peak risk is 3.634e-3.
+
+    """
+  expect run_on(draft, "search study --top 8") == CommandResult { stdout }
+}
+
+test "search ranks peaks that come when almost no aircraft is left" {
+  inspections = [
+    backup_check("pump run", 30, 0.5),
+    InspectionDraft { name: "valve test", minutes: 5, detects: [("valve", 0.5)] },
+  ]
+
+  schedules = `{"pump run": ["never", 1, 2, 39], "valve test": ["never", 1]}`
+  var draft = two_pumps(40, inspections, schedules, limit: 0.5, main: 0.99, backup: 0.9)
+  draft.add_part(hidden("valve", 0.05), lost_with: "main pump")
+  stdout = """
+    40 flights, with a limit of 5.000e-1 on each. Chances are rounded up.
+    Searched 8 schedules. Those with the lowest peaks are shown.
+
+    schedule  pump run  valve test  minutes  peak risk  on flight  average risk  verdict
+           4         1           1     1365   9.004e-1         40      8.964e-1  fails
+           3         1           -     1170   9.006e-1         40      8.964e-1  fails
+           6         2           1      765   9.046e-1         40      8.968e-1  fails
+
+    No schedule is within the limit.
+
+    """
+  expect run_on(draft, "search study --top 3") == CommandResult { exit_code: 1, stdout }
+}

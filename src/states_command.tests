@@ -1,9 +1,9 @@
 // What `states` prints, and how it exits.
 import server/scenarios { CommandResult }
 import ./drafts {
-  Draft, InspectionDraft, doomed_study, hidden, noticed, small_study, teardown, two_pumps,
+  Draft, InspectionDraft, doomed_study, hidden, noticed, pump_run, small_study, teardown, two_pumps,
 }
-import ./main { run_on }
+import ./main { refused, run_on }
 
 with scenarios
 
@@ -102,4 +102,41 @@ test "states is exact when noticed parts are combined with each other, and inspe
 
     """
   expect run_on(draft, "states study 1 2 --exact") == CommandResult { stdout }
+}
+
+// Its noticed and hidden parts take turns in the file.
+const mixed_parts = Draft {
+  flights: 6,
+  limit: 0.05,
+  parts: [
+    noticed("main pump", 0.1),
+    hidden("valve", 0.05),
+    noticed("cooler", 0.2),
+    hidden("backup pump", 0.1),
+    hidden("sensor", 0.02),
+  ],
+  losses: [["main pump", "backup pump"], ["cooler", "valve"], ["main pump", "cooler", "sensor"]],
+  inspections: [InspectionDraft { ..pump_run, detects: [("backup pump", 1), ("cooler", 0.5)] }],
+  schedules: `{"pump run": [2]}`,
+}
+
+test "states names the parts in the file's order, and leaves out what can't happen" {
+  stdout = """
+    After flight 4 of schedule 1 (pump run every 2 flights).
+    Chances are rounded up. The total is exact.
+
+    state                  chance
+    all working            7.098e-1
+    failed: valve          9.410e-2
+    failed: sensor         5.718e-2
+    failed: valve, sensor  7.816e-3
+    lubrication lost       1.312e-1
+    total                  1
+
+    """
+  expect run_on(mixed_parts, "states study 1 4") == CommandResult { stdout }
+}
+
+test "states refuses a flight after the last" {
+  expect run_on(mixed_parts, "states study 1 7") == refused("FLIGHT must be 1 to 6")
 }
