@@ -1,6 +1,6 @@
 #!/bin/sh
 # Runs the most parts that a study may have, with every state possible, and then a long run.
-set -eu
+. "$(dirname "$0")/support/helpers.sh"
 
 parts='"p1": {"failure_chance": 0.5}'
 names='"p1"'
@@ -15,16 +15,16 @@ cat > wide.json <<END
 END
 
 # All twenty fail with a chance of 2^-20, which is 9.5367e-7.
-"$PROGRAM" compare wide.json > out
-grep -q 'its peak risk is 9.537e-7' out
-"$PROGRAM" search wide.json > out
-grep -q 'its peak risk is 9.537e-7' out
-"$PROGRAM" flights wide.json 1 > out
-grep -q 'The peak risk is 9.537e-7' out
-"$PROGRAM" states wide.json 1 1 > out
-[ "$(grep -c ' 9.537e-7$' out)" = 1048576 ]
-tail -n 1 out | grep -q '^total  *1$'
+expect_exit 0 "$PROGRAM" compare wide.json
+expect_line out 'its peak risk is 9.537e-7'
+expect_exit 0 "$PROGRAM" search wide.json
+expect_line out 'its peak risk is 9.537e-7'
+expect_exit 0 "$PROGRAM" flights wide.json 1
+expect_line out 'The peak risk is 9.537e-7'
+expect_exit 0 "$PROGRAM" states wide.json 1 1
+expect_count 1048576 ' 9.537e-7$'
+expect_total_of_one
 
-sed 's/"flights": 1000/"flights": 10000/' "$(dirname "$0")/../examples/gearbox.json" > long.json
-"$PROGRAM" flights long.json 6 > out
-grep -q 'The peak risk is 2.419e-7, on flight 10000' out
+with_flights 10000 < "$gearbox" > long.json
+expect_exit 0 "$PROGRAM" flights long.json 6
+expect_line out 'The peak risk is 2.419e-7, on flight 10000'

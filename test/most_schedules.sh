@@ -1,6 +1,6 @@
 #!/bin/sh
 # Runs the most schedules that a study may stand for.
-set -eu
+. "$(dirname "$0")/support/helpers.sh"
 
 checks='"c1": {"minutes": 1, "detects": {"backup": 0.5}}'
 intervals='"c1": [1, 2, 3, 4, 5, 6, 7, 8, 9, 10]'
@@ -15,19 +15,19 @@ cat > many.json <<END
  "inspections": {$checks}, "schedules": [{$intervals}]}
 END
 
-"$PROGRAM" compare many.json > out
-[ "$(grep -c ' passes$' out)" = 100000 ]
-grep -q '^It takes 5 minutes' out
+expect_exit 0 "$PROGRAM" compare many.json
+expect_count 100000 ' passes$'
+expect_line out '^It takes 5 minutes'
 tail -n 2 out > recommended
-"$PROGRAM" search many.json --top 100000 > out
-[ "$(grep -c ' passes$' out)" = 100000 ]
+expect_exit 0 "$PROGRAM" search many.json --top 100000
+expect_count 100000 ' passes$'
 tail -n 2 out | diff recommended -
-"$PROGRAM" search many.json > out
+expect_exit 0 "$PROGRAM" search many.json
 tail -n 2 out | diff recommended -
-"$PROGRAM" flights many.json 100000 > out
-grep -q '^This is schedule 100000 (c1 every 10 flights, .*, c5 every 10 flights)' out
-"$PROGRAM" states many.json 100000 11 > out
-tail -n 1 out | grep -q '^total  *1$'
+expect_exit 0 "$PROGRAM" flights many.json 100000
+expect_line out '^This is schedule 100000 (c1 every 10 flights, .*, c5 every 10 flights)'
+expect_exit 0 "$PROGRAM" states many.json 100000 11
+expect_total_of_one
 
 # As many again, each in an entry of its own. Reading them takes well under a second, and would take
 # most of a minute if each entry cost as much as all those before it.
@@ -37,5 +37,5 @@ tail -n 1 out | grep -q '^total  *1$'
   echo '{}]}'
 } > entries.json
 
-timeout 15 "$PROGRAM" states entries.json 100000 1 > out
-grep -q '^After flight 1 of schedule 100000 (no inspections)' out
+expect_exit 0 timeout 15 "$PROGRAM" states entries.json 100000 1
+expect_line out '^After flight 1 of schedule 100000 (no inspections)'

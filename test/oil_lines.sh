@@ -1,30 +1,29 @@
 #!/bin/sh
 # Adds noticed oil lines to the example. They add no hidden state, so each command takes seconds.
-set -eu
+. "$(dirname "$0")/support/helpers.sh"
 
 with_oil_lines() {
-  parts=
-  losses=
-  for n in $(seq "$1"); do
-    parts="$parts \"oil line $n\": {\"failure_chance\": 1e-6, \"noticed\": true},"
-    losses="$losses [\"oil line $n\", \"backup pump\"],"
+  with_limit 3e-7 < "$gearbox" > lines.json
+  for n in $(seq "$1" -1 1); do
+    with_part "oil line $n" '"failure_chance": 1e-6, "noticed": true' 'backup pump' \
+      < lines.json > more.json
+    mv more.json lines.json
   done
 
-  sed -e 's/2.5e-7/3e-7/' -e "s/\"parts\": {/&$parts/" -e "s/\"losses\": \[/&$losses/" \
-    "$(dirname "$0")/../examples/gearbox.json"
+  cat lines.json
 }
 
 with_oil_lines 10 > ten.json
 for command in compare search; do
-  timeout 10 "$PROGRAM" $command ten.json > out
-  grep -q '^Least laborious within the limit: schedule 6 ' out
-  grep -q '^It takes 765 minutes, and its peak risk is 2.530e-7.$' out
+  expect_exit 0 timeout 10 "$PROGRAM" $command ten.json
+  expect_line out '^Least laborious within the limit: schedule 6 '
+  expect_line out '^It takes 765 minutes, and its peak risk is 2.530e-7.$'
 done
 
-timeout 10 "$PROGRAM" flights ten.json 6 > out
-grep -q '^The peak risk is 2.530e-7, on flight 1000,' out
+expect_exit 0 timeout 10 "$PROGRAM" flights ten.json 6
+expect_line out '^The peak risk is 2.530e-7, on flight 1000,'
 
 with_oil_lines 17 > seventeen.json
-timeout 10 "$PROGRAM" states seventeen.json 6 25 > out
-[ "$(grep -c '^failed: ' out)" = 3 ]
-tail -n 1 out | grep -q '^total  *1$'
+expect_exit 0 timeout 10 "$PROGRAM" states seventeen.json 6 25
+expect_count 3 '^failed: '
+expect_total_of_one

@@ -1,40 +1,24 @@
 #!/bin/sh
-# Searches the example's design at full size, within the 20 seconds that a search may take. The
-# schedules expected here were picked from a full comparison, which takes ten minutes.
-set -eu
+# Searches the example's design at full size. A search may take 20 seconds, except for the last two,
+# which may take a minute. The schedules expected here were picked from a full comparison, which
+# takes ten minutes.
+. "$(dirname "$0")/support/helpers.sh"
 
-ranges=$(dirname "$0")/../examples/ranges.json
+expect_exit 0 timeout 20 "$PROGRAM" search "$ranges"
+expect_line out '^Searched 20,000 schedules. The least laborious that pass are shown.$'
+expect_line out '^It takes 675 minutes'
+expect_schedules '4265 3667 3272 3668 3273'
 
-expect_numbers() {
-  numbers=$(awk '/(passes|fails)$/ { printf "%s ", $1 }' out)
-  [ "$numbers" = "$1 " ] || { echo "expected schedules $1, but got: $(cat out)"; exit 1; }
-}
+with_limit 1e-9 < "$ranges" > strict.json
+expect_exit 1 timeout 20 "$PROGRAM" search strict.json
+expect_schedules '1 2 3 201 4'
 
-timeout 20 "$PROGRAM" search "$ranges" > out
-grep -q '^Searched 20,000 schedules. The least laborious that pass are shown.$' out
-grep -q '^It takes 675 minutes' out
-expect_numbers '4265 3667 3272 3668 3273'
-
-sed 's/2.5e-7/1e-9/' "$ranges" > strict.json
-code=0
-timeout 20 "$PROGRAM" search strict.json > out || code=$?
-[ "$code" = 1 ]
-expect_numbers '1 2 3 201 4'
-
-{
-  sed '/"schedules"/,$d' "$ranges"
-  cat <<END
-  "nested": true,
-  "schedules": [{
-    "sensor test": [{"from": 5, "to": 100, "step": 5}],
-    "pump run": [{"from": 5, "to": 200, "step": 5}],
-    "teardown": ["never", {"from": 50, "to": 950, "step": 50}]
-  }]
-}
-END
-} > nested.json
-
-timeout 20 "$PROGRAM" search nested.json > out
+with_schedules '{
+  "sensor test": [{"from": 5, "to": 100, "step": 5}],
+  "pump run": [{"from": 5, "to": 200, "step": 5}],
+  "teardown": ["never", {"from": 50, "to": 950, "step": 50}]
+}' < "$ranges" | replace '"schedules"' '"nested": true, "schedules"' > nested.json
+expect_exit 0 timeout 20 "$PROGRAM" search nested.json
 diff - out <<END
 1,000 flights, with a limit of 2.500e-7 on each. Chances are rounded up.
 Searched 982 schedules. The least laborious that pass are shown.
@@ -50,25 +34,18 @@ Least laborious within the limit: schedule 366 (sensor test every 15 flights, pu
 It takes 720 minutes, and its peak risk is 2.445e-7.
 END
 
-sed -e '/"minutes": 240/!s/"minutes"/"part_of": "teardown", &/' \
-  -e 's/"to": 200}]/&, "teardown": [120]/' "$ranges" > part_of.json
-timeout 20 "$PROGRAM" search part_of.json > out
-grep -q '^It takes 2365 minutes' out
-expect_numbers '3860 4460 4260 4060 3660'
+replace '"minutes": 5,' '"minutes": 5, "part_of": "teardown",' < "$ranges" |
+  replace '"minutes": 30,' '"minutes": 30, "part_of": "teardown",' |
+  replace '"to": 200}]' '"to": 200}], "teardown": [120]' > part_of.json
+expect_exit 0 timeout 20 "$PROGRAM" search part_of.json
+expect_line out '^It takes 2365 minutes'
+expect_schedules '3860 4460 4260 4060 3660'
 
-# Where a fault is never inspected, most schedules are ruled out only late in the run. Each of these
-# may take a minute.
-with_valve() {
-  sed -e "s/\"parts\": {/&\"valve\": {\"failure_chance\": $1},/" \
-    -e 's/"losses": \[/&["main pump", "valve"],/' -e "s/2.5e-7/$2/" "$ranges"
-}
+# Where a fault is never inspected, most schedules are ruled out only late in the run.
+with_valve 1e-5 < "$ranges" | with_limit 1e-6 > valve.json
+expect_exit 0 timeout 60 "$PROGRAM" search valve.json
+expect_schedules '1019 621 619 816 618'
 
-with_valve 1e-5 1e-6 > valve.json
-timeout 60 "$PROGRAM" search valve.json > out
-expect_numbers '1019 621 619 816 618'
-
-sed 's/, "noticed": true//' "$ranges" > unnoticed.json
-code=0
-timeout 60 "$PROGRAM" search unnoticed.json > out || code=$?
-[ "$code" = 1 ]
-expect_numbers '1 3 2 401 402'
+replace ', "noticed": true' '' < "$ranges" > unnoticed.json
+expect_exit 1 timeout 60 "$PROGRAM" search unnoticed.json
+expect_schedules '1 3 2 401 402'
