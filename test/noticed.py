@@ -1,13 +1,15 @@
 #!/usr/bin/env python3
 # Draws studies that have many noticed parts and few hidden ones, combined in several ways. Every
-# command has to print what exact fractions give, within the 10 seconds that `check` allows.
+# command has to print what exact fractions give, within the 10 seconds that the runner allows.
 import random
 from collections import Counter
 from fractions import Fraction
 from functools import cache
 from itertools import combinations
 
-from generated import change, check_every_command, hidden_parts, some_chance
+from support.chances import some_chance
+from support.model import change, hidden_parts
+from support.runner import check_every_command
 
 
 def one_backup_each(rng, noticed, hidden):
