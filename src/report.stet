@@ -8,6 +8,7 @@ import ./figures
 import ./parts { PartSet, has_part }
 import ./ranking
 import ./ratio { Fraction, Ratio }
+import ./ratio_text { exact_text, rounded_up_text }
 import ./report_rules {
   has_rows_for, has_state_rows, hidden_parts, is_conclusion, is_flight_row, is_schedule_row,
   is_summary, lists_best, lists_flights, lists_schedules, lists_states, recommends, shows_outcome,
@@ -118,8 +119,8 @@ fn recommendation_text(study: Study, index: Size, outcome: Outcome) -> Text {
   proved require index < study.schedules.size and outcome.is_true_of(study, study.schedules[index])
   claim recommends(result, study, index)
 
-  minutes = outcome.minutes.exact_text()
-  peak = outcome.peak.rounded_up_text()
+  minutes = exact_text(outcome.minutes)
+  peak = rounded_up_text(outcome.peak)
   text = "Least laborious within the limit: {schedule_text(study, index)}.\n"
     + "It takes {minutes} minutes, and its peak risk is {peak}.\n"
   prove text == report_rules.recommendation(
@@ -186,12 +187,12 @@ fn next_flight_row(edit run: Run, hidden: [Int]) -> List<Text> {
     and run.schedule == old run.schedule
   claim is_flight_row(result, run.flown, run.study, run.schedule)
 
-  at_takeoff = hidden.map(id => run.states.failed_chance(id).rounded_up_text())
-  risk = run.fly().rounded_up_text()
+  at_takeoff = hidden.map(id => rounded_up_text(run.states.failed_chance(id)))
+  risk = rounded_up_text(run.fly())
 
   // The losses are a chance, since they're part of a total with no negative term.
   prove distribution.total(run.states.weights) >= 0
-  lost = run.states.lost_chance().rounded_up_text()
+  lost = rounded_up_text(run.states.lost_chance())
   ["{run.flown}"] + at_takeoff + [risk, lost, done_text(run.study, run.schedule, run.flown)]
 }
 
@@ -249,7 +250,7 @@ fn state_rows(study: Study, states: Distribution, is_exact: Bool) -> List<List<T
 
   proof no_more_state_rows(rows[1..], states, 1 << states.part_count, is_exact)
   rows.push(["lubrication lost", chance_text(states.lost_chance(), is_exact)])
-  rows.push(["total", total.exact_text()])
+  rows.push(["total", exact_text(total)])
   rows
 }
 
@@ -266,7 +267,7 @@ fn chance_text(share: Ratio, is_exact: Bool) -> Text {
   proved require share.is_chance()
   claim report_rules.shows_chance(result, share.value(), is_exact)
 
-  if is_exact { share.exact_text() } else { share.rounded_up_text() }
+  if is_exact { exact_text(share) } else { rounded_up_text(share) }
 }
 
 fn state_text(study: Study, state: PartSet) -> Text {
@@ -295,10 +296,10 @@ fn outcome_text(outcome: Outcome) -> OutcomeText {
   claim is_text_of(result, outcome)
 
   OutcomeText {
-    minutes: outcome.minutes.exact_text(),
-    peak: outcome.peak.rounded_up_text(),
+    minutes: exact_text(outcome.minutes),
+    peak: rounded_up_text(outcome.peak),
     flight: "{outcome.worst_flight}",
-    average: outcome.average.rounded_up_text(),
+    average: rounded_up_text(outcome.average),
     verdict: if outcome.passes { "passes" } else { "fails" },
   }
 }

@@ -1,4 +1,5 @@
 import ./drafts { Draft, InspectionDraft, small_study, spin }
+import ./ratio_text { exact_text, rounded_up_text }
 import ./study { Coverage, Inspection }
 
 // The small study, with one schedule. Its spin is perfect, unless `detects` says otherwise.
@@ -20,7 +21,7 @@ fn spun_every(
 fn risks_of(study: Study) -> List<Text> {
   survival = Survival(study)
   var run = Run(study, survival, study.schedules[0]), risks = List<Text>()
-  while not run.is_over() { risks.push(run.fly().rounded_up_text()) }
+  while not run.is_over() { risks.push(rounded_up_text(run.fly())) }
   risks
 }
 
@@ -33,9 +34,9 @@ test "a perfect inspection takes the risk back to that of the first flight" {
   expect risks_of(study) == ["1.000e-2", "1.819e-2", "1.000e-2", "1.819e-2"]
   outcome = outcome_of(study)
   expect outcome.peak.compare(Ratio.of(1, 55)) == 0 and outcome.worst_flight == 2
-  expect outcome.lost.exact_text() == "0.055216"
+  expect exact_text(outcome.lost) == "0.055216"
   expect outcome.average.compare(Ratio.of(28, 1990)) == 0
-  expect outcome.minutes.exact_text() == "7.5"
+  expect exact_text(outcome.minutes) == "7.5"
 }
 
 test "a missed fault carries forward" {
@@ -78,7 +79,7 @@ test "an inspection is charged only between two flights, however long the run" {
     (Int.max_value(), 1, "69175290276410818545"),
   ] {
     study = spun_every(interval, flights)
-    expect study.minutes(study.schedules[0]).exact_text() == minutes
+    expect exact_text(study.minutes(study.schedules[0])) == minutes
   }
 }
 
@@ -124,6 +125,6 @@ test "an inspection is charged only at the stops that it doesn't share, however 
     (longest, longest / 2, some(longest - 1), "7.5"),
   ] {
     study = spin_in_strip(flights, interval, strip)
-    expect study.minutes(study.schedules[0]).exact_text() == minutes
+    expect exact_text(study.minutes(study.schedules[0])) == minutes
   }
 }
