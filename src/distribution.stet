@@ -1,8 +1,10 @@
 // The exact chance of each hidden state of one aircraft. A state is the set of hidden parts that
 // have failed. Every chance is a whole number, its weight, over one shared denominator.
+part distribution_proofs
+
 import big { Nat }
 import ./chance { Odds }
-import ./parts { PartCount, PartId, PartSet, has_part, with_part }
+import ./parts { PartCount, PartId, PartSet, has_part, max_parts, with_part }
 import ./ratio { Ratio }
 import ./rules { World, is_failed_in, new_world }
 import ./survival { Survival }
@@ -63,22 +65,7 @@ pub fn Distribution.wear(edit self, part: PartId, odds: Odds) {
       + (total(old @weights) - failed_weight(old @weights, part)) * odds.hits
 
   @set_part(part, true, odds)
-  spec before = (old self).world()
-  prove every state in 0..1 << @part_count {
-    @world().weights[state] == before.worn(part, odds).weights[state]
-  } by {
-    failing_stays_hidden(state, part, @hidden_count)
-    prove before.weight(state - (1 << part))
-      == done_weight(old @weights, @weights.size, state - (1 << part))
-  }
-}
-
-// A hidden part's failure never leads to a state in which a noticed part has failed.
-proof fn failing_stays_hidden(state: PartSet, part: PartId, hidden_count: PartCount) {
-  require part < hidden_count
-  claim if state >= 1 << hidden_count and has_part(state, part) {
-    state - (1 << part) >= 1 << hidden_count
-  } by bits
+  proof gathering_is_wear(old self, self, part, odds)
 }
 
 // If the part has failed, it's found and repaired with these odds.
@@ -123,7 +110,7 @@ fn Distribution.set_part(edit self, part: PartId, is_failed: Bool, odds: Odds) {
   hits = Nat.from_u64(u64(odds.hits))
   misses = Nat.from_u64(u64(odds.tries - odds.hits))
   var next = List.filled(@weights.size, Nat.zero())
-  prove every each: PartId { failed_weight(next, each) == 0 } by { nothing_has_failed(next, each) }
+  proof nothing_has_failed(next)
   for state, weight in @weights {
     invariant total(next) == total(@weights[..state]) * odds.tries
     invariant every each: PartId {
@@ -135,15 +122,7 @@ fn Distribution.set_part(edit self, part: PartId, is_failed: Bool, odds: Odds) {
     }
 
     target = with_part(state, part, is_failed)
-    prove every each in 0..next.size {
-      gathered(@weights, state + 1, each, part, is_failed, odds)
-        == gathered(@weights, state, each, part, is_failed, odds)
-          + (if each == state { weight.value() * misses.value() } else { 0 })
-          + (if each == target { weight.value() * hits.value() } else { 0 })
-    } by {
-      gather_one_more(@weights, state, each, part, is_failed, odds)
-    }
-
+    proof gather_one_more(@weights, state, part, is_failed, odds)
     add_weight(edit next, state, weight.mul(misses))
     add_weight(edit next, target, weight.mul(hits))
   }
@@ -151,57 +130,6 @@ fn Distribution.set_part(edit self, part: PartId, is_failed: Bool, odds: Odds) {
   @weights = next
   @lost = @lost.mul(tries)
   @whole = @whole.mul(tries)
-}
-
-// The weight with which `each` has failed once `set_part` has acted on `part`.
-spec fn failed_after(
-  weights: [Nat],
-  each: PartId,
-  part: PartId,
-  is_failed: Bool,
-  odds: Odds,
-) -> Int {
-  if each != part { return failed_weight(weights, each) * odds.tries }
-  left_alone = failed_weight(weights, each) * (odds.tries - odds.hits)
-  if is_failed { left_alone + total(weights) * odds.hits } else { left_alone }
-}
-
-// The weight that `state` has once `set_part` has shared out the first `done` of the weights.
-spec fn gathered(
-  weights: [Nat],
-  done: Int,
-  state: Int,
-  part: PartId,
-  is_failed: Bool,
-  odds: Odds,
-) -> Int {
-  own = done_weight(weights, done, state)
-  if is_failed_in(state, part) != is_failed { return own * (odds.tries - odds.hits) }
-  source = if is_failed { state - (1 << part) } else { state + (1 << part) }
-  own * odds.tries + done_weight(weights, done, source) * odds.hits
-}
-
-spec fn done_weight(weights: [Nat], done: Int, state: Int) -> Int {
-  if 0 <= state < min(done, weights.size) { weights[state].value() } else { 0 }
-}
-
-proof fn gather_one_more(
-  weights: [Nat],
-  done: PartSet,
-  state: PartSet,
-  part: PartId,
-  is_failed: Bool,
-  odds: Odds,
-) {
-  require done < weights.size
-  claim gathered(weights, done + 1, state, part, is_failed, odds)
-    == gathered(weights, done, state, part, is_failed, odds)
-      + (if state == done { weights[done].value() * (odds.tries - odds.hits) } else { 0 })
-      + (if state == with_part(done, part, is_failed) {
-        weights[done].value() * odds.hits
-      } else {
-        0
-      })
 }
 
 fn add_weight(edit weights: List<Nat>, state: PartSet, take amount: Nat) {
@@ -219,28 +147,9 @@ fn add_weight(edit weights: List<Nat>, state: PartSet, take amount: Nat) {
         + if has_part(state, part) { (old amount).value() } else { 0 }
   }
 
-  spec added = amount.value()
   sum = if weights[state].is_zero() { amount } else { weights[state].add(amount) }
-  prove every part: PartId {
-    failed_weight(weights.with_item_at(state, sum), part)
-      == failed_weight(weights, part) + if has_part(state, part) { added } else { 0 }
-  } by {
-    failed_weight_after_write(weights, state, sum, part)
-  }
-
+  proof failed_weight_after_write(weights, state, sum)
   weights[state] = sum
-}
-
-proof fn failed_weight_after_write(weights: [Nat], state: PartSet, weight: Nat, part: PartId) {
-  require state < weights.size
-  claim failed_weight(weights.with_item_at(state, weight), part)
-    == failed_weight(weights, part)
-      + if has_part(state, part) { weight.value() - weights[state].value() } else { 0 }
-}
-
-proof fn nothing_has_failed(weights: [Nat], part: PartId) {
-  require every weight in weights { weight.value() == 0 }
-  claim failed_weight(weights, part) == 0
 }
 
 // Keeps the share of each state that survives the flight, and loses the rest. Returns the chance of
@@ -312,23 +221,6 @@ pub fn Distribution.failed_chance(self, part: PartId) -> Ratio {
 
   proof failed_weight_in_world(self, part, 1 << @part_count)
   Ratio { numerator: failed, denominator: @flying() }
-}
-
-proof fn failed_weight_in_world(states: Distribution, part: PartId, size: Int) {
-  require 0 <= size <= 1 << states.part_count
-  claim failed_weight(states.weights[..min(size, states.weights.size)], part)
-    == range_list(0, size)
-      .sum(state => if is_failed_in(state, part) { states.world().weight(state) } else { 0 })
-
-  if size > 0 { failed_weight_in_world(states, part, size - 1) }
-}
-
-// A noticed failure never outlasts its flight.
-pub proof fn no_noticed_has_failed(states: Distribution, part: PartId) {
-  require part >= states.hidden_count
-  claim failed_weight(states.weights, part) == 0
-
-  prove every size in 0..=states.weights.size { failed_weight(states.weights[..size], part) == 0 }
 }
 
 fn Distribution.flying(self) -> Nat {
