@@ -1,4 +1,6 @@
 // The inspections that follow a flight. Noticed failures have been repaired by then.
+part maintenance_proofs
+
 import ./chance { as_fraction, odds }
 import ./distribution { Distribution, failed_weight }
 import ./parts { PartId }
@@ -30,49 +32,15 @@ pub fn maintain(edit states: Distribution, study: Study, schedule: Schedule, fli
   for index, inspection in study.inspections {
     invariant states.world()
       == (old states).world().inspected(study.inspections[..index], schedule, flight, study.flights)
-    invariant every part: PartId {
-      is_share_left(
-        old states,
-        states,
-        part,
-        missed_by_all(study.inspections[..index], schedule, flight, study.flights, part),
-      )
-    }
+    invariant are_shares_left(old states, states, study, schedule, flight, index)
 
     if not study.is_done(schedule, index, flight) { continue }
     spec before = states
     inspect(edit states, inspection.covers)
-    prove every part: PartId {
-      is_share_left(
-        old states,
-        states,
-        part,
-        missed_by_all(study.inspections[..index], schedule, flight, study.flights, part)
-          .times(missed_by(inspection.covers, part)),
-      )
-    } by {
-      shares_multiply(
-        old states,
-        before,
-        states,
-        part,
-        missed_by_all(study.inspections[..index], schedule, flight, study.flights, part),
-        missed_by(inspection.covers, part),
-      )
-    }
+    proof one_more_inspection(old states, before, states, study, schedule, flight, index)
   }
 
-  prove every part: PartId {
-    is_share_left(old states, states, part, missed_share(study, schedule, flight, part))
-  } by {
-    if part >= study.hidden_count { distribution.no_noticed_has_failed(states, part) }
-  }
-
-  prove every part: PartId {
-    if is_overlooked(study, schedule, flight, part) { is_kept(old states, states, part) }
-  } by {
-    all_is_missed(study.inspections, schedule, flight, study.flights, part)
-  }
+  proof whole_stop_misses(old states, states, study, schedule, flight)
 }
 
 fn inspect(edit states: Distribution, covers: [Coverage]) {
@@ -92,15 +60,7 @@ fn inspect(edit states: Distribution, covers: [Coverage]) {
 
     spec before = states
     states.repair(coverage.part, odds(coverage.detects))
-    spec missed = as_fraction(coverage.detects).complement()
-    proof shares_multiply(
-      old states,
-      before,
-      states,
-      coverage.part,
-      missed_by(covers[..done], coverage.part),
-      missed,
-    )
+    proof one_more_repair(old states, before, states, covers[..done], coverage)
   }
 }
 
@@ -115,33 +75,6 @@ spec fn is_share_left(
     == failed_weight(before.weights, part) * after.whole.value() * share.top
 }
 
-proof fn shares_multiply(
-  first: Distribution,
-  second: Distribution,
-  third: Distribution,
-  part: PartId,
-  a: Fraction,
-  b: Fraction,
-) {
-  require is_share_left(first, second, part, a), is_share_left(second, third, part, b)
-  claim is_share_left(first, third, part, a.times(b))
-
-  // Multiply both sides by the middle denominator, which then cancels.
-  (f1, f2, f3) = (
-    failed_weight(first.weights, part),
-    failed_weight(second.weights, part),
-    failed_weight(third.weights, part),
-  )
-  (w1, w2, w3) = (first.whole.value(), second.whole.value(), third.whole.value())
-
-  // The second share, scaled to meet the first.
-  prove (f3 * w2 * b.bottom) * (w1 * a.bottom) == (f2 * w3 * b.top) * (w1 * a.bottom)
-
-  // The first share, whose left side is now the right side above.
-  prove (f2 * w1 * a.bottom) * (w3 * b.top) == (f1 * w2 * a.top) * (w3 * b.top)
-  prove (f3 * w1 * (a.bottom * b.bottom)) * w2 == (f1 * w3 * (a.top * b.top)) * w2
-}
-
 // The part fails unnoticed, and any inspection that covers it is skipped or isn't due.
 spec fn is_overlooked(study: Study, schedule: Schedule, flight: Flights, part: PartId) -> Bool {
   part < study.parts.size
@@ -152,32 +85,6 @@ spec fn is_overlooked(study: Study, schedule: Schedule, flight: Flights, part: P
           or every coverage in inspection.covers { coverage.part != part }
       }
     }
-}
-
-proof fn all_is_missed(
-  inspections: [Inspection],
-  schedule: Schedule,
-  flight: Flights,
-  flights: Flights,
-  part: PartId,
-) {
-  require every index, inspection in inspections {
-    if is_done(schedule, index, inspection.part_of, flight, flights) {
-      every coverage in inspection.covers { coverage.part != part }
-    }
-  }
-
-  claim missed_by_all(inspections, schedule, flight, flights, part)
-    == Fraction { top: 1, bottom: 1 }
-
-  if inspections.last() is some(last) {
-    all_is_missed(inspections[..inspections.size - 1], schedule, flight, flights, part)
-    if is_done(schedule, inspections.size - 1, last.part_of, flight, flights) {
-      prove every n in 0..=last.covers.size {
-        missed_by(last.covers[..n], part) == Fraction { top: 1, bottom: 1 }
-      }
-    }
-  }
 }
 
 spec fn is_kept(before: Distribution, after: Distribution, part: PartId) -> Bool {
