@@ -1,4 +1,6 @@
 // Takes one aircraft through a study's flights, under one schedule.
+part run_proofs
+
 import ./chance { Chance, odds }
 import ./distribution { Distribution }
 import ./maintenance { maintain }
@@ -106,32 +108,11 @@ pub fn Run.fly(edit self) -> Ratio {
 
   flight = @flown + 1
   @takeoffs = @takeoffs.add(@states.flying_chance())
-  proof ratio.equal_sums(
-    @takeoffs.value(),
-    (old @takeoffs).value(),
-    takeoffs_in(@study, @schedule, @flown),
-    lost_before.complement(),
-  )
-  proof ratio.sum_is_at_least_one(
-    @takeoffs.value(),
-    (old @takeoffs).value(),
-    lost_before.complement(),
-  )
   wear_all(edit @states, @study.parts[..@study.hidden_count])
-  proof survival.stands_for_noticed_parts(@survival, @study, (old @states).world())
-  spec airborne = Fraction {
-    top: @states.lost.value() * @survival.whole.value(),
-    bottom: @states.whole.value() * @survival.whole.value(),
-  }
-
+  spec airborne = losses_aloft(@states, @survival)
   risk = @states.land(@survival)
   spec landed = @states.world().lost_chance()
   maintain(edit @states, @study, @schedule, flight)
-
-  // Only the middle step changes the losses.
-  proof losses_add_up(lost_before, airborne, landed, @states.world().lost_chance(), risk.value())
-
-  proof peak_so_far(@risks, @worst_flight, @peak, risk)
   if flight == 1 or risk.compare(@peak) > 0 {
     @peak = risk
     @worst_flight = flight
@@ -139,31 +120,12 @@ pub fn Run.fly(edit self) -> Ratio {
 
   @flown = flight
   @risks = proof_only(@risks + [risk])
+
+  proof survival.stands_for_noticed_parts(@survival, @study, (old @states).world())
+  proof losses_add_up(lost_before, airborne, landed, @states.world().lost_chance(), risk.value())
+  proof one_more_takeoff(old self, @takeoffs)
+  proof peak_so_far(old @risks, old @worst_flight, old @peak, risk)
   risk
-}
-
-proof fn peak_so_far(risks: [Ratio], worst: Int, peak: Ratio, risk: Ratio) {
-  require risks.size == 0 or is_first_worst(risks, worst, peak)
-  claim if risks.size > 0 and is_at_most(risk, peak) {
-    is_first_worst(risks + [risk], worst, peak)
-  } else {
-    is_first_worst(risks + [risk], risks.size + 1, risk)
-  }
-}
-
-proof fn losses_add_up(
-  before: Fraction,
-  airborne: Fraction,
-  landed: Fraction,
-  after: Fraction,
-  risk: Fraction,
-) {
-  require before.bottom > 0, airborne.bottom > 0, after.bottom > 0
-  require airborne.equals(before), after.equals(landed)
-  require risk.top >= 0, risk.bottom == airborne.bottom - airborne.top
-  require landed.top == airborne.top + risk.top, landed.bottom == airborne.bottom
-  claim before.is_at_most(after)
-  claim after.complement().equals(before.complement().times(risk.complement()))
 }
 
 fn wear_all(edit states: Distribution, parts: [Part]) {
@@ -184,29 +146,10 @@ pub fn Run.outcome(self) -> Outcome {
   // A schedule passes if every flight meets the limit, and only then.
   claim result.passes == every risk in @risks { meets_limit(risk, @study.limit) }
 
-  // The losses are a chance, since they're part of a total with no negative term.
-  prove distribution.total(@states.weights) >= 0
-
-  // A run that ended early would have changed no more.
-  prove every later in @flown..=@study.flights {
-    world_after(@study, @schedule, later) == @states.world()
-  } by {
-    // Once every aircraft is lost, each later world is the same one.
-    rules.loss_is_final(@study, @schedule, @flown, later)
-  }
-
+  proof later_flights_change_nothing(self)
   proof peak_decides(@study, @schedule, @risks, @worst_flight, @peak)
-  proof no_more_takeoffs(@study, @schedule, @takeoffs, @flown, @study.flights)
   lost = @states.lost_chance()
-  proof ratio.equal_quotients(
-    lost.value(),
-    @takeoffs.value(),
-    takeoffs_in(@study, @schedule, @study.flights),
-  )
-  proof ratio.quotient_is_chance(lost, @takeoffs)
-
-  // The first flight is always begun, so the true average doesn't divide by zero.
-  proof ratio.quotient_is_defined(lost, @takeoffs, takeoffs_in(@study, @schedule, @study.flights))
+  proof average_is_true(self, lost)
   Outcome {
     peak: @peak,
     worst_flight: @worst_flight,
@@ -215,40 +158,6 @@ pub fn Run.outcome(self) -> Outcome {
     minutes: @study.minutes(@schedule),
     passes: @peak.compare(chance.as_ratio(@study.limit)) <= 0,
     risks: @risks,
-  }
-}
-
-// The worst of the flights that were flown is the worst of all, and so it decides the verdict.
-proof fn peak_decides(study: Study, schedule: Schedule, risks: [Ratio], worst: Int, peak: Ratio) {
-  require is_first_worst(risks, worst, peak), risks.size <= study.flights
-  require every flight in 1..=risks.size {
-    risks[flight - 1].value() == risk_on(study, schedule, flight)
-  }
-
-  require every flight in risks.size + 1..=study.flights {
-    risk_on(study, schedule, flight) == Fraction { top: 0, bottom: 1 }
-  }
-
-  claim is_worst_flight(study, schedule, worst)
-  claim meets_limit(peak, study.limit) == rules.passes(study, schedule)
-  claim meets_limit(peak, study.limit) == every risk in risks { meets_limit(risk, study.limit) }
-}
-
-proof fn no_more_takeoffs(
-  study: Study,
-  schedule: Schedule,
-  counted: Ratio,
-  flight: Int,
-  later: Int,
-) {
-  require 0 <= flight <= later, counted.stands_for(takeoffs_in(study, schedule, flight))
-  require flight == later or world_after(study, schedule, flight).is_all_lost()
-  require world_after(study, schedule, flight).whole > 0
-  claim counted.stands_for(takeoffs_in(study, schedule, later))
-
-  if flight < later {
-    no_more_takeoffs(study, schedule, counted, flight, later - 1)
-    rules.loss_is_final(study, schedule, flight, later - 1)
   }
 }
 
