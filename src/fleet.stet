@@ -9,20 +9,30 @@ import ./ratio { Fraction, Ratio }
 import ./rules { World, new_world }
 import ./survival { Survival }
 
+// Those still flying are counted in whole aircraft, so each flight can leave one too many. The
+// larger the fleet, the less that lowers a risk. But a Floor's sums and products come to zero from
+// about 2^63 up, and this stays well below that.
 const fleet_size = 1 << 60
 
-// Floors of a chance, and of one minus that chance.
-pub data Split { hit: Floor, miss: Floor }
+// Floors of the share of a state's aircraft that leave it, and of the share that stay. They leave
+// when a part fails, when it's repaired, or when they're lost.
+pub data Split { leave: Floor, stay: Floor }
 
 pub spec fn Split.is_of(self, hits: Int, tries: Int) -> Bool {
-  @hit.is_under(Fraction { top: hits, bottom: tries })
-    and @miss.is_under(Fraction { top: tries - hits, bottom: tries })
+  @leave.is_under(Fraction { top: hits, bottom: tries })
+    and @stay.is_under(Fraction { top: tries - hits, bottom: tries })
 }
 
-pub fn Split.of(chance: Ratio) -> Split {
-  claim result.is_of(chance.numerator.value(), chance.denominator.value())
+pub fn Split.of_leaving(leaving: Ratio) -> Split {
+  claim result.is_of(leaving.numerator.value(), leaving.denominator.value())
 
-  Split { hit: Floor.of(chance), miss: Floor.of(chance.complement()) }
+  Split { leave: Floor.of(leaving), stay: Floor.of(leaving.complement()) }
+}
+
+pub fn Split.of_staying(staying: Ratio) -> Split {
+  claim result.is_of(staying.value().complement().top, staying.denominator.value())
+
+  Split { leave: Floor.of(staying.complement()), stay: Floor.of(staying) }
 }
 
 pub type Fleet {
@@ -95,11 +105,11 @@ fn count_after(
 ) -> Floor {
   require state < counts.size, with_part(state, part, true) < counts.size
 
-  if has_part(state, part) != is_failed { return counts[state].times(chance.miss) }
-  counts[state].plus(counts[with_part(state, part, not is_failed)].times(chance.hit))
+  if has_part(state, part) != is_failed { return counts[state].times(chance.stay) }
+  counts[state].plus(counts[with_part(state, part, not is_failed)].times(chance.leave))
 }
 
-// Each state survives with its own chance. Returns a floor of the flight's risk, or none if no
+// Each state is lost with its own chance. Returns a floor of the flight's risk, or none if no
 // aircraft is left to count.
 pub fn Fleet.land(edit self, chances: [Split], survival: ProofOnly<Survival>) -> Floor? {
   require chances.size == @counts.size
@@ -121,15 +131,15 @@ pub fn Fleet.land(edit self, chances: [Split], survival: ProofOnly<Survival>) ->
     invariant @counts.size == chances.size and every each in 0..@counts.size {
       @counts[each]
         == if each < state {
-          (old @counts)[each].times(chances[each].hit)
+          (old @counts)[each].times(chances[each].stay)
         } else {
           (old @counts)[each]
         }
     }
 
     proof one_more_loss(lost, @counts[state], chance, before, survival, state)
-    lost = lost.plus(@counts[state].times(chance.miss))
-    @counts[state] = @counts[state].times(chance.hit)
+    lost = lost.plus(@counts[state].times(chance.leave))
+    @counts[state] = @counts[state].times(chance.stay)
   }
 
   proof landing_keeps_floors(old self, chances, survival)
@@ -145,6 +155,6 @@ pub fn Fleet.land(edit self, chances: [Split], survival: ProofOnly<Survival>) ->
 
 pub spec fn are_splits_of(chances: [Split], survival: Survival) -> Bool {
   chances.size == survival.weights.size and every state, chance in chances {
-    chance.is_of(survival.weight(state), survival.whole.value())
+    chance.is_of(survival.whole.value() - survival.weight(state), survival.whole.value())
   }
 }

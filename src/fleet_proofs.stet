@@ -48,7 +48,7 @@ proof fn count_stays_under(
 
   own = exact_count(fleet.world, state)
   if has_part(state, part) != is_failed {
-    product_is_under(fleet.counts[state], chance.miss, own, Fraction {
+    product_is_under(fleet.counts[state], chance.stay, own, Fraction {
       top: odds.tries - odds.hits,
       bottom: odds.tries,
     })
@@ -56,12 +56,12 @@ proof fn count_stays_under(
     return
   }
 
-  hit = Fraction { top: odds.hits, bottom: odds.tries }
+  leaving = Fraction { top: odds.hits, bottom: odds.tries }
   sum_is_under(
     fleet.counts[state],
-    fleet.counts[source].times(chance.hit),
+    fleet.counts[source].times(chance.leave),
     Fraction { top: own.top * odds.tries, bottom: own.bottom * odds.tries },
-    exact_count(fleet.world, source).times(hit),
+    exact_count(fleet.world, source).times(leaving),
   )
 }
 
@@ -145,20 +145,20 @@ proof fn one_more_loss(
 ) {
   require lost.is_under(exact_losses(world, survival, state)),
     count.is_under(exact_count(world, state))
-  require chance.is_of(survival.weight(state), survival.whole.value())
-  claim lost.plus(count.times(chance.miss)).is_under(exact_losses(world, survival, state + 1))
+  require chance.is_of(survival.whole.value() - survival.weight(state), survival.whole.value())
+  claim lost.plus(count.times(chance.leave)).is_under(exact_losses(world, survival, state + 1))
 
-  miss = Fraction {
+  leaving = Fraction {
     top: survival.whole.value() - survival.weight(state),
     bottom: survival.whole.value(),
   }
 
-  product_is_under(count, chance.miss, exact_count(world, state), miss)
+  product_is_under(count, chance.leave, exact_count(world, state), leaving)
   sum_is_under(
     lost,
-    count.times(chance.miss),
+    count.times(chance.leave),
     exact_losses(world, survival, state),
-    exact_count(world, state).times(miss),
+    exact_count(world, state).times(leaving),
   )
 }
 
@@ -168,11 +168,16 @@ proof fn landing_keeps_floors(fleet: Fleet, chances: [Split], survival: Survival
   spec after = survival.applied_to(fleet.world)
   claim has_states(after, fleet.hidden_count)
   claim every state in 0..chances.size {
-    fleet.counts[state].times(chances[state].hit).is_under(exact_count(after, state))
+    fleet.counts[state].times(chances[state].stay).is_under(exact_count(after, state))
   } by {
-    hit = Fraction { top: survival.weight(state), bottom: survival.whole.value() }
-    product_is_under(fleet.counts[state], chances[state].hit, exact_count(fleet.world, state), hit)
-    prove exact_count(after, state) == exact_count(fleet.world, state).times(hit)
+    staying = Fraction { top: survival.weight(state), bottom: survival.whole.value() }
+    product_is_under(
+      fleet.counts[state],
+      chances[state].stay,
+      exact_count(fleet.world, state),
+      staying,
+    )
+    prove exact_count(after, state) == exact_count(fleet.world, state).times(staying)
   }
 }
 

@@ -38,8 +38,7 @@ pub fn Floor.of(chance: Ratio) -> Floor {
   shift = max(63 + chance.denominator.bit_length() - chance.numerator.bit_length(), 0)
   quotient = divide(chance.numerator.shl(shift), chance.denominator).quotient
   digits = quotient.to_u64() else panic("a chance's digits fit in 64 bits")
-  floor = normalized(digits, shift)
-  floor
+  normalized(digits, shift)
 }
 
 pub fn Floor.as_ratio(self) -> Ratio {
@@ -51,7 +50,9 @@ pub fn Floor.as_ratio(self) -> Ratio {
   Ratio { numerator: Nat.from_u64(@digits), denominator: Nat.from_u64(1).shl(@shift) }
 }
 
-// No count is so large that its shift is negative, and zero would be under that too.
+// Returns digits / 2^shift, with the digits moved up until their top bit is set. A shift that's out
+// of range gives zero, which is still a floor. That happens only to a tiny number, or to one of
+// about 2^63 or more, which is larger than any fleet.
 fn normalized(digits: u64, shift: Int) -> Floor {
   claim result.is_under(shifted(digits, shift))
   claim shift >= 0 or result.is_zero()
@@ -116,7 +117,11 @@ fn Floor.digits_at(self, shift: Int) -> u64 {
 
 pub fn Floor.is_zero(self) -> Bool { @digits == 0 }
 
-pub fn Floor.exceeds(self, other: Floor) -> Bool { (other.shift, @digits) > (@shift, other.digits) }
+// Both have their top bit set, so the one with the smaller shift is the greater, whatever its
+// digits. Zero has the largest shift of all.
+pub fn Floor.exceeds(self, other: Floor) -> Bool {
+  @shift < other.shift or (@shift == other.shift and @digits > other.digits)
+}
 
 // It's lower by one part in four billion, which is far more than a long run's rounding adds up to.
 pub fn Floor.a_little_less(self) -> Floor { normalized(@digits - (@digits >> 32), @shift) }

@@ -15,7 +15,7 @@ pub type Screen {
   pub readonly study: read Study,
   pub readonly survival: read Survival,
   failures: List<Split>,          // by part
-  landings: List<Split>,          // the chance of surviving a flight, by state
+  landings: List<Split>,          // the chance of a loss on a flight, by state
   detections: List<List<Split>>,  // by inspection, for each part that it covers
   floors: List<Floor>,            // by schedule, as far as each has been flown
 }
@@ -56,7 +56,7 @@ pub fn Screen.new(study: Study, survival: Survival) -> Screen {
     survival,
     failures: study.parts.map(part => split(part.failure_chance)),
     landings: survival.weights.map(weight => {
-      Split.of(Ratio { numerator: weight, denominator: copy survival.whole })
+      Split.of_staying(Ratio { numerator: weight, denominator: copy survival.whole })
     }),
     detections: study.inspections.map(inspection => detections_of(inspection.covers)),
     floors: List.filled(study.schedules.size, Floor.zero()),
@@ -72,7 +72,7 @@ fn detections_of(covers: [Coverage]) -> List<Split> {
 fn split(chance: Chance) -> Split {
   claim is_split_of(result, chance)
 
-  Split.of(Ratio.of(odds(chance).hits, odds(chance).tries))
+  Split.of_leaving(Ratio.of(odds(chance).hits, odds(chance).tries))
 }
 
 // The floor is close to the peak, unless it's near the cutoff or above it.
