@@ -4,6 +4,7 @@ part distribution_proofs
 
 import big { Nat }
 import ./chance { Odds }
+import ./hidden_states { hidden_part_stays_hidden }
 import ./parts { PartCount, PartId, PartSet, has_part, max_parts, with_part }
 import ./ratio { Ratio }
 import ./rules { World, is_failed_in, new_world }
@@ -160,6 +161,7 @@ pub fn Distribution.land(edit self, survival: Survival) -> Ratio {
   claim @world() == survival.applied_to(before)
   claim result.numerator.value() == survival.losing(before, survival.weights.size)
   claim result.denominator.value() == total(old @weights) * survival.whole.value()
+  claim result.is_chance()
   claim @lost.value() == (old @lost).value() * survival.whole.value() + result.numerator.value()
   claim @whole.value() == (old @whole).value() * survival.whole.value()
 

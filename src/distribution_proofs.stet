@@ -1,14 +1,6 @@
 // Why moving weight from state to state gives the chances that rules.stet defines.
 part of distribution
 
-// A hidden part's failure never leads to a state in which a noticed part has failed.
-proof fn failing_stays_hidden(state: PartSet, part: PartId, hidden_count: PartCount) {
-  require part < hidden_count
-  claim if state >= 1 << hidden_count and has_part(state, part) {
-    state - (1 << part) >= 1 << hidden_count
-  } by bits
-}
-
 // The weight with which `each` has failed once `set_part` has acted on `part`.
 spec fn failed_after(
   weights: [Nat],
@@ -63,7 +55,7 @@ proof fn gathering_is_wear(before: Distribution, after: Distribution, part: Part
   claim every state in 0..1 << before.part_count {
     after.world().weights[state] == before.world().worn(part, odds).weights[state]
   } by {
-    failing_stays_hidden(state, part, before.hidden_count)
+    hidden_part_stays_hidden(state, part, before.hidden_count)
     prove before.world().weight(state - (1 << part))
       == done_weight(before.weights, before.weights.size, state - (1 << part))
   }

@@ -4,7 +4,8 @@ part fleet_proofs
 
 import ./chance { Odds }
 import ./floor { Floor, product_is_under, stays_under, sum_is_under }
-import ./parts { PartCount, PartId, PartSet, has_part, with_part }
+import ./hidden_states { has_only_hidden, hidden_part_stays_hidden }
+import ./parts { PartCount, PartId, PartSet, has_part, max_parts, with_part }
 import ./ratio { Fraction, Ratio }
 import ./rules { World, new_world }
 import ./survival { Survival }
@@ -36,22 +37,17 @@ pub fn Split.of_staying(staying: Ratio) -> Split {
 }
 
 pub type Fleet {
+  pub readonly part_count: PartCount,
   pub readonly hidden_count: PartCount,
   pub readonly counts: List<Floor>,  // by state
   flying: u64,
   pub readonly world: ProofOnly<World>,  // the exact chances that it stands in for
 }
-  claim @counts.size == 1 << @hidden_count and has_states(@world, @hidden_count)
+  claim @counts.size == 1 << @hidden_count and @hidden_count <= @part_count
+  claim has_only_hidden(@world, @part_count, @hidden_count) and @world.whole > 0
   // No state's count is too high, and the count of all that are still flying isn't too low.
   claim every state, count in @counts { count.is_under(exact_count(@world, state)) }
   claim (@world.whole - @world.lost) * fleet_size <= @flying * @world.whole
-
-// Only the hidden parts can have failed.
-spec fn has_states(world: World, hidden_count: PartCount) -> Bool {
-  world.whole > 0
-    and 1 << hidden_count <= world.weights.size <= 1 << 20
-    and every state in 1 << hidden_count..world.weights.size { world.weight(state) == 0 }
-}
 
 spec fn exact_count(world: World, state: Int) -> Fraction {
   Fraction { top: world.weight(state) * fleet_size, bottom: world.whole }
@@ -63,7 +59,13 @@ pub fn Fleet.new(part_count: PartCount, hidden_count: PartCount) -> Fleet {
 
   var counts = List.filled(1 << hidden_count, Floor.zero())
   counts[0] = Floor.whole(fleet_size)
-  Fleet { hidden_count, counts, flying: fleet_size, world: proof_only(new_world(part_count)) }
+  Fleet {
+    part_count,
+    hidden_count,
+    counts,
+    flying: fleet_size,
+    world: proof_only(new_world(part_count)),
+  }
 }
 
 // If the part works, it fails with these odds.

@@ -3,17 +3,8 @@ part of fleet
 
 // For each of its states, the list has the one with this part failed too.
 spec fn has_both_ways(counts: [Floor], part: PartId) -> Bool {
-  counts.size <= 1 << 20
+  counts.size <= 1 << max_parts
     and every state in 0..counts.size { with_part(state, part, true) < counts.size }
-}
-
-proof fn hidden_part_stays_hidden(state: PartSet, part: PartId, hidden_count: PartCount) {
-  claim if part < hidden_count {
-    (with_part(state, part, true) < 1 << hidden_count) == (state < 1 << hidden_count)
-      and (with_part(state, part, false) < 1 << hidden_count) == (state < 1 << hidden_count)
-  } by bits
-
-  claim if part >= hidden_count and state < 1 << hidden_count { not has_part(state, part) } by bits
 }
 
 proof fn same_share_is_under(count: Floor, exact: Fraction, tries: Int) {
@@ -75,7 +66,8 @@ proof fn wear_keeps_floors(fleet: Fleet, part: PartId, failure: Split, odds: Odd
   require part < fleet.hidden_count, failure.is_of(odds.hits, odds.tries)
 
   spec after = fleet.world.worn(part, odds)
-  claim has_both_ways(fleet.counts, part) and has_states(after, fleet.hidden_count)
+  claim has_both_ways(fleet.counts, part)
+    and has_only_hidden(after, fleet.part_count, fleet.hidden_count)
   claim (after.whole - after.lost) * fleet_size <= fleet.flying * after.whole
   claim every state in 0..fleet.counts.size {
     count_after(fleet.counts, state, part, true, failure).is_under(exact_count(after, state))
@@ -95,7 +87,7 @@ proof fn repair_keeps_floors(fleet: Fleet, part: PartId, detects: Split, odds: O
   require detects.is_of(odds.hits, odds.tries)
 
   spec after = fleet.world.repaired(part, odds)
-  claim has_states(after, fleet.hidden_count)
+  claim has_only_hidden(after, fleet.part_count, fleet.hidden_count)
   claim (after.whole - after.lost) * fleet_size <= fleet.flying * after.whole
   claim if part < fleet.hidden_count { has_both_ways(fleet.counts, part) }
   claim every state in 0..fleet.counts.size {
@@ -166,7 +158,7 @@ proof fn landing_keeps_floors(fleet: Fleet, chances: [Split], survival: Survival
   require chances.size == fleet.counts.size, are_splits_of(chances, survival)
 
   spec after = survival.applied_to(fleet.world)
-  claim has_states(after, fleet.hidden_count)
+  claim has_only_hidden(after, fleet.part_count, fleet.hidden_count)
   claim every state in 0..chances.size {
     fleet.counts[state].times(chances[state].stay).is_under(exact_count(after, state))
   } by {

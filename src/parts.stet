@@ -1,6 +1,7 @@
 // Parts by number, and sets of them.
 
-// There's a state for each set of failed parts, so one more part doubles the time and the memory.
+// There's a state for each set of failed hidden parts, so each hidden part doubles the time and the
+// memory. A noticed part adds no state, but it counts toward this limit too.
 pub const max_parts = 20
 
 pub type PartCount = Int where 0 <= it <= max_parts

@@ -16,12 +16,6 @@ pub spec fn World.lost_chance(self) -> Fraction { Fraction { top: @lost, bottom:
 
 pub spec fn World.is_all_lost(self) -> Bool { @lost == @whole }
 
-// It has each state of the study's design, but no noticed part has failed, as at a takeoff.
-pub spec fn World.has_only_hidden(self, study: Study) -> Bool {
-  @weights.size == 1 << study.parts.size
-    and every state in 1 << study.hidden_count..@weights.size { @weight(state) == 0 }
-}
-
 // The chance that the part has failed, for an aircraft that's still flying.
 pub spec fn World.failed_chance(self, part: PartId) -> Fraction {
   failed = range_list(0, @weights.size)

@@ -4,7 +4,8 @@ part survival_proofs
 
 import big { Nat }
 import ./chance { Odds, odds }
-import ./parts { PartCount, PartId, PartSet, has_all, has_part, with_part }
+import ./hidden_states { has_only_hidden }
+import ./parts { PartCount, PartId, PartSet, has_all, has_part, max_parts, with_part }
 import ./rules { World, is_failed_in, is_loss }
 import ./study { Study }
 
@@ -42,7 +43,7 @@ pub spec fn Survival.applied_to(self, world: World) -> World {
 pub proof fn stands_for_noticed_parts(survival: Survival, study: Study, before: World) {
   spec world = before.all_worn(study.parts[..study.hidden_count])
 
-  require survival.is_of(study), world.has_only_hidden(study)
+  require survival.is_of(study), has_only_hidden(world, study.parts.size, study.hidden_count)
 
   spec airborne = before.all_worn(study.parts)
   claim airborne.landed(study.losses).noticed_repaired(study.parts) == survival.applied_to(world)

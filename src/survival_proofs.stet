@@ -39,7 +39,7 @@ spec fn noticed_worn(world: World, study: Study, count: Int) -> World {
 
 // None of the first `count` parts has failed, in a state of `all` parts.
 spec fn is_aligned(state: Int, count: Int, all: Int) -> Bool {
-  0 <= count <= all <= 20
+  0 <= count <= all <= max_parts
     and 0 <= state
     and state + (1 << count) <= 1 << all
     and state % (1 << count) == 0
@@ -64,7 +64,7 @@ proof fn can_add_part(study: Study, failed: PartSet, part: PartId) {
   claim (failed + (1 << part)) % (1 << study.hidden_count) == hidden
   claim is_aligned(failed - hidden, part, study.parts.size)
   claim is_aligned(failed + (1 << part) - hidden, part, study.parts.size)
-  claim failed + (1 << part) - (1 << study.hidden_count) < 1 << 20
+  claim failed + (1 << part) - (1 << study.hidden_count) < 1 << max_parts
   claim every low in 0..=(1 << part) - (1 << study.hidden_count) {
     not is_failed_in(failed + low, part)
   }
@@ -78,7 +78,7 @@ proof fn working_part_rules_out(
   losses: [PartSet],
 ) {
   require study.hidden_count <= count <= part
-  require 0 <= state, state + (1 << count) - (1 << study.hidden_count) < 1 << 20
+  require 0 <= state, state + (1 << count) - (1 << study.hidden_count) < 1 << max_parts
   require every low in 0..=(1 << count) - (1 << study.hidden_count) {
     not is_failed_in(state + low, part)
   }
@@ -106,7 +106,7 @@ proof fn wear_in_two_steps(world: World, study: Study, count: Int) {
 
 proof fn wear_spreads(world: World, study: Study, count: Int) {
   require study.hidden_count <= count <= study.parts.size
-  require world.has_only_hidden(study)
+  require has_only_hidden(world, study.parts.size, study.hidden_count)
 
   spec worn = noticed_worn(world, study, count)
   claim worn.weights.size == world.weights.size
@@ -119,7 +119,7 @@ proof fn wear_spreads(world: World, study: Study, count: Int) {
 
 // A part that's sure to be working makes two copies of the states below it.
 proof fn one_part_splits(world: World, part: PartId, failure: Odds) {
-  require 1 << (part + 1) <= world.weights.size <= 1 << 20
+  require 1 << (part + 1) <= world.weights.size <= 1 << max_parts
   require every state in 1 << part..world.weights.size { world.weight(state) == 0 }
 
   spec worn = world.worn(part, failure)
@@ -160,7 +160,7 @@ proof fn copy_splits(
   study: Study,
   part: PartId,
 ) {
-  require world.has_only_hidden(study), study.hidden_count <= part
+  require has_only_hidden(world, study.parts.size, study.hidden_count), study.hidden_count <= part
   require is_copy(airborne, start, scale, world, study, part + 1)
 
   spec failure = last_odds(study, part + 1)
@@ -188,13 +188,13 @@ proof fn repairs_clear(world: World, study: Study, count: Int) {
 }
 
 proof fn no_noticed_is_left(world: World, study: Study, count: Int, state: Int) {
-  require 0 <= count <= study.parts.size, world.weights.size <= 1 << 20
+  require 0 <= count <= study.parts.size, world.weights.size <= 1 << max_parts
   require state >= 0, state % (1 << count) >= 1 << study.hidden_count
   claim world.noticed_repaired(study.parts[..count]).weight(state) == 0
 
   part = count - 1
   repairs_clear(world, study, part)
-  if state < 1 << 20 and not is_failed_in(state, part) {
+  if state < 1 << max_parts and not is_failed_in(state, part) {
     no_noticed_is_left(world, study, part, state)
     no_noticed_is_left(world, study, part, state + (1 << part))
   }
@@ -210,7 +210,8 @@ proof fn repairs_gather(
   count: Int,
   state: Int,
 ) {
-  require world.has_only_hidden(study), is_copy(airborne, start, scale, world, study, count)
+  require has_only_hidden(world, study.parts.size, study.hidden_count),
+    is_copy(airborne, start, scale, world, study, count)
   require 0 <= state < 1 << study.hidden_count
   claim airborne.landed(study.losses).noticed_repaired(study.parts[..count]).weight(start + state)
     == scale * world.weight(state) * surviving(study, count, start + state, study.losses)
@@ -289,7 +290,8 @@ proof fn copy_loses(
   study: Study,
   count: Int,
 ) {
-  require world.has_only_hidden(study), is_copy(airborne, start, scale, world, study, count)
+  require has_only_hidden(world, study.parts.size, study.hidden_count),
+    is_copy(airborne, start, scale, world, study, count)
   claim losing_below(airborne, study.losses, start + (1 << count))
     == losing_below(airborne, study.losses, start)
       + scale * copy_losing(world, study, count, start, 1 << study.hidden_count)
