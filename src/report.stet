@@ -10,8 +10,8 @@ import ./ranking
 import ./ratio { Fraction, Ratio }
 import ./ratio_text { exact_text, rounded_up_text }
 import ./report_rules {
-  has_rows_for, has_state_rows, hidden_parts, is_conclusion, is_flight_row, is_schedule_row,
-  is_summary, lists_best, lists_flights, lists_schedules, lists_states, recommends, shows_outcome,
+  has_rows_for, has_state_rows, is_conclusion, is_flight_row, is_schedule_row, is_summary,
+  lists_best, lists_flights, lists_schedules, lists_states, recommends, shows_outcome,
 }
 import ./rules { passes, world_after }
 import ./run { Outcome, Run }
@@ -145,12 +145,10 @@ pub fn flight_by_flight(study: Study, index: Size) -> Report {
   }
 
   schedule = study.schedules[index]
-  hidden = List.filled_by(study.parts.size, id => id).filter(id => not study.parts[id].is_noticed)
-  prove hidden == hidden_parts(study)
+  hidden_names = study.hidden_parts().map(part => part.name)
   var rows: List<List<Text>> = [
-    ["flight"] + hidden.map(id => study.parts[id].name) + ["risk", "lost so far", "then inspected"],
+    ["flight"] + hidden_names + ["risk", "lost so far", "then inspected"],
   ]
-
   survival = Survival(study)
   var run = Run(study, survival, schedule)
   while not run.is_over() {
@@ -159,7 +157,7 @@ pub fn flight_by_flight(study: Study, index: Size) -> Report {
     // The rows so far are right.
     invariant every flight in 1..=run.flown { is_flight_row(rows[flight], flight, study, schedule) }
 
-    rows.push(next_flight_row(edit run, hidden))
+    rows.push(next_flight_row(edit run))
   }
 
   outcome = run.outcome()
@@ -179,15 +177,16 @@ pub fn flight_by_flight(study: Study, index: Size) -> Report {
   Report { text, is_over_limit: not outcome.passes }
 }
 
-fn next_flight_row(edit run: Run, hidden: [Int]) -> List<Text> {
+fn next_flight_row(edit run: Run) -> List<Text> {
   require not run.is_over()
-  proved require hidden == hidden_parts(run.study)
   claim run.flown == old run.flown + 1
     and run.study == old run.study
     and run.schedule == old run.schedule
   claim is_flight_row(result, run.flown, run.study, run.schedule)
 
-  at_takeoff = hidden.map(id => rounded_up_text(run.states.failed_chance(id)))
+  proof report_rules.hidden_parts_come_first(run.study, run.study.parts.size)
+  at_takeoff =
+    List.filled_by(run.study.hidden_count, id => rounded_up_text(run.states.failed_chance(id)))
   risk = rounded_up_text(run.fly())
 
   // The losses are a chance, since they're part of a total with no negative term.

@@ -123,6 +123,14 @@ pub spec fn hidden_parts(study: Study) -> List<Int> {
     .filter(id => study.parts.get(id) is some(part) and not part.is_noticed)
 }
 
+pub proof fn hidden_parts_come_first(study: Study, count: Int) {
+  require 0 <= count <= study.parts.size
+  claim range_list(0, count).filter(id => study.parts.get(id) is some(part) and not part.is_noticed)
+    == range_list(0, min(count, study.hidden_count))
+
+  if count > 0 { hidden_parts_come_first(study, count - 1) }
+}
+
 // The text gives the schedule's outcome in words.
 pub spec fn is_summary(text: [u8], study: Study, schedule: Schedule) -> Bool {
   any shown: OutcomeText {

@@ -108,7 +108,7 @@ pub fn Run.fly(edit self) -> Ratio {
 
   flight = @flown + 1
   @takeoffs = @takeoffs.add(@states.flying_chance())
-  wear_all(edit @states, @study.parts[..@study.hidden_count])
+  wear_all(edit @states, @study.hidden_parts())
   spec airborne = losses_aloft(@states, @survival)
   risk = @states.land(@survival)
   spec landed = @states.world().lost_chance()

@@ -42,6 +42,16 @@ pub fn are_hidden_first(parts: [Part], hidden_count: Size) -> Bool {
   hidden_count <= parts.size and every id, part in parts { part.is_noticed == (id >= hidden_count) }
 }
 
+// Puts parts in the order of their PartIds. Within each kind, they keep the order that they had.
+pub fn hidden_first(parts: [Part]) -> List<Part> {
+  claim are_hidden_first(result, result.count(part => not part.is_noticed))
+  claim is_permutation(result, parts)
+
+  parts.filter(part => not part.is_noticed) + parts.filter(part => part.is_noticed)
+}
+
+pub fn Study.hidden_parts(self) -> [Part] { @parts[..@hidden_count] }
+
 // A part that's in no combination can't affect any risk, so one was most likely forgotten.
 pub fn can_cause_loss(part: PartId, losses: [PartSet]) -> Bool {
   losses.any(combination => has_part(combination, part))

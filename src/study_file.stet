@@ -6,7 +6,7 @@ import ./intervals { Intervals, all_choices_fit, choices_in, count_choices, list
 import ./parts { PartId, PartSet, max_parts, with_part }
 import ./study {
   Coverage, Flights, Inspection, Minutes, Name, Part, Schedule, Study, TwoPlaces, can_cause_loss,
-  max_schedules,
+  are_hidden_first, hidden_first, max_schedules,
 }
 import ./rules
 
@@ -62,39 +62,53 @@ pub fn read_study(source: [u8]) -> Study {
   if entry.schedules.is_empty() { refuse("schedules", "needs at least one schedule") }
 
   limit = read_chance("limit", entry.limit)
-  written_parts = entry.parts.map((name, part) => read_part(name, part))
-  hidden = written_parts.filter(part => not part.is_noticed)
-  all_parts = hidden + written_parts.filter(part => part.is_noticed)
-  part_names = all_parts.map(part => Text(part.name))
-  losses = read_losses(entry.losses, part_names, entry.parts.keys())
+  numbered = read_parts(entry.parts)
+  part_names = numbered.map(part => Text(part.name))
+  losses = read_losses(entry.losses, part_names)
+  refuse_unused_part(entry)
   inspections = read_inspections(entry.inspections.entry_list(), part_names)
   schedules = read_all_schedules(entry.schedules, inspections, entry.flights, entry.nested)
   Study {
     flights: entry.flights,
     limit,
-    parts: all_parts,
-    hidden_count: hidden.size,
+    parts: numbered,
+    hidden_count: numbered.count(part => not part.is_noticed),
     losses,
     inspections,
     schedules,
   }
 }
 
+// Returns the parts by PartId.
+fn read_parts(entries: Map<Text, PartEntry>) -> List<Part> {
+  claim if succeeds {
+    result.size == entries.size
+      and are_hidden_first(result, result.count(part => not part.is_noticed))
+      and result.all_distinct(part => part.name)
+      and every part in result { entries.has(part.name) }
+  }
+
+  written = entries.entry_list().map(each => read_part(each.key, each.value))
+  numbered = hidden_first(written)
+  proof permutation_distinct(numbered, written, part => part.name)
+  numbered
+}
+
 fn read_part(written_name: Str, entry: PartEntry) -> Part {
+  claim if succeeds { result.name == written_name }
+
   name = read_name("parts", written_name)
   failure_chance = read_chance("parts.{name}.failure_chance", entry.failure_chance)
   Part { name, failure_chance, is_noticed: entry.noticed }
 }
 
-// The parts' names are given by PartId, and again in the file's order, which a refusal goes by.
-fn read_losses(
-  combinations: [List<Text>],
-  part_names: [Text],
-  written_names: [Text],
-) -> List<PartSet> {
+fn read_losses(combinations: [List<Text>], part_names: [Text]) -> List<PartSet> {
   require part_names.size <= max_parts
+  proved require part_names.all_distinct(name => name)
   claim if succeeds {
-    every id in 0..part_names.size { can_cause_loss(id, result) }
+    every id, name in part_names {
+      if combinations.any(names => names.has(name)) { can_cause_loss(id, result) }
+    }
   }
 
   var losses = List<PartSet>()
@@ -102,17 +116,27 @@ fn read_losses(
     losses.push(read_combination("losses[{index}]", names, part_names))
   }
 
-  unused = List.filled_by(part_names.size, id => id).filter(id => not can_cause_loss(id, losses))
-  first = unused.min_by(id => written_names.find(part_names[id]) else panic("no such part"))
-  if first is some(id) {
-    refuse("parts.{part_names[id]}", "is in no loss combination")
-  }
-
   losses
+}
+
+fn refuse_unused_part(entry: StudyEntry) {
+  claim succeeds == every name, _ in entry.parts { entry.losses.any(names => names.has(name)) }
+
+  for name, _ in entry.parts {
+    if not entry.losses.any(names => names.has(name)) {
+      refuse("parts.{name}", "is in no loss combination")
+    }
+  }
 }
 
 fn read_combination(place: Str, names: [Text], part_names: [Text]) -> PartSet {
   require part_names.size <= max_parts
+  proved require part_names.all_distinct(name => name)
+  claim if succeeds {
+    every id, name in part_names {
+      if names.has(name) { parts.has_part(result, id) }
+    }
+  }
 
   if names.is_empty() { refuse(place, "needs at least one part") }
   var combination: PartSet = 0
@@ -404,7 +428,7 @@ fn read_decimal<D: Decimal>(place: Str, written: Written) -> D? {
 
 fn find_part(place: Str, name: Str, part_names: [Text]) -> PartId {
   require part_names.size <= max_parts
-  claim if succeeds { result < part_names.size }
+  claim if succeeds { result < part_names.size and part_names[result] == name }
 
   part_names.find_where(each => each == name)
     else refuse(place, "no part is named {json.quote(name)}")
