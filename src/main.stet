@@ -4,10 +4,11 @@ must only panic explicitly
 import cli
 import io
 import system
+import ./refusal { Invalid }
 import ./report { Report }
 import ./search { RowCount }
 import ./study { Study }
-import ./study_file { Invalid, read_study }
+import ./study_file { read_study }
 
 // Works out the odds, flight by flight, that a backup has silently failed before it's needed.
 type Command =

@@ -4,9 +4,10 @@
 import big { Nat }
 import ./choice { compare_schedules }
 import ./ratio { Ratio }
+import ./refusal { Invalid }
 import ./run { Run }
 import ./study { Study }
-import ./study_file { Invalid, read_study }
+import ./study_file { read_study }
 import ./survival { Survival }
 
 const certain = 1_000_000_000_000_000_000

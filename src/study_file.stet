@@ -2,16 +2,13 @@
 import decimal { Unbounded }
 import json { Json }
 import ./chance { Chance, EighteenPlaces }
-import ./intervals { Intervals, all_choices_fit, choices_in, count_choices, list_choices }
 import ./parts { PartId, PartSet, max_parts, with_part }
+import ./refusal { refuse }
+import ./schedule_entries { Choices, all_schedules, kept, read_all_schedules }
 import ./study {
-  Coverage, Flights, Inspection, Minutes, Name, Part, Schedule, Study, TwoPlaces, can_cause_loss,
-  are_hidden_first, hidden_first, max_schedules,
+  Coverage, Flights, Inspection, Minutes, Name, Part, Study, TwoPlaces, are_hidden_first,
+  can_cause_loss, hidden_first,
 }
-import ./rules
-
-// Says what's wrong with a study, and where.
-pub data Invalid { message: Text }
 
 // A chance or a time as it's written. These aren't decoded as Decimals, since the library calls one
 // with an exponent and too many places "out of range", and refuses an exponent in quotes.
@@ -33,9 +30,6 @@ data InspectionEntry { minutes: Written, detects: Map<Text, Written>, part_of: T
 InspectionEntry is Json { null_is_none = false }
 
 type NamedEntry = MapEntry<Text, InspectionEntry>
-
-// An entry of `schedules`, which lists intervals for some inspections, by name.
-type Choices = Map<Text, Intervals>
 
 pub fn read_study(source: [u8]) -> Study {
   // A study has its entries' schedules, in order. If it's nested, it has just those that nest.
@@ -215,186 +209,6 @@ fn find_larger(place: Str, own_name: Str, name: Str, entries: [NamedEntry]) -> S
   position
 }
 
-fn read_all_schedules(
-  entries: [Choices],
-  inspections: [Inspection],
-  flights: Flights,
-  is_nested: Bool,
-) -> List<Schedule> {
-  claim if succeeds {
-    result == kept(all_schedules(entries, inspections), is_nested)
-  }
-
-  // Too many are refused, even if nesting would drop them, and never cut down to the limit.
-  claim if succeeds { result.size <= schedule_count(entries) <= max_schedules }
-  claim if succeeds and not is_nested { result.size == schedule_count(entries) }
-
-  claim if succeeds {
-    every schedule in result {
-      schedule.intervals.size == inspections.size and schedule.fits(flights)
-    }
-  }
-
-  if not is_within_schedule_limit(entries) {
-    refuse("schedules", "can't stand for more than {max_schedules.with_commas()} schedules")
-  }
-
-  var schedules = List<Schedule>()
-  for index, choices in entries {
-    // Nesting one entry at a time keeps the same schedules as nesting them all at once.
-    invariant schedules == kept(all_schedules(entries[..index], inspections), is_nested)
-    invariant schedules.size <= schedule_count(entries[..index])
-
-    place = "schedules[{index}]"
-    var of_entry = read_schedules(place, choices, inspections, flights)
-    if is_nested { of_entry = keep_nested(place, of_entry) }
-    schedules.append(of_entry)
-  }
-
-  schedules
-}
-
-fn keep_nested(place: Str, take schedules: List<Schedule>) -> List<Schedule> {
-  claim succeeds == (old schedules).any(schedule => rules.nests(schedule))
-  claim if succeeds { result == kept(old schedules, true) }
-
-  schedules.retain(schedule => schedule.nests())
-  if schedules.is_empty() { refuse(place, "has no schedule whose intervals nest") }
-  schedules
-}
-
-spec fn kept(schedules: [Schedule], is_nested: Bool) -> [Schedule] {
-  if is_nested { schedules.filter(schedule => rules.nests(schedule)) } else { schedules }
-}
-
-// The schedules that the entries stand for, in order, before nesting drops any.
-spec fn all_schedules(entries: [Choices], inspections: [Inspection]) -> List<Schedule> {
-  entries.flat_map(choices => picks(choices.entry_list(), inspections))
-}
-
-// Every way to pick one choice from each list, with the last list's changing fastest.
-spec fn picks(lists: [MapEntry<Text, Intervals>], inspections: [Inspection]) -> List<Schedule> {
-  last = lists.last() else return [Schedule { intervals: List.filled(inspections.size, none) }]
-  inspection = inspections.find_where(each => each.name == last.key) else return []
-  with_each_choice(picks(lists[..lists.size - 1], inspections), inspection, choices_in(last.value))
-}
-
-spec fn with_each_choice(
-  schedules: [Schedule],
-  inspection: Int,
-  choices: [Flights?],
-) -> List<Schedule> {
-  schedules.flat_map(schedule => choices.map(choice => with_choice(schedule, inspection, choice)))
-}
-
-spec fn with_choice(schedule: Schedule, inspection: Int, choice: Flights?) -> Schedule {
-  if not 0 <= inspection < schedule.intervals.size { return schedule }
-  Schedule { intervals: schedule.intervals.with_item_at(inspection, choice) }
-}
-
-// How many schedules the entries stand for, with repeats included.
-spec fn schedule_count(entries: [Choices]) -> Int {
-  entries.sum(choices => ways_to_pick(choices.values()))
-}
-
-spec fn ways_to_pick(lists: [Intervals]) -> Int {
-  claim result >= 1
-
-  last = lists.last() else return 1
-  ways_to_pick(lists[..lists.size - 1]) * choices_in(last).size
-}
-
-// One more list never makes fewer ways, since none is empty.
-proof fn ways_only_grow(lists: [Intervals], count: Int) {
-  require 0 <= count <= lists.size
-  claim ways_to_pick(lists[..count]) <= ways_to_pick(lists)
-
-  if count < lists.size { ways_only_grow(lists[..lists.size - 1], count) }
-}
-
-// Builds no schedule, and stops counting at the limit, since the true count may not fit in an Int.
-fn is_within_schedule_limit(entries: [Choices]) -> Bool {
-  claim result == (schedule_count(entries) <= 100_000)
-
-  var total = 0
-  for index, choices in entries {
-    invariant 0 <= total <= max_schedules and total == schedule_count(entries[..index])
-
-    lists = choices.values()
-    var ways = 1
-    for done, items in lists {
-      invariant 1 <= ways <= max_schedules and ways == ways_to_pick(lists[..done])
-
-      proof ways_only_grow(lists, done + 1)
-      count = count_choices(items, max_schedules / ways) else return false
-      ways *= count
-    }
-
-    total += ways
-    if total > max_schedules { return false }
-  }
-
-  true
-}
-
-// Returns a schedule for each way to choose one interval for every inspection that's named.
-fn read_schedules(
-  place: Str,
-  choices: Choices,
-  inspections: [Inspection],
-  flights: Flights,
-) -> List<Schedule> {
-  proved require ways_to_pick(choices.values()) <= max_schedules
-  claim if succeeds { result == picks(choices.entry_list(), inspections) }
-  claim if succeeds { result.size == ways_to_pick(choices.values()) }
-  claim if succeeds {
-    every schedule in result {
-      schedule.intervals.size == inspections.size and schedule.fits(flights)
-    }
-  }
-
-  var schedules: List<Schedule> = [Schedule { intervals: List.filled(inspections.size, none) }]
-  for done, MapEntry { key: name, value: items } in choices.entry_list() {
-    // Too many are never built, even if the study would then be refused.
-    invariant schedules.size <= max_schedules
-    invariant schedules.size == ways_to_pick(choices.values()[..done])
-    invariant every schedule in schedules {
-      schedule.intervals.size == inspections.size and schedule.fits(flights)
-    }
-
-    inspection = inspections.find_where(each => each.name == name)
-      else refuse(place, "no inspection is named {json.quote(name)}")
-    if items.find_where(item => not item.fits(flights)) is some(at) {
-      run = flights.with_noun("flight", "flights")
-      refuse("{place}.{name}[{at}]", "must be shorter than the run of {run}")
-    }
-
-    proof ways_only_grow(choices.values(), done + 1)
-    proof all_choices_fit(items, flights)
-    schedules = with_each_interval(schedules, inspection, list_choices(items))
-  }
-
-  schedules
-}
-
-fn with_each_interval(
-  schedules: [Schedule],
-  inspection: Size,
-  choices: [Flights?],
-) -> List<Schedule> {
-  require every schedule in schedules { inspection < schedule.intervals.size }
-  claim result.size == schedules.size * choices.size
-  claim result == with_each_choice(schedules, inspection, choices)
-
-  schedules.flat_map(schedule => {
-    choices.map(interval => {
-      var chosen = schedule
-      chosen.intervals[inspection] = interval
-      chosen
-    })
-  })
-}
-
 fn read_name(place: Str, written: Str) -> Name {
   Name.of(written) else refuse(place, "the name {json.quote(written)} is blank")
 }
@@ -433,5 +247,3 @@ fn find_part(place: Str, name: Str, part_names: [Text]) -> PartId {
   part_names.find_where(each => each == name)
     else refuse(place, "no part is named {json.quote(name)}")
 }
-
-fn refuse(place: Str, problem: Str) -> never { fail Invalid { message: "{place}: {problem}" } }

@@ -1,3 +1,6 @@
+import ./refusal { Invalid }
+import ./study { Schedule }
+
 const sample = `
   {
     "flights": 100,
