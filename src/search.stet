@@ -2,7 +2,7 @@
 // is saved by not flying a schedule exactly if a floor under its peak already rules it out.
 part search_proofs
 
-import random
+import ./candidates { are_candidates, by_labor, favorites_first, shuffled, without_repeats }
 import ./chance { as_ratio }
 import ./ranking {
   Standing, ahead_is_transitive, is_in_order, is_repeat, is_shortlist, peak_is_worst, ranks_ahead,
@@ -12,7 +12,7 @@ import ./ratio { Ratio }
 import ./rules
 import ./run { Outcome, Run, meets_limit }
 import ./screen { Screen, peak_is_not_negative }
-import ./study { FlightCount, Flights, Schedule, Study }
+import ./study { FlightCount, Study }
 import ./survival { Survival }
 
 pub type RowCount = Int where it >= 1
@@ -48,69 +48,22 @@ pub fn best_schedules(study: Study, top: RowCount) -> Shortlist {
 
   survival = Survival(study)
   var screen = Screen(study, survival)
-  candidates = likeliest_first(edit screen, shuffled(without_repeats(study.schedules)), top)
-  best_of(edit screen, candidates, top)
+  candidates = shuffled(without_repeats(study.schedules))
+  favorites = best_by_floors(edit screen, candidates, top)
+
+  // The favorites are nearly always the true winners, so flying them first rules out all the rest.
+  best_by_exact_runs(edit screen, favorites_first(study, candidates, favorites), top)
 }
 
-// Returns the positions of the schedules that no earlier one equals.
-fn without_repeats(schedules: [Schedule]) -> List<Size> {
-  claim every index in result { index < schedules.size and not is_repeat(schedules, index) }
-  claim every index in 0..schedules.size { is_repeat(schedules, index) or result.has(index) }
-  claim are_distinct(result) and result.size <= schedules.size
-
-  var seen = Set<List<Flights?>>(), firsts = List<Size>()
-  for index, schedule in schedules {
-    invariant every intervals: List<Flights?> {
-      seen.has(intervals) == schedules[..index].has(Schedule { intervals })
-    }
-
-    invariant every first in firsts { first < index and not is_repeat(schedules, first) }
-
-    if seen.has(schedule.intervals) { continue }
-    seen.add(schedule.intervals)
-    firsts.push(index)
-  }
-
-  firsts
-}
-
-// The order changes only the time. In a study's own order, each schedule may beat all before it,
-// and so be flown to the end. In a random one, few do.
-fn shuffled(take candidates: List<Size>) -> List<Size> {
-  claim is_reordering(result, old candidates) and result.size == (old candidates).size
-
-  var generator = random.new(0)
-  generator.shuffle(edit candidates)
-  candidates
-}
-
-// Searches by the floors alone, and puts the winners first. They're nearly always the true ones, so
-// that the screen then rules out all the rest.
-fn likeliest_first(edit screen: Screen, take candidates: List<Size>, top: RowCount) -> List<Size> {
+// The first pass, which only guesses at the answer. It goes by labor while it looks for schedules
+// that pass. Labor is no guide to the lowest peaks, so for those it keeps the shuffled order.
+fn best_by_floors(edit screen: Screen, candidates: [Size], top: RowCount) -> List<Size> {
   proved require every index in candidates { index < screen.study.schedules.size }
-  claim is_reordering(result, old candidates) and result.size == (old candidates).size
   claim screen.study == (old screen).study
+  claim every index in result { index < screen.study.schedules.size }
 
-  var leaders = leaders_of(edit screen, by_labor(screen.study, candidates), :least_labor, top)
-  if leaders.is_empty() {
-    leaders = leaders_of(edit screen, candidates, :lowest_peak, top)
-  }
-
-  var places = List.filled(screen.study.schedules.size, leaders.size)
-  for place, index in leaders { places[index] = place }
-  candidates.sort_by_int(index => places[index])
-  candidates
-}
-
-// Puts the least laborious first, so that once enough of those pass, the rest needn't be flown.
-fn by_labor(study: Study, candidates: [Size]) -> List<Size> {
-  proved require every index in candidates { index < study.schedules.size }
-  claim is_reordering(result, candidates)
-
-  minutes = study.schedules.map(schedule => study.minutes(schedule))
-  var sorted = copy candidates
-  sorted.sort_with((a, b) => minutes[a].compare(minutes[b]) < 0)
-  sorted
+  passing = leaders_of(edit screen, by_labor(screen.study, candidates), :least_labor, top)
+  if passing.is_empty() { leaders_of(edit screen, candidates, :lowest_peak, top) } else { passing }
 }
 
 fn leaders_of(edit screen: Screen, candidates: [Size], goal: Goal, top: RowCount) -> List<Size> {
@@ -131,7 +84,8 @@ fn leaders_of(edit screen: Screen, candidates: [Size], goal: Goal, top: RowCount
   leaders.map(leader => leader.index)
 }
 
-fn best_of(edit screen: Screen, candidates: [Size], top: RowCount) -> Shortlist {
+// The second pass, whose answer is exact in any order.
+fn best_by_exact_runs(edit screen: Screen, candidates: [Size], top: RowCount) -> Shortlist {
   spec study = (old screen).study
   proved require are_candidates(candidates, screen.study)
   claim every found in result { found.is_true_of(study) }

@@ -179,29 +179,6 @@ proof fn inserting_keeps_best(
   }
 }
 
-spec fn are_distinct(candidates: [Size]) -> Bool {
-  every later in 0..candidates.size {
-    every earlier in 0..later { candidates[earlier] != candidates[later] }
-  }
-}
-
-spec fn is_reordering(after: [Size], before: [Size]) -> Bool {
-  every index in after { before.has(index) }
-    and every index in before { after.has(index) }
-    and (are_distinct(after) or not are_distinct(before))
-}
-
-// These are all the study's schedules that aren't repeats, once each.
-spec fn are_candidates(candidates: [Size], study: Study) -> Bool {
-  are_distinct(candidates)
-    and every index in candidates {
-      index < study.schedules.size and not is_repeat(study.schedules, index)
-    }
-    and every index in 0..study.schedules.size {
-      is_repeat(study.schedules, index) or candidates.has(index)
-    }
-}
-
 proof fn best_are_shortlist(
   best: [Int],
   candidates: [Size],
