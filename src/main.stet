@@ -4,9 +4,9 @@ must only panic explicitly
 import cli
 import io
 import system
+import ./leaders { RowCount }
 import ./refusal { Invalid }
 import ./report { Report }
-import ./search { RowCount }
 import ./study { Study }
 import ./study_file { read_study }
 

@@ -53,6 +53,7 @@ pub spec fn standing(study: Study, index: Int) -> Standing {
   }
 }
 
+// Labor is counted in hundredths of a minute.
 pub spec fn Standing.is_valid(self) -> Bool { @minutes.bottom == 100 and @peak.bottom > 0 }
 
 // One that passes is ahead of one that fails. Those that pass go by minutes and then peak, and

@@ -5,6 +5,7 @@ import ./chance { scientific_text }
 import ./choice { Comparison, compare_schedules }
 import ./distribution { Distribution }
 import ./figures
+import ./leaders { RowCount }
 import ./parts { PartSet, has_part }
 import ./ranking
 import ./ratio { Fraction, Ratio }
@@ -15,7 +16,7 @@ import ./report_rules {
 }
 import ./rules { passes, world_after }
 import ./run { Outcome, Run }
-import ./search { RowCount, best_schedules, indexes }
+import ./search { best_schedules, indexes }
 import ./study { Flights, Schedule, Study }
 import ./survival { Survival }
 

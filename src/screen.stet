@@ -76,12 +76,11 @@ fn split(chance: Chance) -> Split {
 }
 
 // The floor is close to the peak, unless it's near the cutoff or above it.
-pub fn Screen.peak_floor(edit self, index: Size, cutoff: Ratio) -> Ratio {
+pub fn Screen.peak_floor(edit self, index: Size, cutoff: Floor) -> Ratio {
   require index < @study.schedules.size
   claim result.value().is_at_most(standing(@study, index).peak) and @study == old @study
 
-  enough = Floor.of(cutoff)
-  if not @floors[index].exceeds(enough) { @floors[index] = @fly(index, enough) }
+  if not @floors[index].exceeds(cutoff) { @floors[index] = @fly(index, cutoff) }
   @floors[index].as_ratio()
 }
 

@@ -26,7 +26,7 @@ test "a floor is within a trillionth of the peak, however small that is" {
   var screen = Screen(study, survival)
   for index, schedule in study.schedules {
     peak = assess(study, survival, schedule).peak
-    floor = screen.peak_floor(index, cutoff: Ratio.of(1, 1))
+    floor = screen.peak_floor(index, cutoff: Floor.whole(1))
     expect floor.compare(peak) <= 0
     expect floor.div(peak).compare(Ratio.of(999_999_999_999, 1_000_000_000_000)) > 0
   }
@@ -40,6 +40,6 @@ test "the longest run is left once it passes the cutoff, ties with it, or is all
   ] {
     study = design(Int.max_value(), chance)
     var screen = Screen(study, Survival(study))
-    expect (screen.peak_floor(0, cutoff).compare(cutoff) > 0) == (chance == 1e-5)
+    expect (screen.peak_floor(0, Floor.of(cutoff)).compare(cutoff) > 0) == (chance == 1e-5)
   }
 }

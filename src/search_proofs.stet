@@ -10,39 +10,102 @@ spec fn all_fail(candidates: [Size], study: Study) -> Bool {
   every index in candidates { not standing(study, index).passes }
 }
 
-// It fails where another has passed, or it's of the rival's kind and ranks behind it.
-spec fn is_beaten(study: Study, index: Int, goal: Goal, rival: Frozen<Found>?) -> Bool {
-  if not is_sought(study, index, goal) { return goal is :least_labor }
-  rival is some(last) and ranks_ahead(study, last.index, index)
+spec fn finalist_indexes(leaders: Finalists) -> List<Int> {
+  leaders.best.map(leader => Int(leader.score.index))
 }
 
-// The same, for a rival's score that needn't be true.
-spec fn is_outscored(study: Study, index: Int, goal: Goal, rival: Score?) -> Bool {
-  own = standing(study, index)
-  (goal is :least_labor and not own.passes)
-    or (rival is some(last)
-      and last.standing(goal).is_ahead_of(Standing { ..own, passes: goal is :least_labor }))
+// It has its schedule's true outcome, and that outcome's score.
+spec fn is_true_finalist(leader: Leader<Frozen<Found>>, study: Study) -> Bool {
+  leader.item.is_true_of(study)
+    and leader.score.index == leader.item.index
+    and leader.score.minutes.value() == leader.item.outcome.minutes.value()
+    and leader.score.peak.value() == leader.item.outcome.peak.value()
 }
 
-proof fn outscored_is_beaten(study: Study, index: Size, goal: Goal, rival: Frozen<Found>?) {
-  require index < study.schedules.size
-  require if rival is some(last) {
-    last.is_true_of(study) and is_sought(study, last.index, goal)
+// These are the best of the candidates that are done, for the goal that those call for.
+spec fn are_leaders_of(leaders: Finalists, done: [Size], study: Study) -> Bool {
+  every leader in leaders.best { is_true_finalist(leader, study) }
+    and are_best_of(finalist_indexes(leaders), done, study, leaders.goal, leaders.top)
+    and if leaders.goal is :least_labor { leaders.best.size > 0 } else { all_fail(done, study) }
+}
+
+proof fn beaten_is_skipped(leaders: Finalists, done: [Size], next: Size, study: Study) {
+  require are_leaders_of(leaders, done, study), next < study.schedules.size
+  claim if is_beaten(study, next, leaders.bar()) { are_leaders_of(leaders, done + [next], study) }
+
+  if not is_beaten(study, next, leaders.bar()) { return }
+  best = finalist_indexes(leaders)
+  if leaders.best.get(leaders.top - 1) is some(rival) {
+    prove best[leaders.top - 1] == rival.score.index
+    score_is_true(rival, study, leaders.goal)
+    if leaders.goal is :lowest_peak { behind_a_failure_fails(study, rival.score.index, next) }
   }
 
-  claim if is_outscored(study, index, goal, rival?.score()) { is_beaten(study, index, goal, rival) }
+  skipping_keeps_best(best, done, next, study, leaders.goal, leaders.top)
+}
 
-  last = rival else return
-  score_is_true(last, study, goal)
+proof fn adding_keeps_leaders(
+  before: Finalists,
+  after: Finalists,
+  added: Leader<Frozen<Found>>,
+  done: [Size],
+  study: Study,
+) {
+  spec goal = before.goal
+  spec next = added.score.index
 
-  // A peak that's no lower than a failing rival's is over the limit too.
-  if standing(study, index).passes
-      and last.outcome.peak.value().is_at_most(standing(study, index).peak) {
+  require every leader in before.best { is_true_finalist(leader, study) }
+  require are_best_of(finalist_indexes(before), done, study, goal, before.top)
+  require goal is :least_labor or all_fail(done, study)
+  require is_true_finalist(added, study), is_sought(study, next, goal), not done.has(next)
+  require after.goal == goal, after.top == before.top
+  require any place in 0..=before.best.size {
+    is_place_of(added.score, place, before.best, goal)
+      and is_inserted(after.best, before.best, added, place, before.top)
+  }
+
+  claim are_leaders_of(after, done + [next], study)
+
+  place = range_list(0, before.best.size + 1).find_where(at => {
+    is_place_of(added.score, at, before.best, goal)
+      and is_inserted(after.best, before.best, added, at, before.top)
+  }) else return
+
+  best = finalist_indexes(before)
+  score_is_true(added, study, goal)
+  prove every at, leader in before.best {
+    leader.score.standing(goal) == standing(study, best[at])
+  } by {
+    prove best[at] == leader.score.index
+    score_is_true(leader, study, goal)
+  }
+
+  inserting_keeps_best(best, finalist_indexes(after), done, next, place, study, goal, before.top)
+}
+
+proof fn score_is_true(leader: Leader<Frozen<Found>>, study: Study, goal: Goal) {
+  require is_true_finalist(leader, study), is_sought(study, leader.score.index, goal)
+  claim leader.score.standing(goal) == standing(study, leader.score.index)
+
+  peak_is_worst(study, leader.score.index)
+}
+
+// A peak that's no lower than a failing rival's is over the limit too.
+proof fn behind_a_failure_fails(study: Study, rival: Size, index: Size) {
+  require rival < study.schedules.size, index < study.schedules.size
+  require not standing(study, rival).passes
+
+  spec own = standing(study, index)
+  claim if standing(study, rival).is_ahead_of(ranking.Standing { ..own, passes: false }) {
+    not own.passes
+  }
+
+  if own.passes and standing(study, rival).peak.is_at_most(own.peak) {
     peak_decides_verdict(study, index)
-    peak_decides_verdict(study, last.index)
+    peak_decides_verdict(study, rival)
     ratio.at_most_is_transitive(
-      last.outcome.peak.value(),
-      standing(study, index).peak,
+      standing(study, rival).peak,
+      own.peak,
       chance.as_fraction(study.limit),
     )
   }
@@ -55,45 +118,6 @@ proof fn peak_decides_verdict(study: Study, index: Size) {
   claim own.passes == own.peak.is_at_most(chance.as_fraction(study.limit))
 
   peak_is_worst(study, index)
-}
-
-spec fn Score.standing(self, goal: Goal) -> Standing {
-  Standing {
-    passes: goal is :least_labor,
-    minutes: @minutes.value(),
-    peak: @peak.value(),
-    index: @index,
-  }
-}
-
-spec fn Found.standing(self, goal: Goal) -> Standing { @score().standing(goal) }
-
-proof fn score_is_true(found: Found, study: Study, goal: Goal) {
-  require found.is_true_of(study), is_sought(study, found.index, goal)
-  claim found.standing(goal) == standing(study, found.index)
-
-  peak_is_worst(study, found.index)
-}
-
-// The score is the schedule's own, except that its peak may be too low.
-spec fn is_optimistic(score: Score, study: Study) -> Bool {
-  score.index < study.schedules.size
-    and score.minutes.value() == standing(study, score.index).minutes
-    and score.peak.value().is_at_most(standing(study, score.index).peak)
-}
-
-proof fn optimism_is_safe(score: Score, study: Study, goal: Goal, rival: Score?) {
-  require is_optimistic(score, study)
-  require if rival is some(last) { last.minutes.value().bottom == 100 }
-  claim if standing(study, score.index).passes { meets_limit(score.peak, study.limit) }
-  claim if rival is some(last) and last.standing(goal).is_ahead_of(score.standing(goal)) {
-    is_outscored(study, score.index, goal, rival)
-  }
-
-  own = standing(study, score.index)
-  if own.passes {
-    ratio.at_most_is_transitive(score.peak.value(), own.peak, chance.as_fraction(study.limit))
-  }
 }
 
 // These are the best `top` of the candidates that are sought, in order.
