@@ -169,7 +169,6 @@ proof fn landing_keeps_floors(fleet: Fleet, chances: [Split], survival: Survival
       exact_count(fleet.world, state),
       staying,
     )
-    prove exact_count(after, state) == exact_count(fleet.world, state).times(staying)
   }
 }
 
@@ -196,7 +195,6 @@ proof fn risk_is_under(fleet: Fleet, lost: Floor, survival: Survival) {
   claim if fleet.world.lost < fleet.world.whole { lost.over(fleet.flying).is_under(risk) }
 
   if fleet.world.lost >= fleet.world.whole { return }
-  flying_scales(fleet, survival.whole.value())
   floor.quotient_is_under(lost, fleet.flying, losses)
   stays_under(lost.over(fleet.flying), losses.over(Fraction { top: fleet.flying, bottom: 1 }), risk)
 }

@@ -72,7 +72,6 @@ proof fn high_half_is_under(product: Floor, a: Floor, b: Floor, digits: u64) {
   big.exponents_add(2, a.shift, b.shift)
   big.exponents_add(2, shift, 64)
   prove (digits * (1 << 64)) * big.power(2, shift) <= (a.digits * b.digits) * big.power(2, shift)
-  stays_under(product, shifted(digits, shift), a.value().times(b.value()))
 }
 
 proof fn aligned_sum_is_under(sum: Floor, a: Floor, b: Floor, own: u64, others: u64, shift: Int) {
@@ -102,6 +101,4 @@ proof fn wide_quotient_is_under(quotient: Floor, a: Floor, divisor: u64, zeros: 
 
   big.exponents_add(2, a.shift, 63 - zeros)
   prove digits * divisor <= a.digits * big.power(2, 63 - zeros)
-  prove (digits * divisor) * big.power(2, a.shift)
-    <= (a.digits * big.power(2, 63 - zeros)) * big.power(2, a.shift)
 }

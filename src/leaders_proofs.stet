@@ -9,7 +9,6 @@ proof fn optimism_is_safe(score: Score, study: Study, bar: Bar) {
   }
 
   own = standing(study, score.index)
-  ranking.peak_is_worst(study, score.index)
   if own.passes {
     ratio.at_most_is_transitive(score.peak.value(), own.peak, chance.as_fraction(study.limit))
   }

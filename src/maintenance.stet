@@ -32,6 +32,8 @@ pub fn maintain(edit states: Distribution, study: Study, schedule: Schedule, fli
   for index, inspection in study.inspections {
     invariant states.world()
       == (old states).world().inspected(study.inspections[..index], schedule, flight, study.flights)
+
+    // The shares that the inspections so far have missed multiply.
     invariant are_shares_left(old states, states, study, schedule, flight, index)
 
     if not study.is_done(schedule, index, flight) { continue }

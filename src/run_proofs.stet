@@ -50,12 +50,13 @@ proof fn peak_so_far(risks: [Ratio], worst: Int, peak: Ratio, risk: Ratio) {
   }
 }
 
-// If a run ended early, every aircraft is lost, so each later world is the same one.
+// A run that ended early would have changed no more.
 proof fn later_flights_change_nothing(run: Run) {
   require run.flown == run.study.flights or run.states.world().is_all_lost()
   claim every later in run.flown..=run.study.flights {
     world_after(run.study, run.schedule, later) == run.states.world()
   } by {
+    // Once every aircraft is lost, each later world is the same one.
     rules.loss_is_final(run.study, run.schedule, run.flown, later)
   }
 }
@@ -70,6 +71,8 @@ proof fn average_is_true(run: Run, lost: Ratio) {
   claim average.top <= average.bottom
 
   no_more_takeoffs(run.study, run.schedule, run.takeoffs, run.flown, run.study.flights)
+
+  // The run's count of takeoffs is the true one, in other terms.
   ratio.equal_quotients(lost.value(), run.takeoffs.value(), takeoffs)
 
   // The losses are a chance, since they're part of a total with no negative term.

@@ -120,8 +120,10 @@ fn screened(edit screen: Screen, index: Size, bar: Bar) -> Score? {
   claim if result is some(score) { score.index == index and is_optimistic(score, screen.study) }
 
   minutes = screen.study.minutes(screen.study.schedules[index])
-  var at_best = Score { index, minutes, peak: Ratio.of(0, 1) }
+
+  // No peak is below zero, so the minutes alone may settle it.
   proof peak_is_not_negative(screen.study, index)
+  var at_best = Score { index, minutes, peak: Ratio.of(0, 1) }
   if bar.rules_out(screen.study, at_best) { return none }
   at_best.peak = screen.peak_floor(index, bar.cutoff(screen.study, at_best.minutes))
   if bar.rules_out(screen.study, at_best) { none } else { at_best }

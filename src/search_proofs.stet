@@ -36,7 +36,6 @@ proof fn beaten_is_skipped(leaders: Finalists, done: [Size], next: Size, study: 
   if not is_beaten(study, next, leaders.bar()) { return }
   best = finalist_indexes(leaders)
   if leaders.best.get(leaders.top - 1) is some(rival) {
-    prove best[leaders.top - 1] == rival.score.index
     score_is_true(rival, study, leaders.goal)
     if leaders.goal is :lowest_peak { behind_a_failure_fails(study, rival.score.index, next) }
   }
@@ -73,12 +72,7 @@ proof fn adding_keeps_leaders(
 
   best = finalist_indexes(before)
   score_is_true(added, study, goal)
-  prove every at, leader in before.best {
-    leader.score.standing(goal) == standing(study, best[at])
-  } by {
-    prove best[at] == leader.score.index
-    score_is_true(leader, study, goal)
-  }
+  prove every at, leader in before.best { leader.score.standing(goal) == standing(study, best[at]) }
 
   inserting_keeps_best(best, finalist_indexes(after), done, next, place, study, goal, before.top)
 }
@@ -102,12 +96,9 @@ proof fn behind_a_failure_fails(study: Study, rival: Size, index: Size) {
 
   if own.passes and standing(study, rival).peak.is_at_most(own.peak) {
     peak_decides_verdict(study, index)
+
+    // If this one passed, the rival's peak would be within the limit too.
     peak_decides_verdict(study, rival)
-    ratio.at_most_is_transitive(
-      standing(study, rival).peak,
-      own.peak,
-      chance.as_fraction(study.limit),
-    )
   }
 }
 

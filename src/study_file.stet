@@ -84,6 +84,8 @@ fn read_parts(entries: Map<Text, PartEntry>) -> List<Part> {
 
   written = entries.entry_list().map(each => read_part(each.key, each.value))
   numbered = hidden_first(written)
+
+  // The names were a Map's keys, so no two are the same, in any order.
   proof permutation_distinct(numbered, written, part => part.name)
   numbered
 }
