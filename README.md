@@ -1,11 +1,42 @@
 # hidden-backup
 
-Works out, flight by flight, the odds that a backup has silently failed before it's needed, and finds the least laborious inspection schedule that keeps every flight within a risk limit. It follows the whole distribution of hidden states in exact fractions, and rounds only to print.
+This command helps a helicopter gearbox team decide how often to inspect the parts that can fail without anyone noticing. A backup oil pump or a warning sensor may have been broken for many flights by the time that the main pump fails and it's needed. Frequent inspections lower that risk, but they take labor.
 
-Build it with `stet release -o out/hidden-backup`.
+The team describes its design in a study: how likely each part is to fail on a flight, which failures together lose lubrication, and what each inspection finds and how long it takes. The command works out the risk of every flight under each candidate schedule, and recommends the least laborious schedule that keeps every flight within the team's limit. It calculates in exact fractions, and rounds only to print.
 
-## Commands
-`compare` judges every candidate schedule. An inspection's column has its interval in flights.
+## From a study to a recommended schedule
+First build the command. Run this and the other examples from the top of the project.
+
+    stet release -o out/hidden-backup
+
+Then write a study. This one, whose figures are made up, allows each of 1,000 flights a risk of 2.5e-7. Its nine schedules are no inspections at all, six pairings of a sensor test with a pump run, and two intervals for a teardown. [A study](#a-study) explains each field, and has two warnings to read before you write your own.
+
+    $ cat examples/gearbox.json
+    {
+      "flights": 1000,
+      "limit": 2.5e-7,
+      "parts": {
+        "main pump": {"failure_chance": 1e-4, "noticed": true},
+        "backup pump": {"failure_chance": 2e-5},
+        "sensor": {"failure_chance": 5e-5}
+      },
+      "losses": [
+        ["main pump", "backup pump"],
+        ["main pump", "sensor"]
+      ],
+      "inspections": {
+        "sensor test": {"minutes": 5, "detects": {"sensor": 0.95}},
+        "pump run": {"minutes": 30, "detects": {"backup pump": 0.9}},
+        "teardown": {"minutes": 240, "detects": {"backup pump": 1, "sensor": 1}}
+      },
+      "schedules": [
+        {},
+        {"sensor test": [10, 25], "pump run": [25, 50, 100]},
+        {"teardown": [25, 50]}
+      ]
+    }
+
+Then run `compare`, which judges every schedule. An inspection's column has its interval in flights, and a schedule passes only if its peak risk is within the limit.
 
     $ out/hidden-backup compare examples/gearbox.json
     1,000 flights, with a limit of 2.500e-7 on each. Chances are rounded up.
@@ -24,11 +55,14 @@ Build it with `stet release -o out/hidden-backup`.
     Least laborious within the limit: schedule 6 (sensor test every 25 flights, pump run every 50 flights).
     It takes 765 minutes, and its peak risk is 2.419e-7.
 
+The last two lines are the recommendation. Schedule 7 takes fewer minutes and has an average within the limit, but it fails on its worst flight.
+
 If a study has more than 1,000 schedules, counted as `search` counts them, `compare` first writes a line to standard error, and then goes on:
 
     Comparing 2,000 schedules. The search command finds the best ones sooner.
 
-`search` recommends the same schedule, but shows only the five best that pass: fewest minutes first, then lowest peak, then lowest number. If none passes, it shows those that come closest: lowest peak first, then fewest minutes, then lowest number. `--top N` shows up to N. Each keeps its number from `compare`, and one with the same intervals as an earlier one is left out. [examples/ranges.json](examples/ranges.json) has the same design, with every sensor test from 1 to 100 and every pump run from 1 to 200.
+## The other commands
+`search` is for a study with many schedules. It recommends the same schedule as `compare`, but shows only the five best that pass: fewest minutes first, then lowest peak, then lowest number. If none passes, it shows those that come closest: lowest peak first, then fewest minutes, then lowest number. `--top N` shows up to N. Each keeps its number from `compare`, and one with the same intervals as an earlier one is left out. [examples/ranges.json](examples/ranges.json) has the same design, with every sensor test from 1 to 100 and every pump run from 1 to 200.
 
     $ out/hidden-backup search examples/ranges.json
     1,000 flights, with a limit of 2.500e-7 on each. Chances are rounded up.
@@ -72,7 +106,7 @@ If a study has more than 1,000 schedules, counted as `search` counts them, `comp
 The exit code is 1 if no schedule passes `compare` or `search`, or if the one given to `flights` fails. It's 2 for a bad study or command line, 3 if the report couldn't be written, and otherwise 0. A pipe that closes early, as with `| head`, can end it with 141, and running out of memory with 102.
 
 ## A study
-A study is a JSON file such as [examples/gearbox.json](examples/gearbox.json), whose figures are made up. A chance is a number from 0 to 1 with at most 18 decimal places, such as `0.9` or `2e-5`. The name of a part or an inspection can't be blank.
+A study is a JSON file like the one above. A chance is a number from 0 to 1 with at most 18 decimal places, such as `0.9` or `2e-5`. The name of a part or an inspection can't be blank.
 
 | Field | What it holds |
 |-|-|
@@ -125,11 +159,11 @@ With these every 25, 50 and 100 flights, the example's design takes 2610 minutes
 ## The model
 Every part works at the start. Then, for each flight:
 1. Each working part fails with its own chance, independently of the others.
-2. If some combination has now wholly failed, lubrication is lost, and that aircraft flies no more.
+2. If some combination has now wholly failed, in whatever order, lubrication is lost, and that aircraft flies no more.
 3. Noticed failures are repaired.
 4. An inspection that's due is done, unless it's part of one that's due too. Each that's done finds each fault that it covers with its own chance, and repairs what it finds. One with an interval of 50 follows flights 50, 100 and so on. None follows the last flight, since it would protect no flight.
 
-A flight's **risk** is the chance of a loss on it, for an aircraft that takes off. The **average** is the chance of a loss in the whole run, divided by the expected number of flights begun. A schedule's **minutes** are those of the inspections that it does between two flights of the run. Of schedules that pass with equal minutes, the one with the lower peak is recommended, and then the first.
+A flight's **risk** is the chance of a loss on it, for an aircraft that takes off. The **average** is the chance of a loss in the whole run, divided by the expected number of flights begun. A schedule's **minutes** are those of the inspections that it does between two flights of the run, and they aren't reduced by the chance that the aircraft has been lost by then. Of schedules that pass with equal minutes, the one with the lower peak is recommended, and then the first.
 
 The results say nothing about flights after the run, or about failures with a common cause.
 
@@ -164,49 +198,44 @@ These studies are still slow:
 - **Many long chances.** If the 17 oil lines' chances have 18 decimal places, the example takes 15 s.
 - **Ties.** `search` has to fly a schedule exactly if its peak is within about a trillionth of the limit, or of the last one shown, as when an inspection changes no risk. The same goes if its peak comes when almost no aircraft is left. If that's so of them all, or if `--top` asks for them all, it takes about as long as `compare`.
 
-## How far it's checked
-"True" here means by the model above, which is written out in [src/rules.stet](src/rules.stet). The order that `search` goes by is in [src/ranking.stet](src/ranking.stet).
+## What's proved, and what's only tested
+Stet's prover has checked these for every study that the program accepts. "True" means by the model above.
 
-The proofs start from the study and the command line as the program has read them. Reading them is only tested: that covers every name, number and loss combination, numbering the parts with the hidden ones first, `noticed`, `part_of`, `--top` and the defaults.
+- **The risks are the true ones.** A printed risk is never below the true one, and is at most 0.1% above it.
+- **A schedule passes exactly when every flight of the run meets the limit.** It may still fail in a longer run.
+- **The recommended schedule passes, and none that passes takes fewer minutes.** `compare` and `search` recommend the same one, and they say that none is within the limit only if that's so.
+- **An inspection repairs only what it covers and detects,** so a missed fault carries forward.
+- **No chance goes missing.** The chances of all states, including past losses, total exactly one after every flight, and a lost aircraft stays lost.
 
-Proved of a study that any command accepts:
-- Each part is in a loss combination, each interval is shorter than the run, and no name is blank.
-- An inspection is part of just the one that its `part_of` names, if any. That one is in the study, and has no `part_of` of its own.
-- The study has exactly the schedules that its entries stand for, in order, with ranges and "never" included. If it's nested, it has all of those that nest, and no others.
-- Its entries stand for at most 100,000 schedules before nesting. A study with more is refused, however many more.
+These are only tested:
 
-Proved of the calculation:
-- The chance of every state and the risk of every flight are the true ones.
-- The chances of all states, including past losses, total exactly one after every step of every flight.
-- An inspection repairs only what it covers and detects. After a stop, the chance of a hidden fault is what it was, times the chance that every inspection done there misses it. A noticed failure is always repaired.
-- A lost aircraft stays lost. The chance of a past loss grows only by each flight's risk to the aircraft that took off.
-- No inspection follows the last flight, and that changes no risk: each flight has the same risk as it would in a longer run.
-- A schedule passes exactly when every flight of the run meets the limit. It may still fail in a longer run, even if it covers every fault.
-- The peak is the greatest risk of any flight, and its flight is the first to have it. The average is the true one.
-- An inspection that's due is skipped exactly when the one that it's part of is due too, and that one is then done. The skipped one finds nothing, so a skip can raise the risk.
-- A schedule's minutes are those of just the inspections that it does between two flights of the run. They aren't reduced by the chance of a loss.
-- Noticed parts add no states to those that are followed.
-- A floor in `search` is never above the schedule's true peak, so rounding never rules one out wrongly. `search` begins no more exact runs than `compare` does.
+- **Reading the study and the command line.** The proofs start from the names, numbers, loss combinations and options as the program has read them. It's only tested that a valid study is accepted, and that most mistakes, such as a misspelled part, are refused.
+- **The words and the layout around the figures.** A recommendation's schedule number is proved, but not the intervals that it spells out, such as "pump run every 50 flights". Nor are the column titles, the lines above a table, the names of states, the `then inspected` column, or the other messages.
+- **That the model is written down rightly.** The proofs go by [src/rules.stet](src/rules.stet), and by [src/ranking.stet](src/ranking.stet) for the order in `search`. Tests compare the program with separate models.
+- **Speed.** The proofs don't say that the program finishes in the time and memory that it has.
 
-Proved of what's printed:
-- `compare` recommends, by its number, a schedule that passes, and none that passes takes fewer minutes. A tie goes to the lower peak, and then to the first. It says that none is within the limit only if that's so.
-- `search` recommends the same schedule as `compare`.
-- `search` shows the best schedules that pass, or the closest if none does, in order and under their own numbers. It shows as many as were asked for, unless there are no more, and no repeats. Apart from repeats, none that it leaves out ranks ahead of one that it shows.
-- `compare` has a row for each schedule, `flights` for each flight until a loss is certain, and `states` for each possible state.
-- The figures and verdicts in every table, and in the recommendation or summary below it, are the true ones. A rounded chance is never below the true one, and is at most 0.1% above it. Minutes, the total and `--exact` chances are exact.
-- The report is the one that the command asked for, of the file that it names. Once the study is accepted, only a schedule or a flight that it doesn't have is refused. A refusal prints no report, and exits with 2.
-- `compare` writes one message to standard error before it begins, exactly when the study has more than 1,000 schedules.
-- After a whole report, the exit code is 1 if no schedule passes `compare` or `search`, or if the one given to `flights` fails. Otherwise it's 0.
+Nothing checks that a study's assumptions are true of a real gearbox.
 
-Proved of the whole program: no study or command line can make its own code crash, except at the few checks that end this page.
+### The rest of what's proved
+- **A study that's accepted** has no blank name, no part outside every loss combination, and no interval as long as the run. Each `part_of` is as written, and names an inspection that has none of its own. The schedules are exactly those that the entries stand for, in order, or just those that nest if it's nested. Before nesting, there are at most 100,000.
+- **Inspections.** One that's due is skipped exactly when the one that it's part of is due too, and that one is then done. None follows the last flight, and that changes no risk. A schedule's minutes are those of just the inspections that it does. A noticed failure is always repaired, and noticed parts add no states.
+- **Reports.** Each is the one that was asked for, of the file that was named. It has a row for each schedule, each flight until a loss is certain, or each possible state, and its figures and verdicts are the true ones. Minutes, the total and `--exact` chances are exact. A peak's flight is the first to have it, and ties for the recommendation go as the model says.
+- **`search`** shows the best schedules in order and under their own numbers, as many as were asked for unless there are no more. Apart from repeats, none that it leaves out ranks ahead of one that it shows. A floor is never above the true peak, and it begins no more exact runs than `compare` does.
+- **Exits and messages.** After a whole report, the exit code is 0 or 1, as given above. A refused study, schedule or flight prints no report and exits with 2, and a schedule or a flight is refused only if the study doesn't have it. `compare` writes one message before it begins, exactly when there are more than 1,000 schedules.
+- **Crashes.** No study or command line can make the program's own code crash, except by running out of room, or at a few checks that it makes as it runs. Those are that the losses are at most the whole, a chance is at most one, a divisor isn't zero, a floor's digits and a rounded figure's digits and exponent fit, and an exact figure has a last digit.
 
-The proofs rely on the claims of Stet's own libraries, such as its big integers. They don't say that the program finishes in the time and memory that it has.
+The proofs rely on the claims of Stet's own libraries, such as its big integers.
 
-Also only tested:
-- That a valid study is accepted, that the mistakes not listed above are refused (such as a misspelled part, or an entry in which nothing nests), and the words of each refusal.
-- The words that go with the figures. These are the intervals that a recommendation spells out ("pump run every 50 flights"), the `then inspected` column of `flights`, the names of states, the column titles, the lines above a table (with the limit, and the count of schedules searched), the note that a run ended early, and `compare`'s line about `search`.
-- Laying out a table's cells in lines and columns.
-- Speed, and that a floor is close enough to the peak to be of use. `search` is timed on the example's design, and against `compare` on seven generated ones. Every command is timed on 16 generated studies of 14 to 20 parts, mostly noticed, and what it prints is compared with exact fractions. The gate leaves out slow/search_against_compare.sh, which takes a few minutes.
-- That src/rules.stet says what the spec means. The program is compared with a separate exact model on generated designs of up to 4 parts, 12 flights and 3 schedules, and the example's 1,000 flights with an 80-digit calculation. All that the built program prints, apart from its padding, is compared with exact fractions on 550 generated studies of up to 8 parts or 200 flights, whose limits lie within 1e-18 of a peak. Of those, 150 small ones draw ranges, "never" and nesting, and another 150 draw `part_of`. A generated study with an unused part, a wrong `part_of` or too long an interval has to be refused, and is mended before it's compared.
+### How it's tested
+To check a change, run `stet prove --thorough`, and then `stet test --thorough --scripts`.
 
-Checked as the program runs: that a part that's refused is one in the file, that the losses are at most the whole, that a chance is at most one, that a divisor isn't zero, that a floor's digits fit, that a rounded figure's digits and exponent don't overflow, and that an exact figure has a last digit.
+| Where | What it checks |
+|-|-|
+| src/main.tests, src/*_command.tests | What the commands share, and then each command's output and exit codes. They build their studies with src/drafts.tests. |
+| src/study_file.tests | Reading a study, and the words of each refusal. |
+| src/model.tests | Every state of every flight, against a separate exact model, on generated designs of up to 4 parts and 12 flights. |
+| test/generated.py | All that the built program prints, apart from padding, against exact fractions. Its 550 generated studies have up to 8 parts or 200 flights, and limits within 1e-18 of a peak. Some have ranges, nesting, `part_of`, or mistakes that have to be refused. |
+| test/noticed.py | The same, with a time limit, on 16 studies of 14 to 20 parts, mostly noticed. |
+| test/reference.py | The example's 1,000 flights, against an 80-digit calculation. |
+| test/*.sh, test/search_speed.py | The largest studies, and the time that `search` takes. |
+| slow/search_against_compare.sh | That `search` keeps up with `compare` on two slow studies. It takes a few minutes, so run it by hand. |
